@@ -1,0 +1,47 @@
+// A pending timer and its schedule. Every moment is a reading of the wall clock as it runs now,
+// without the proposed change, so the difference of two moments is time that really passes.
+import ./nanos { Nanos, Span }
+
+// The clock that a timer really counts on. A steady clock is one that can't be stepped.
+pub table TimerClock | is_steady: Bool | counts_sleep: Bool | wakes_machine: Bool | label: Str {
+  wall               | false           | true               | false               | "wall"
+  wall_alarm         | false           | true               | true                | "wall alarm"
+  monotonic          | true            | false              | false               | "monotonic"
+  boot               | true            | true               | false               | "boot"
+  boot_alarm         | true            | true               | true                | "boot alarm"
+}
+
+pub data Timer {
+  clock: TimerClock,
+  due: Nanos,             // The first firing.
+  interval: Span = 0,     // Zero for a timer that fires once.
+  is_told: Bool = false,  // Its program asked to hear when the wall clock jumps.
+}
+
+pub spec fn Timer.is_due_at(self, moment: Nanos) -> Bool {
+  moment == @due or (@interval > 0 and moment > @due and (moment - @due) % @interval == 0)
+}
+
+// Returns the first firing that is later than `moment`, if there is one.
+pub fn Timer.next_after(self, moment: Nanos) -> Nanos? {
+  claim (result is none) == (@interval == 0 and @due <= moment)
+  claim if result is some(next) { next > moment and @is_due_at(next) }
+  claim if result is some(next) { next == @due or next - @interval <= moment }
+
+  if @due > moment { return @due }
+  if @interval == 0 { return none }
+  @due + ((moment - @due) / @interval + 1) * @interval
+}
+
+test "a timer that fires once has nothing after that" {
+  once = Timer { clock: :wall, due: 10 }
+  expect once.next_after(9) == 10
+  expect once.next_after(10) is none
+}
+
+test "a repeating timer keeps to its schedule" {
+  repeating = Timer { clock: :wall, due: 10, interval: 4 }
+  expect repeating.next_after(-100) == 10
+  expect repeating.next_after(10) == 14
+  expect repeating.next_after(17) == 18
+}
