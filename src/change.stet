@@ -1,0 +1,90 @@
+// A proposed change of the clock, and when it makes each timer fire.
+import ./nanos { Nanos, Span }
+import ./timer { Timer, TimerClock }
+
+pub type Action =
+  | step(Nanos)  // The wall clock is set forward, or back if this is negative.
+  | sleep(Span)  // The machine is suspended for this long.
+
+// A firing that is due exactly `at` the change comes before it.
+pub data Change { action: Action, at: Nanos }
+
+// One time that a program is woken. Linux merges the firings that a program couldn't be woken for.
+pub data Firing {
+  due: Nanos,       // When the first of them would have come without the change.
+  at: Nanos,        // When they come.
+  count: Span = 1,  // How many there are.
+}
+
+// How much of a clock's time goes by with no chance for its timers to fire.
+pub fn Action.skips(self, clock: TimerClock) -> Span {
+  match self {
+    :step(amount) => if clock.is_steady { 0 } else { max(amount, 0) }
+    :sleep(length) => if clock.counts_sleep { length } else { 0 }
+  }
+}
+
+// The moment at which programs run again.
+pub fn Change.end(self) -> Nanos {
+  match @action {
+    :step(_) => @at
+    :sleep(length) => @at + length
+  }
+}
+
+// Returns when a firing that was `due` comes.
+pub fn Change.fires_at(self, clock: TimerClock, due: Nanos) -> Nanos {
+  // A timer on a steady clock never moves when only the wall clock is stepped.
+  claim if @action is :step(_) and clock is :monotonic | :boot | :boot_alarm { result == due }
+
+  // The past stays as it was, and nothing else fires until programs run again.
+  claim if due <= @at { result == due } else { result >= @end() }
+
+  // Only a step forward makes anything early.
+  claim if result < due { @action is :step(amount) and amount >= due - result }
+
+  if due <= @at { return due }
+  match @action {
+    :step(amount) => if clock.is_steady { due } else { max(due - amount, @at) }
+    :sleep(length) => if clock.counts_sleep { max(due, @at + length) } else { due + length }
+  }
+}
+
+// Returns the timer's first firing that was due after `moment`, which isn't before the change.
+pub fn Change.next_firing(self, timer: Timer, moment: Nanos) -> Firing? {
+  require moment >= @at
+
+  claim (result is none) == (timer.next_after(moment) is none)
+  claim if result is some(firing) { firing.due == timer.next_after(moment) and firing.count >= 1 }
+  claim if result is some(firing) { firing.at == @fires_at(timer.clock, firing.due) }
+
+  due = try timer.next_after(moment)
+  overdue = @at + @action.skips(timer.clock) - due
+  count = if timer.interval > 0 and overdue > 0 { 1 + overdue / timer.interval } else { 1 }
+  Firing { due, at: @fires_at(timer.clock, due), count }
+}
+
+// Returns the timer's first `limit` firings after the change.
+pub fn Change.firings(self, timer: Timer, limit: Int) -> List<Firing> {
+  var firings = List<Firing>(), covered = @at
+  while firings.size < limit {
+    firing = @next_firing(timer, covered) else break
+    covered = firing.due + (firing.count - 1) * timer.interval
+    firings.push(firing)
+  }
+
+  firings
+}
+
+// Returns the moment at which this timer would end a sleep early, if it would.
+pub fn Change.wakes_at(self, timer: Timer) -> Nanos? {
+  if not timer.clock.wakes_machine { return none }
+  due = try timer.next_after(@at)
+  if due < @end() { due } else { none }
+}
+
+// Returns the change as it would really go: the first alarm ends a sleep.
+pub fn Change.cut_short_by(self, timers: [Timer]) -> Change {
+  woken = timers.filter_map(timer => @wakes_at(timer)).min() else return self
+  Change { action: :sleep(woken - @at), at: @at }
+}
