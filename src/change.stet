@@ -12,6 +12,7 @@ pub data Change { action: Action, at: Nanos }
 // One time that a program is woken. Linux merges the firings that a program couldn't be woken for.
 pub data Firing {
   due: Nanos,       // When the first of them would have come without the change.
+  last_due: Nanos,  // When the last of them would have.
   at: Nanos,        // When they come.
   count: Span = 1,  // How many there are.
 }
@@ -61,7 +62,8 @@ pub fn Change.next_firing(self, timer: Timer, moment: Nanos) -> Firing? {
   due = try timer.next_after(moment)
   overdue = @at + @action.skips(timer.clock) - due
   count = if timer.interval > 0 and overdue > 0 { 1 + overdue / timer.interval } else { 1 }
-  Firing { due, at: @fires_at(timer.clock, due), count }
+  last_due = due + (count - 1) * timer.interval
+  Firing { due, last_due, at: @fires_at(timer.clock, due), count }
 }
 
 // Returns the timer's first `limit` firings after the change.
@@ -69,7 +71,7 @@ pub fn Change.firings(self, timer: Timer, limit: Int) -> List<Firing> {
   var firings = List<Firing>(), covered = @at
   while firings.size < limit {
     firing = @next_firing(timer, covered) else break
-    covered = firing.due + (firing.count - 1) * timer.interval
+    covered = firing.last_due
     firings.push(firing)
   }
 

@@ -17,13 +17,13 @@ test "firings match a machine that runs tick by tick" (
 test "a step forward merges the firings that it jumps over" {
   change = Change { action: :step(25), at: 0 }
   expect change.firings(Timer { clock: :wall, due: 3, interval: 10 }, 2)
-    == [Firing { due: 3, at: 0, count: 3 }, Firing { due: 33, at: 8 }]
+    == [Firing { due: 3, last_due: 23, at: 0, count: 3 }, Firing { due: 33, last_due: 33, at: 8 }]
 }
 
 test "a step back doesn't repeat a firing" {
   change = Change { action: :step(-25), at: 5 }
   expect change.firings(Timer { clock: :wall, due: 3, interval: 10 }, 1)
-    == [Firing { due: 13, at: 38 }]
+    == [Firing { due: 13, last_due: 13, at: 38 }]
 }
 
 test "a sleep delays a monotonic timer, and holds back the others until it ends" {

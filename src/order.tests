@@ -1,0 +1,38 @@
+fn firing(due: Nanos, at: Nanos) -> Firing { Firing { due, last_due: due, at } }
+
+// Returns each event's timer and place.
+fn places(moments: [Int], uncertainty: Span) -> List<(Int, Int)> {
+  events = List.filled_by(moments.size, i => Event { timer: i, firing: firing(0, moments[i]) })
+  arrange(events, uncertainty).map(row => (Int(row.event.timer), row.place))
+}
+
+test "firings are sorted, and close ones share a place" {
+  expect places([], 5).is_empty()
+  expect places([30, 10, 15, 21], 5) == [(1, 1), (2, 1), (3, 2), (0, 3)]
+}
+
+test "a tie is unordered even if the sampling was exact" {
+  expect places([7, 7, 8], 0) == [(0, 1), (1, 1), (2, 2)]
+}
+
+test "a chain of close firings is one group" {
+  expect places([0, 4, 8, 12], 5) == [(0, 1), (1, 1), (2, 1), (3, 1)]
+}
+
+test "neighbors are twice as close from half their old gap" {
+  expect compare(firing(100, 100), firing(140, 120), 1).is_twice_as_close
+  expect not compare(firing(100, 100), firing(140, 121), 1).is_twice_as_close
+}
+
+test "a swap needs a known order both before and after" {
+  expect compare(firing(130, 70), firing(100, 100), 5).has_swapped
+  expect not compare(firing(103, 70), firing(100, 100), 5).has_swapped
+  expect not compare(firing(130, 97), firing(100, 100), 5).has_swapped
+  expect not compare(firing(70, 70), firing(100, 100), 5).has_swapped
+}
+
+test "the old gap is counted from the last of the merged firings" {
+  merged = Firing { due: 3, last_due: 23, at: 0, count: 3 }
+  expect compare(merged, firing(33, 8), 0)
+    == Neighbors { gap: 8, old_gap: 10, has_swapped: false, is_twice_as_close: false }
+}
