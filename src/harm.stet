@@ -1,0 +1,90 @@
+// How badly a change disturbs a timer.
+import ./change { Action, Change, Firing }
+import ./nanos { Nanos, Span }
+import ./order { is_twice_as_close }
+import ./timer { Timer }
+
+// The kinds of harm, worst first. Each timer counts only under the worst that happens to it.
+pub data Harm {
+  alarms: i128 = 0,     // Timers that end the sleep early.
+  lost: i128 = 0,       // Firings that are merged into another.
+  bunched: i128 = 0,    // Timers that have two firings come twice as close together.
+  overtaken: i128 = 0,  // Timers that come due during the change, and fire as it ends.
+  moved: i128 = 0,      // Timers that are only early or late.
+}
+
+pub fn Harm.plus(self, other: Harm) -> Harm {
+  Harm {
+    alarms: @alarms + other.alarms,
+    lost: @lost + other.lost,
+    bunched: @bunched + other.bunched,
+    overtaken: @overtaken + other.overtaken,
+    moved: @moved + other.moved,
+  }
+}
+
+// The worst kind that differs decides.
+pub fn Harm.is_worse_than(self, other: Harm) -> Bool {
+  if @alarms != other.alarms { return @alarms > other.alarms }
+  if @lost != other.lost { return @lost > other.lost }
+  if @bunched != other.bunched { return @bunched > other.bunched }
+  if @overtaken != other.overtaken { return @overtaken > other.overtaken }
+  @moved > other.moved
+}
+
+// What a change does to a timer's next firing.
+pub data Outcome {
+  ends_sleep: Bool,
+  delay: Nanos,  // Negative if it's early.
+  is_overtaken: Bool,
+  lost: Nanos,
+  close_gap: Nanos?,  // The gap to the firing before or after, if that is halved.
+}
+
+pub fn Outcome.harm(self) -> Harm {
+  if @ends_sleep { return Harm { alarms: 1 } }
+  if @lost > 0 { return Harm { lost: @lost } }
+  if @close_gap is not none { return Harm { bunched: 1 } }
+  if @is_overtaken { return Harm { overtaken: 1 } }
+  if @delay != 0 { Harm { moved: 1 } } else { Harm {} }
+}
+
+// Returns none if the timer has fired for the last time by then.
+pub fn outcome(change: Change, timer: Timer) -> Outcome? {
+  due = try timer.next_after(change.at)
+  outcome_with_lead(change.action, timer, due - change.at)
+}
+
+// The lead is the time from the change to the timer's next firing.
+fn outcome_with_lead(action: Action, timer: Timer, lead: Nanos) -> Outcome {
+  require lead > 0
+
+  change = Change { action, at: 0 }
+  ahead = Timer { ..timer, due: lead }
+  firing = change.next_firing(ahead, 0) else panic("a timer that is due later has a next firing")
+  Outcome {
+    ends_sleep: change.wakes_at(ahead) is not none,
+    delay: firing.at - lead,
+    is_overtaken: lead <= action.skips(timer.clock),
+    lost: firing.count - 1,
+    close_gap: close_gap(change, ahead, firing),
+  }
+}
+
+fn close_gap(change: Change, timer: Timer, firing: Firing) -> Nanos? {
+  if timer.interval == 0 { return none }
+  var gap = change.fires_at(timer.clock, firing.last_due + timer.interval) - firing.at
+
+  // Linux doesn't show when a timer last fired, so it's taken to have kept to its interval.
+  previous = firing.due - timer.interval
+  if previous <= change.at { gap = min(gap, firing.at - previous) }
+
+  if is_twice_as_close(gap, timer.interval) { gap } else { none }
+}
+
+pub fn harm_to(timer: Timer, change: Change) -> Harm {
+  claim if change.action is :step(_) and timer.clock.is_steady { result == Harm {} }
+
+  found = outcome(change, timer) else return Harm {}
+  found.harm()
+}
