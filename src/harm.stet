@@ -88,3 +88,24 @@ pub fn harm_to(timer: Timer, change: Change) -> Harm {
   found = outcome(change, timer) else return Harm {}
   found.harm()
 }
+
+// Returns the worst harm to a timer if the change is made at any moment from `first` to `last`.
+//
+// The harm grows as the lead shrinks, with one exception: the gap from the previous firing is
+// smallest just after that firing, when the lead is a whole interval. So two leads decide.
+pub fn worst_harm_to(timer: Timer, action: Action, first: Nanos, last: Nanos) -> Harm {
+  require first <= last
+
+  due = timer.next_after(first) else return Harm {}
+  shortest = max(due - last, 1)
+  longest = if due <= last { max(due - first, timer.interval) } else { due - first }
+  just_before = outcome_with_lead(action, timer, shortest).harm()
+  just_after = outcome_with_lead(action, timer, timer.interval.clamp(shortest, longest)).harm()
+  if just_after.is_worse_than(just_before) { just_after } else { just_before }
+}
+
+pub proof fn no_moment_is_worse(timer: Timer, change: Change, first: Nanos, last: Nanos) {
+  require first <= change.at <= last
+
+  claim not harm_to(timer, change).is_worse_than(worst_harm_to(timer, change.action, first, last))
+}

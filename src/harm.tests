@@ -55,3 +55,18 @@ test "one worse harm outweighs any amount of a milder one" {
   b = each(0..5)
   expect ladder[a].is_worse_than(ladder[b]) == (a > b)
 }
+
+test "the worst harm is that of the worst moment" (
+  small: SmallTimer,
+  action: SmallAction,
+  first: Tick,
+  length: Tick,
+) {
+  var worst = Harm {}
+  for at in first..=first + length {
+    harm = harm_to(small.real(), Change { action: action.real(), at })
+    if harm.is_worse_than(worst) { worst = harm }
+  }
+
+  expect worst_harm_to(small.real(), action.real(), first, first + length) == worst
+}

@@ -1,0 +1,60 @@
+import ./change { Change }
+import ./harm { harm_to }
+import ./machine { SmallAction, SmallTimer, Tick }
+
+// Returns when the quietest window begins and ends, and its harm.
+fn quietest(timers: [Timer], action: Action, leeway: Span = 10) -> (Nanos, Nanos, Harm) {
+  search = Search { action, start: 0, stride: 10, slots: 100, leeway, uncertainty: 1 }
+  window = search.quietest(timers)
+  (search.start_of(window.first_slot), search.end_of(window.last_slot), window.harm)
+}
+
+test "with nothing to disturb, the time is now" {
+  expect quietest([Timer { clock: :monotonic, due: 50 }], :step(300)) == (0, 1000, Harm {})
+}
+
+test "it waits for a timer that fires once" {
+  expect quietest([Timer { clock: :wall, due: 55 }], :step(-300)) == (60, 1000, Harm {})
+}
+
+test "it finds the first gap that a sleep fits in" {
+  timers = [Timer { clock: :boot, due: 95, interval: 300 }, Timer { clock: :wall, due: 205 }]
+
+  expect quietest(timers, :sleep(150)) == (210, 240, Harm {})
+  expect quietest(timers, :sleep(150), leeway: 100) == (400, 540, Harm {})
+}
+
+test "a large step goes between bunching with the last firing and with the next" {
+  expect quietest([Timer { clock: :wall, due: 595, interval: 600 }], :step(400))
+    == (300, 490, Harm { overtaken: 1 })
+}
+
+test "a sleep that an alarm would end is the last choice" {
+  timers = [Timer { clock: :boot_alarm, due: 45 }, Timer { clock: :boot, due: 99, interval: 10 }]
+  expect quietest(timers, :sleep(100)).0 == 50
+}
+
+test "no instant in the window is worse than reported, whatever the real deadlines" (
+  sampled: List<(SmallTimer, Tick)>,
+  action: SmallAction,
+) {
+  search = Search {
+    action: action.real(),
+    start: 0,
+    stride: 2,
+    slots: 12,
+    leeway: 3,
+    uncertainty: 2,
+  }
+
+  window = search.quietest(sampled.map(((timer, _)) => timer.real()))
+  for at in Int(search.start_of(window.first_slot))..=Int(search.end_of(window.last_slot)) {
+    var total = Harm {}
+    for (timer, error) in sampled {
+      real = Timer { ..timer.real(), due: timer.due - error % 3 }
+      total = total.plus(harm_to(real, Change { action: search.action, at }))
+    }
+
+    expect not total.is_worse_than(window.harm)
+  }
+}
