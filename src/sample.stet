@@ -1,0 +1,129 @@
+// Reads the timers of running processes from /proc. This is the only module that uses files.
+import io
+import system { FsError }
+import tasks
+import unix { Process }
+import ./fdinfo { Descriptor }
+import ./nanos { Nanos, Span }
+import ./timer { Timer }
+
+pub type Pid = Int where it >= 1, "has to be a process id, which is 1 or more"
+
+// `uncertainty` is how long the reading took. The timer is due by `timer.due`, and at most that
+// much earlier.
+pub data Pending { fd: Int, timer: Timer, uncertainty: Span }
+
+pub data ProcessSample {
+  pid: Pid,
+  name: Text? = none,
+  failure: FsError? = none,  // Why its descriptors couldn't be listed.
+  pending: List<Pending> = [],
+  unread: List<Int> = [],      // Repeating timers that are waiting for the program to read them.
+  unreadable: List<Int> = [],  // Descriptors that may be timers, and couldn't be read or parsed.
+}
+
+pub data Sample { processes: List<ProcessSample>, finished_at: Nanos }
+
+// The clock was stepped or the machine slept between two readings, so they can't be compared.
+pub data ClockJumped {}
+
+// A timer is read again if the reading was slower than this, as when this program was preempted.
+const slow_reading = 200_000
+
+// A timer that is just firing shows no time left, so it's read again after each of these pauses.
+// They are uneven so that they don't fall in step with a timer.
+const pauses: List<Duration> = [700us, 1900us, 4300us]
+
+pub fn read_processes(pids: [Pid]) -> Sample {
+  (low, high) = clock_offset()
+  processes = pids.map(pid => read_process(pid))
+  finished_at = wall_clock()
+  (later_low, later_high) = clock_offset()
+  if later_low > high or later_high < low { fail ClockJumped {} }
+  Sample { processes, finished_at }
+}
+
+// The widest uncertainty of any timer.
+pub fn Sample.uncertainty(self) -> Span {
+  claim every process in @processes {
+    every pending in process.pending { pending.uncertainty <= result }
+  }
+
+  var widest: Span = 0
+  for process in @processes {
+    for pending in process.pending { widest = max(widest, pending.uncertainty) }
+  }
+
+  widest
+}
+
+fn wall_clock() -> Nanos { Process.read_clock(:wall) }
+
+// Returns bounds on how far the wall clock is ahead of the monotonic one. Only a step or a sleep
+// changes that, since slewing applies to both.
+fn clock_offset() -> (Nanos, Nanos) {
+  before = wall_clock()
+  monotonic = i128(Clock.monotonic_micros()) * 1000
+  (before - monotonic - 1000, wall_clock() - monotonic)
+}
+
+data Reading { fd: Int, descriptor: Descriptor, took: Span }
+
+fn Reading.is_settled(self) -> Bool {
+  match @descriptor {
+    :not_a_timer | :malformed => true
+    :pending(_) => @took <= slow_reading
+    :idle | :unread => false
+  }
+}
+
+fn read_process(pid: Pid) -> ProcessSample {
+  // The name is only a label, so the timers are worth reading without it.
+  comm: List<u8>? = io.read("/proc/{pid}/comm") catch _ { none }
+  var process = ProcessSample { pid, name: comm.map(bytes => bytes.trim_end().utf8_lossy()) }
+  names = io.list_names("/proc/{pid}/fdinfo") catch e {
+    process.failure = e.reason
+    return process
+  }
+
+  fds = names.filter_map(name => name.to_int()).sorted()
+  for reading in read_until_settled(pid, fds) {
+    fd = reading.fd
+    match reading.descriptor {
+      :pending(timer) => process.pending.push(Pending { fd, timer, uncertainty: reading.took })
+      :unread => process.unread.push(fd)
+      :malformed => process.unreadable.push(fd)
+      :not_a_timer | :idle => {}
+    }
+  }
+
+  process
+}
+
+fn read_until_settled(pid: Pid, fds: [Int]) -> List<Reading> {
+  var readings = fds.map(fd => read_descriptor(pid, fd))
+  for pause in pauses {
+    if readings.all(reading => reading.is_settled()) or tasks.sleep(pause) is not :woke { break }
+    for edit reading in readings {
+      if not reading.is_settled() { reading = read_descriptor(pid, reading.fd) }
+    }
+  }
+
+  readings
+}
+
+fn read_descriptor(pid: Pid, fd: Int) -> Reading {
+  before = wall_clock()
+  bytes = io.read("/proc/{pid}/fdinfo/{fd}") catch e {
+    // A descriptor that is missing was closed after the listing.
+    return Reading {
+      fd,
+      descriptor: if e.reason is :missing { :not_a_timer } else { :malformed },
+      took: 0,
+    }
+  }
+
+  after = wall_clock()
+  if after < before { fail ClockJumped {} }
+  Reading { fd, descriptor: fdinfo.parse(bytes.utf8_lossy(), after), took: after - before }
+}

@@ -1,0 +1,71 @@
+import sim
+import system { FakeDisk }
+import unix { FakeProcess }
+import ./samples { plain_file, timer_file }
+
+fn machine() -> FakeDisk {
+  var disk = FakeDisk.new()
+  for (path, text) in [
+    ("/proc/7/comm", "playout\n"),
+    ("/proc/7/fdinfo/0", plain_file),
+    ("/proc/7/fdinfo/10", timer_file(1, "00", "5, 0")),
+    ("/proc/7/fdinfo/9", timer_file(0, "01", "60, 0")),
+    ("/proc/8/fdinfo/3", timer_file(1, "00", "5, 0", "5, 0")),
+    ("/proc/9/fdinfo/3", timer_file(1, "00", "0, 0", "5, 0", ticks: 1)),
+    ("/proc/9/fdinfo/4", timer_file(1, "00", "0, 0")),
+    ("/proc/9/fdinfo/5", timer_file(99, "00", "1, 0")),
+  ] {
+    disk.files[path] = copy text.bytes
+  }
+
+  disk
+}
+
+with Fs, Disk, FileInfo, FileControl = machine(), Process = FakeProcess.new()
+
+test "pending timers are found, in the order of their descriptors" {
+  sim.set_max_delay(0ms)  // Reading takes no time, so the deadlines are exact.
+  sample = read_processes([7])
+  expect sample.processes[0].name == "playout"
+  expect sample.processes[0].pending.map(found => (found.fd, found.timer.due - sample.finished_at))
+    == [(9, 60_000_000_000), (10, 5_000_000_000)]
+}
+
+test "timers that can't be predicted are kept apart" {
+  expect read_process(9) == ProcessSample { pid: 9, unread: [3], unreadable: [5] }
+}
+
+test "a process that can't be listed says why" {
+  Fs.denied = ["/proc/8/fdinfo"]
+  expect read_process(8).failure == :denied
+  expect read_process(404).failure == :missing
+}
+
+test "a descriptor that was closed is skipped, and any other failure is kept" {
+  reason = each(FsError.missing, FsError.denied, FsError.other)
+  Fs.read.answer_next(:ok(copy "news\n".bytes))
+  Fs.read.answer_next(:failed(reason))
+  expect read_process(8).unreadable.is_empty() == (reason is :missing)
+}
+
+test "a timer that is caught as it fires is read again" {
+  Fs.read.answer_next(:ok(copy timer_file(1, "00", "0, 0", "5, 0", ticks: each(0, 1)).bytes))
+  expect read_until_settled(8, [3])[0].descriptor is :pending(_)
+}
+
+test "a deadline is counted from the end of its reading, whose length is its uncertainty" {
+  for moment in [1000, 1400] { Process.read_clock.answer_next(moment) }
+  expect read_process(8).pending.map(found => (found.timer.due, found.uncertainty))
+    == [(5_000_001_400, 400)]
+}
+
+test "a slow reading is taken again" {
+  for moment in [0, 9_000_000, 10_000_000, 10_000_300] { Process.read_clock.answer_next(moment) }
+  expect read_process(8).pending[0].uncertainty == 300
+}
+
+test "a sample across a jump of the clock is refused" {
+  jumped = Process.read_clock(:wall) + each(-5000, 5000)
+  for _ in 0..2 { Process.read_clock.answer_next(jumped) }
+  expect read_processes([7]) fails ClockJumped {}
+}
