@@ -9,3 +9,7 @@ pub type Nanos = i128
 pub type Span = i128 where it >= 0
 
 pub const second = 1_000_000_000
+
+pub fn of_duration(duration: Duration) -> Nanos { i128(duration.micros()) * 1000 }
+pub fn of_moment(moment: Moment) -> Nanos { of_duration(moment - Moment.epoch()) }
+pub fn to_moment(moment: Nanos) -> Moment { Moment.epoch() + Int(moment.floor_div(1000)) * 1us }
