@@ -1,0 +1,102 @@
+// Words a forecast for the engineer. Each function returns a section, which ends with a newline.
+import unicode
+import ./change { Action }
+import ./forecast { Forecast }
+import ./harm { Outcome }
+import ./sample { ProcessSample, Sample }
+import ./show { ClockFace, length }
+import ./timer { Timer }
+
+pub fn heading(forecast: Forecast, face: ClockFace) -> Text {
+  at = forecast.proposed.at
+  when = if at == face.now { "now" } else { "in {length(at - face.now)}" }
+  var text = "Change: {describe(forecast.proposed.action)}, {when} ({face.timestamp(at)})\n"
+  if forecast.actual != forecast.proposed {
+    text.add("An alarm wakes the machine after only {length(forecast.actual.end() - at)}.\n")
+  }
+
+  text + "Sampling uncertainty: {length(forecast.uncertainty)}\n"
+}
+
+fn describe(action: Action) -> Text {
+  match action {
+    :step(amount) if amount < 0 => "step the wall clock back by {length(-amount)}"
+    :step(amount) => "step the wall clock forward by {length(amount)}"
+    :sleep(span) => "sleep for {length(span)}"
+  }
+}
+
+pub fn timers(forecast: Forecast, face: ClockFace) -> Text {
+  var rows: List<List<Text>> = [["TIMER", "CLOCK", "NEXT DUE", "EVERY", "EFFECT"]]
+  for index, timer in forecast.timers {
+    rows.push([
+      forecast.labels[index],
+      timer.clock.label,
+      face.to_the_millisecond(timer.next_after(forecast.actual.at) else timer.due),
+      if timer.interval == 0 { "once" } else { length(timer.interval) },
+      effect(forecast, timer),
+    ])
+  }
+
+  section("Timers", rows)
+}
+
+fn effect(forecast: Forecast, timer: Timer) -> Text {
+  outcome = harm.outcome(forecast.actual, timer) else return "fires before the change"
+  var parts: List<Text> = [
+    if forecast.is_woken_by(timer) {
+      "ends the sleep"
+    } else {
+      timing(outcome, forecast.actual.action)
+    },
+  ]
+  if outcome.lost > 0 { parts.push("{outcome.lost + 1} firings merge into one") }
+  if outcome.close_gap is some(gap) { parts.push("twice as close: {length(gap)} apart") }
+  if forecast.is_too_close_to_call(timer) { parts.push("may fire just before the change") }
+  if timer.is_told { parts.push("its program is told, and may set it again") }
+  parts.join("; ")
+}
+
+fn timing(outcome: Outcome, action: Action) -> Text {
+  if outcome.delay == 0 { return "on time" }
+  shift = "{length(outcome.delay.abs())} {if outcome.delay < 0 { "early" } else { "late" }}"
+  if not outcome.is_overtaken { return shift }
+  match action {
+    :step(_) => "{shift}, at once"
+    :sleep(_) => "{shift}, on waking"
+  }
+}
+
+// Lists all that the forecast can't speak for, or returns none if there's nothing.
+pub fn unknown(sample: Sample) -> Text? {
+  var rows = List<List<Text>>()
+  for process in sample.processes {
+    name = forecast.label(process)
+    if process.pending.is_empty() { rows.push([name, why_unknown(process)]) }
+    for fd in process.unread {
+      rows.push(["{name}:{fd}", "has fired, and has no next time until its program reads it"])
+    }
+
+    for fd in process.unreadable {
+      rows.push(["{name}:{fd}", "couldn't be read, and may be a timer"])
+    }
+  }
+
+  if rows.is_empty() { none } else { section("Unknown", rows) }
+}
+
+fn why_unknown(process: ProcessSample) -> Text {
+  match process.failure {
+    none => "no pending timer could be read; it may keep time in another way"
+    some(:missing) => "no such process"
+    some(:denied) => "not allowed to read its descriptors"
+    some(reason) => "couldn't list its descriptors: {reason}"
+  }
+}
+
+// The table replaces any control characters, which a process can put in its name.
+fn section(title: Str, rows: [List<Text>]) -> Text {
+  var text = "{title}\n"
+  for line in unicode.format_table(rows, []).lines() { text.add("  {line}\n") }
+  text
+}

@@ -1,0 +1,85 @@
+import zone { Zone }
+import ./change { Change }
+import ./nanos { second }
+import ./sample { Pending }
+
+fn face() -> ClockFace { ClockFace { zone: Zone.new_utc(), now: 0 } }
+
+// The timers are descriptors 3, 4 and so on of one process.
+fn forecast_for(action: Action, found: [Timer]) -> Forecast {
+  pending =
+    List.filled_by(found.size, i => Pending { fd: 3 + i, timer: found[i], uncertainty: 1000 })
+  process = ProcessSample { pid: 7, name: "radio", pending }
+  Forecast(Sample { processes: [process], finished_at: 0 }, Change { action, at: 0 })
+}
+
+fn effect_of(action: Action, timer: Timer) -> Text { effect(forecast_for(action, [timer]), timer) }
+
+test "each effect of a step is named" {
+  minutely = Timer { clock: :wall, due: 50 * second, interval: 60 * second }
+  expect effect_of(:step(10 * second), minutely) == "10s early"
+  expect effect_of(:step(-10 * second), minutely) == "10s late"
+  expect effect_of(:step(40 * second), minutely) == "40s early; twice as close: 20s apart"
+  expect effect_of(:step(115 * second), minutely)
+    == "50s early, at once; 2 firings merge into one; twice as close: 10s apart"
+  expect effect_of(:step(40 * second), Timer { ..minutely, clock: :boot }) == "on time"
+}
+
+test "what isn't certain is said" {
+  expect effect_of(:step(-second), Timer { clock: :wall, due: 0 }) == "fires before the change"
+  expect effect_of(:step(-second), Timer { clock: :wall, due: 1000 })
+    == "1s late; may fire just before the change"
+  expect effect_of(:step(-second), Timer { clock: :wall, due: 1001, is_told: true })
+    == "1s late; its program is told, and may set it again"
+}
+
+test "an alarm shortens the sleep for every timer" {
+  found = forecast_for(:sleep(600 * second), [
+    Timer { clock: :wall_alarm, due: 90 * second },
+    Timer { clock: :boot_alarm, due: 100 * second },
+    Timer { clock: :wall, due: 30 * second },
+    Timer { clock: :monotonic, due: 30 * second, interval: 5 * second },
+  ])
+
+  expect heading(found, face()) + timers(found, face()) == """
+    Change: sleep for 10m, now (1970-01-01T00:00:00+00:00)
+    An alarm wakes the machine after only 1m30s.
+    Sampling uncertainty: 1us
+    Timers
+      TIMER       CLOCK       NEXT DUE      EVERY  EFFECT
+      radio[7]:3  wall alarm  00:01:30.000  once   ends the sleep
+      radio[7]:4  boot alarm  00:01:40.000  once   on time
+      radio[7]:5  wall        00:00:30.000  once   1m late, on waking
+      radio[7]:6  monotonic   00:00:30.000  5s     1m30s late
+
+    """
+}
+
+test "a process is listed as unknown exactly when it has no pending timer" (
+  process: ProcessSample,
+) {
+  text = unknown(Sample { processes: [process], finished_at: 0 }) else ""
+  expect text.contains("[{process.pid}] ") or not process.pending.is_empty()
+  listed = process.unread.size
+    + process.unreadable.size
+    + if process.pending.is_empty() { 1 } else { 0 }
+  expect text.count("\n") == if listed == 0 { 0 } else { 1 + listed }
+}
+
+test "each kind of unknown has its reason, and a name can't control the terminal" {
+  processes: List<ProcessSample> = [
+    ProcessSample { pid: 1, name: "init", failure: :denied },
+    ProcessSample { pid: 2, failure: :missing },
+    ProcessSample { pid: 3, name: "a\nb", unread: [4], unreadable: [5] },
+  ]
+
+  expect unknown(Sample { processes, finished_at: 0 }) == """
+    Unknown
+      init[1]   not allowed to read its descriptors
+      [2]       no such process
+      a�b[3]    no pending timer could be read; it may keep time in another way
+      a�b[3]:4  has fired, and has no next time until its program reads it
+      a�b[3]:5  couldn't be read, and may be a timer
+
+    """
+}
