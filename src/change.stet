@@ -33,6 +33,14 @@ pub fn Change.end(self) -> Nanos {
   }
 }
 
+// Returns what the wall clock reads at a moment after the change.
+pub fn Change.wall_clock_at(self, moment: Nanos) -> Nanos {
+  match @action {
+    :step(amount) => moment + amount
+    :sleep(_) => moment
+  }
+}
+
 // Returns when a firing that was `due` comes.
 pub fn Change.fires_at(self, clock: TimerClock, due: Nanos) -> Nanos {
   // A timer on a steady clock never moves when only the wall clock is stepped.

@@ -1,0 +1,92 @@
+// These tests run the real main on a simulated machine, whose /proc is made of plain files.
+import sim
+import server/scenarios { CommandResult, run_command }
+import ./samples { plain_file, timer_file }
+
+// A command runs a little after 09:00:00.001.
+// Process 7 starts the news by the wall clock, and 8 the next song by a steady one. 9 has no
+// timers.
+fn at_the_station(scene: fn()) {
+  sim.set_max_delay(0ms)  // Reading takes no time, so the report's times are exact.
+  news = timer_file(0, "01", "130, 0", "1800, 0")
+  song = timer_file(1, "00", "100, 0")
+  files: List<(Str, [u8])> = [
+    ("/proc/7/comm", "news\n"),
+    ("/proc/7/fdinfo/3", news),
+    ("/proc/8/comm", "music\n"),
+    ("/proc/8/fdinfo/0", plain_file),
+    ("/proc/8/fdinfo/4", song),
+    ("/proc/9/comm", "shell\n"),
+    ("/proc/9/fdinfo/0", plain_file),
+  ]
+
+  scenarios.run(main, autostart: false, settings: ["TZ=UTC"], files: files, scene)
+}
+
+const step_report = """
+  Change: step the wall clock forward by 1m, now (2027-03-01T09:00:00+00:00)
+  Sampling uncertainty: 0s
+
+  Timers
+    TIMER       CLOCK      NEXT DUE      EVERY  EFFECT
+    news[7]:3   wall       09:02:10.001  30m    1m early
+    music[8]:4  monotonic  09:01:40.001  once   on time
+
+  Unknown
+    shell[9]  no pending timer could be read; it may keep time in another way
+
+  """
+
+test "the whole report for a step" with scenarios {
+  at_the_station(() => {
+    expect run_command("--step 1m 7 8 9 7") == CommandResult { stdout: step_report }
+  })
+}
+
+test "a step back that is planned for later" with scenarios {
+  at_the_station(() => {
+    report = run_command("--step -90s --at 2027-03-01T10:05:00+01:00 7 8").stdout
+    expect report.contains("back by 1m30s, in 4m59.998s (2027-03-01T09:05:00+00:00)")
+    expect report.contains("09:32:10.001  30m    1m30s late")
+    expect report.contains("09:01:40.001  once   fires before the change")
+  })
+}
+
+test "with no timers at all, there's no forecast" with scenarios {
+  at_the_station(() => {
+    run = run_command("--sleep 1m 9 404")
+    expect run.exit_code == 1
+    expect run.stdout.ends_with("""
+      Sampling uncertainty: 0s
+
+      Unknown
+        shell[9]  no pending timer could be read; it may keep time in another way
+        [404]     no such process
+
+      """)
+  })
+}
+
+table BadCommand | arguments: Str                          | message: Str {
+  no_change      | "7"                                     | "either --step or --sleep"
+  two_changes    | "--step 1s --sleep 1s 7"                | "either --step or --sleep"
+  no_process     | "--step 1s"                             | "PID"
+  bad_process    | "--step 1s 0"                           | "1 or more"
+  negative_sleep | "--sleep -1s 7"                         | "length of time"
+  bad_step       | "--step soon 7"                         | "30s or -1h30m"
+  past           | "--step 1s --at 1999-01-01T00:00:00Z 7" | "in the past"
+  far_future     | "--step 1s --at 9999-01-01T00:00:00Z 7" | "1970 to 2262"
+  before_1970    | "--step -100y 7"                        | "1970 to 2262"
+  huge_step      | "--step 30000y 7"                       | "1970 to 2262"
+  huge_sleep     | "--sleep 30000y 7"                      | "1970 to 2262"
+}
+
+test "a bad command is refused" with scenarios {
+  at_the_station(
+    () => for command in BadCommand.all {
+      run = run_command(command.arguments)
+      expect run.exit_code == 2 and run.stdout == ""
+      expect run.stderr.contains(command.message)
+    }
+  )
+}

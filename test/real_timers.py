@@ -1,0 +1,49 @@
+#!/usr/bin/env python3
+"""Runs the built program on the kernel's own timers."""
+import os
+import select
+import struct
+import sys
+import time
+
+sys.dont_write_bytecode = True
+from timerfds import *
+
+
+def effects(*arguments):
+    return {fd_of(row[0]): row[4] for row in rows(forecast(*arguments), "Timers")[1:]}
+
+
+def wall_clock_offset():
+    return time.time_ns() - time.monotonic_ns()
+
+
+offset = wall_clock_offset()
+deadline = (time.time_ns() // SECOND + 1000) * SECOND
+wall = make_timer(REALTIME, deadline, flags=ABSOLUTE)
+relative = make_timer(REALTIME, 1100 * SECOND)
+monotonic = make_timer(MONOTONIC, 1200 * SECOND)
+boot = make_timer(BOOTTIME, 1300 * SECOND)
+watcher = make_timer(REALTIME, 2**63 - 1, flags=ABSOLUTE | CANCEL_ON_SET)  # As systemd has.
+unread = make_timer(MONOTONIC, 1, interval=5000 * SECOND)
+select.select([unread], [], [], 10)
+
+told = "; its program is told, and may set it again"
+steady = {relative: "on time", monotonic: "on time", boot: "on time"}
+found = effects("--step", "30s")
+assert found == {wall: "30s early", watcher: "30s early" + told, **steady}, found
+found = effects("--step", "-30s")
+assert found == {wall: "30s late", watcher: "30s late" + told, **steady}, found
+found = effects("--sleep", "30s")
+paused = {relative: "30s late", monotonic: "30s late"}
+assert found == {wall: "on time", watcher: "on time" + told, boot: "on time", **paused}, found
+
+report = forecast("--step", "30s")
+[shown] = [row[2] for row in rows(report, "Timers")[1:] if fd_of(row[0]) == wall]
+assert time.strftime("%T.", time.gmtime(deadline // SECOND)) in shown, report
+assert [fd_of(row[0]) for row in rows(report, "Unknown")] == [unread], report
+
+# Looking changed nothing: the clock wasn't set, and the firing that was waiting is still there.
+assert abs(wall_clock_offset() - offset) < SECOND
+assert select.select([watcher], [], [], 0)[0] == []
+assert struct.unpack("Q", os.read(unread, 8)) == (1,)

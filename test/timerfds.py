@@ -1,0 +1,36 @@
+"""Makes real timer descriptors in this process, and runs the built program on them."""
+import ctypes
+import os
+import re
+import struct
+import subprocess
+
+REALTIME, MONOTONIC, BOOTTIME = 0, 1, 7
+ABSOLUTE, CANCEL_ON_SET = 1, 2
+SECOND = 10**9
+
+libc = ctypes.CDLL(None, use_errno=True)
+
+
+def make_timer(clock, value, interval=0, flags=0):
+    """Times are in nanoseconds."""
+    fd = libc.timerfd_create(clock, os.O_CLOEXEC | os.O_NONBLOCK)
+    setting = struct.pack("4q", *divmod(interval, SECOND), *divmod(value, SECOND))
+    if fd < 0 or libc.timerfd_settime(fd, flags, setting, None) != 0:
+        raise OSError(ctypes.get_errno(), "couldn't make a timer")
+    return fd
+
+
+def forecast(*arguments):
+    command = [os.environ["PROGRAM"], *arguments, str(os.getpid())]
+    return subprocess.check_output(command, text=True, env={**os.environ, "TZ": "UTC"})
+
+
+def rows(report, title):
+    """Returns the cells of each line of a section."""
+    [section] = [part for part in report.split("\n\n") if part.startswith(title)]
+    return [re.split(r"  +", line.strip()) for line in section.splitlines()[1:]]
+
+
+def fd_of(label):
+    return int(label.rsplit(":", 1)[1])
