@@ -74,11 +74,13 @@ pub fn Change.next_firing(self, timer: Timer, moment: Nanos) -> Firing? {
   Firing { due, last_due, at: @fires_at(timer.clock, due), count }
 }
 
-// Returns the timer's first `limit` firings after the change.
-pub fn Change.firings(self, timer: Timer, limit: Int) -> List<Firing> {
+// Returns the timer's first `limit` firings after the change, of those that were due or now come
+// by the `horizon`.
+pub fn Change.firings(self, timer: Timer, limit: Int, horizon: Nanos) -> List<Firing> {
   var firings = List<Firing>(), covered = @at
   while firings.size < limit {
     firing = @next_firing(timer, covered) else break
+    if min(firing.due, firing.at) > horizon { break }
     covered = firing.last_due
     firings.push(firing)
   }

@@ -8,7 +8,7 @@ test "firings match a machine that runs tick by tick" (
   timers = small.map(timer => timer.real())
   change = Change { action: action.real(), at }.cut_short_by(timers)
   for index, expected in machine.wakeups(small, action, at) {
-    found = change.firings(timers[index], 4)
+    found = change.firings(timers[index], 4, 1000)
     expect found.map(firing => Wakeup { at: Int(firing.at), count: Int(firing.count) })
       == expected.first_items(4)
   }
@@ -16,14 +16,20 @@ test "firings match a machine that runs tick by tick" (
 
 test "a step forward merges the firings that it jumps over" {
   change = Change { action: :step(25), at: 0 }
-  expect change.firings(Timer { clock: :wall, due: 3, interval: 10 }, 2)
+  expect change.firings(Timer { clock: :wall, due: 3, interval: 10 }, 2, 1000)
     == [Firing { due: 3, last_due: 23, at: 0, count: 3 }, Firing { due: 33, last_due: 33, at: 8 }]
 }
 
 test "a step back doesn't repeat a firing" {
   change = Change { action: :step(-25), at: 5 }
-  expect change.firings(Timer { clock: :wall, due: 3, interval: 10 }, 1)
+  expect change.firings(Timer { clock: :wall, due: 3, interval: 10 }, 1, 1000)
     == [Firing { due: 13, last_due: 13, at: 38 }]
+}
+
+test "a firing that crosses the horizon is kept, whichever way it goes" {
+  timer = Timer { clock: :wall, due: 10, interval: 10 }
+  expect Change { action: :step(5), at: 0 }.firings(timer, 9, 25).map(f => f.at) == [5, 15, 25]
+  expect Change { action: :step(-50), at: 0 }.firings(timer, 9, 25).map(f => f.at) == [60, 70]
 }
 
 test "a sleep delays a monotonic timer, and holds back the others until it ends" {

@@ -1,6 +1,7 @@
 // Applies a proposed change to a sample, on paper.
 import ./change { Change }
 import ./nanos { Span }
+import ./order { Event, Placed }
 import ./sample { ProcessSample, Sample }
 import ./timer { Timer }
 
@@ -34,4 +35,40 @@ pub fn Forecast.is_woken_by(self, timer: Timer) -> Bool {
 // True if the timer's next firing is so near the change that it may really come just before it.
 pub fn Forecast.is_too_close_to_call(self, timer: Timer) -> Bool {
   timer.next_after(@actual.at) is some(due) and due - @uncertainty <= @actual.at
+}
+
+// How much of the future to list: how long after the change, and how many firings of each timer.
+pub data Extent { within: Span, firings: Size }
+
+pub data Listing {
+  change: Change,
+  rows: List<Placed>,
+  uncertainty: Span,
+  shortened: Int,  // How many timers have more firings than were listed.
+}
+
+pub fn Forecast.order_without_change(self, extent: Extent) -> Listing {
+  @order(Change { action: :step(0), at: @actual.at }, @uncertainty, extent)
+}
+
+pub fn Forecast.order_with_change(self, extent: Extent) -> Listing {
+  // If an alarm ends the sleep, the delay of a monotonic timer is as uncertain as that alarm.
+  @order(@actual, if @actual == @proposed { @uncertainty } else { 2 * @uncertainty }, extent)
+}
+
+fn Forecast.order(self, change: Change, uncertainty: Span, extent: Extent) -> Listing {
+  claim result.uncertainty == uncertainty and order.is_separated(result.rows, uncertainty)
+
+  horizon = @actual.end() + extent.within
+  var events = List<Event>(), shortened = 0
+  for index, timer in @timers {
+    // One more than is listed shows whether there are more.
+    firings = change.firings(timer, extent.firings + 1, horizon)
+    if firings.size > extent.firings { shortened += 1 }
+    for firing in firings.first_items(extent.firings) {
+      events.push(Event { timer: index, firing })
+    }
+  }
+
+  Listing { change, rows: order.arrange(events, uncertainty), uncertainty, shortened }
 }

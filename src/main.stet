@@ -5,7 +5,7 @@ import system
 import time
 import zone
 import ./change { Action, Change }
-import ./forecast { Forecast }
+import ./forecast { Extent, Forecast }
 import ./nanos { Nanos }
 import ./report
 import ./sample { Pid, Sample }
@@ -14,16 +14,19 @@ import ./show { ClockFace }
 // Works out what a clock step or a sleep would do to the timers of running programs. It never
 // changes the clock.
 data Options {
-  pids: Pids,        // the processes to look at
-  step: Step?,       // set the wall clock forward by this much, as in 30s, or back, as in -30s
-  sleep: Duration?,  // suspend the machine for this long
-  at: Moment?,       // make the change then and not now, as in 2027-01-08T06:30:00+01:00
+  pids: Pids,             // the processes to look at
+  step: Step?,            // set the wall clock forward by this much, as in 30s, or back, as in -30s
+  sleep: Duration?,       // suspend the machine for this long
+  at: Moment?,            // make the change then and not now, as in 2027-01-08T06:30:00+01:00
+  within: Duration = 1h,  // how far past the change to look
+  firings: Count = 5,     // how many firings of each timer to list
 } where (step is none) != (sleep is none), "give either --step or --sleep"
 
 Options is cli.Cli {
-  pids as "PID", step as "--step LENGTH", sleep as "--sleep LENGTH"
+  pids as "PID", step as "--step LENGTH", sleep as "--sleep LENGTH", within as "--within LENGTH"
 }
 
+type Count = Size where it >= 1
 type Pids = List<Pid> where it.size > 0
 
 // An option that is a plain Duration can't be negative.
@@ -55,7 +58,8 @@ fn fits_clock(moment: Nanos) -> Bool { 0 <= moment <= Int.max_value() }
 fn Options.change(self, now: Nanos) -> Change {
   change = Change { action: @action(), at: @at.map(at => nanos.of_moment(at)) else now }
   if change.at < now { fail Refusal.in_the_past }
-  if not fits_clock(change.end()) or not fits_clock(change.wall_clock_at(change.end())) {
+  horizon = change.end() + nanos.of_duration(@within)
+  if not fits_clock(horizon) or not fits_clock(change.wall_clock_at(change.end())) {
     fail Refusal.out_of_range
   }
 
@@ -65,7 +69,15 @@ fn Options.change(self, now: Nanos) -> Change {
 fn write_report(options: Options, found: Sample, face: ClockFace) -> Text {
   forecast = Forecast(found, options.change(face.now))
   var sections: List<Text> = [report.heading(forecast, face)]
-  if not forecast.timers.is_empty() { sections.push(report.timers(forecast, face)) }
+  if not forecast.timers.is_empty() {
+    extent = Extent { within: nanos.of_duration(options.within), firings: options.firings }
+    before = forecast.order_without_change(extent)
+    after = forecast.order_with_change(extent)
+    sections.push(report.timers(forecast, face))
+    sections.push(report.firing_order("Order without the change", before, forecast, face))
+    sections.push(report.firing_order("Order with the change", after, forecast, face))
+  }
+
   if report.unknown(found) is some(unknown) { sections.push(unknown) }
   sections.join("\n")
 }

@@ -32,6 +32,18 @@ const step_report = """
     news[7]:3   wall       09:02:10.001  30m    1m early
     music[8]:4  monotonic  09:01:40.001  once   on time
 
+  Order without the change
+    #  IN      CLOCK READS   TIMER       NOTES
+    1  1m40s   09:01:40.001  music[8]:4
+    2  2m10s   09:02:10.001  news[7]:3
+    3  32m10s  09:32:10.001  news[7]:3
+
+  Order with the change
+    #  IN      CLOCK READS   TIMER       NOTES
+    1  1m10s   09:02:10.001  news[7]:3   1m early
+    2  1m40s   09:02:40.001  music[8]:4  was ahead of news[7]:3
+    3  31m10s  09:32:10.001  news[7]:3   1m early
+
   Unknown
     shell[9]  no pending timer could be read; it may keep time in another way
 
@@ -78,6 +90,8 @@ table BadCommand | arguments: Str                          | message: Str {
   far_future     | "--step 1s --at 9999-01-01T00:00:00Z 7" | "1970 to 2262"
   before_1970    | "--step -100y 7"                        | "1970 to 2262"
   huge_step      | "--step 30000y 7"                       | "1970 to 2262"
+  long_search    | "--step 1s --within 30000y 7"           | "1970 to 2262"
+  no_firings     | "--step 1s --firings 0 7"               | "--firings"
   huge_sleep     | "--sleep 30000y 7"                      | "1970 to 2262"
 }
 

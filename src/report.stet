@@ -1,8 +1,10 @@
 // Words a forecast for the engineer. Each function returns a section, which ends with a newline.
 import unicode
 import ./change { Action }
-import ./forecast { Forecast }
+import ./forecast { Forecast, Listing }
 import ./harm { Outcome }
+import ./nanos { Nanos }
+import ./order
 import ./sample { ProcessSample, Sample }
 import ./show { ClockFace, length }
 import ./timer { Timer }
@@ -59,12 +61,59 @@ fn effect(forecast: Forecast, timer: Timer) -> Text {
 
 fn timing(outcome: Outcome, action: Action) -> Text {
   if outcome.delay == 0 { return "on time" }
-  shift = "{length(outcome.delay.abs())} {if outcome.delay < 0 { "early" } else { "late" }}"
-  if not outcome.is_overtaken { return shift }
+  if not outcome.is_overtaken { return shift(outcome.delay) }
   match action {
-    :step(_) => "{shift}, at once"
-    :sleep(_) => "{shift}, on waking"
+    :step(_) => "{shift(outcome.delay)}, at once"
+    :sleep(_) => "{shift(outcome.delay)}, on waking"
   }
+}
+
+fn shift(delay: Nanos) -> Text {
+  "{length(delay.abs())} {if delay < 0 { "early" } else { "late" }}"
+}
+
+pub fn firing_order(title: Str, listing: Listing, forecast: Forecast, face: ClockFace) -> Text {
+  if listing.rows.is_empty() { return section(title, [["nothing fires in that time"]]) }
+
+  var rows: List<List<Text>> = [["#", "IN", "CLOCK READS", "TIMER", "NOTES"]]
+  for index, row in listing.rows {
+    at = row.event.firing.at
+    rows.push([
+      "{row.place}",
+      length(at - face.now),
+      face.to_the_millisecond(listing.change.wall_clock_at(at)),
+      forecast.labels[row.event.timer],
+      notes(listing, index, forecast),
+    ])
+  }
+
+  text = section(title, rows)
+  if listing.shortened == 0 { return text }
+  text + "  Later firings of {listing.shortened.with_noun("timer", "timers")} are left out.\n"
+}
+
+fn notes(listing: Listing, index: Size, forecast: Forecast) -> Text {
+  row = listing.rows[index]
+  firing = row.event.firing
+  var parts = List<Text>()
+  if listing.rows.get(index - 1)?.place == row.place
+      or listing.rows.get(index + 1)?.place == row.place {
+    parts.push("unordered")
+  }
+
+  if firing.at != firing.due { parts.push(shift(firing.at - firing.due)) }
+  if firing.count > 1 { parts.push("{firing.count} firings in one") }
+  if firing.due - forecast.uncertainty <= listing.change.at { parts.push("may have come already") }
+  if listing.rows.get(index - 1) is some(ahead) {
+    name = forecast.labels[ahead.event.timer]
+    pair = order.compare(ahead.event.firing, firing, listing.uncertainty)
+    if pair.has_swapped { parts.push("was ahead of {name}") }
+    if pair.is_twice_as_close {
+      parts.push("twice as close to {name}: {length(pair.gap)}, was {length(pair.old_gap)}")
+    }
+  }
+
+  parts.join("; ")
 }
 
 // Lists all that the forecast can't speak for, or returns none if there's nothing.

@@ -1,5 +1,6 @@
 import zone { Zone }
 import ./change { Change }
+import ./forecast { Extent }
 import ./nanos { second }
 import ./sample { Pending }
 
@@ -53,6 +54,49 @@ test "an alarm shortens the sleep for every timer" {
       radio[7]:6  monotonic   00:00:30.000  5s     1m30s late
 
     """
+}
+
+fn order_after(action: Action, found: [Timer]) -> Text {
+  forecast = forecast_for(action, found)
+  listing = forecast.order_with_change(Extent { within: 3600 * second, firings: 2 })
+  firing_order("Order", listing, forecast, face())
+}
+
+test "the order shows ties, merges and firings that have come closer" {
+  expect order_after(:step(30 * second), [
+    Timer { clock: :wall, due: 5 * second, interval: 20 * second },
+    Timer { clock: :monotonic, due: 100 * second },
+    Timer { clock: :monotonic, due: 100 * second + 1000 },
+    Timer { clock: :wall, due: 140 * second },
+  ]) == """
+    Order
+      #  IN     CLOCK READS   TIMER       NOTES
+      1  0s     00:00:30.000  radio[7]:3  5s early; 2 firings in one
+      2  15s    00:00:45.000  radio[7]:3  30s early
+      3  1m40s  00:02:10.000  radio[7]:4  unordered
+      3  1m40s  00:02:10.000  radio[7]:5  unordered
+      4  1m50s  00:02:20.000  radio[7]:6  30s early; twice as close to radio[7]:5: 9.999s, was 39.999s
+      Later firings of 1 timer are left out.
+
+    """
+}
+
+test "a sleep that an alarm ends doubles the uncertainty" {
+  found = [
+    Timer { clock: :boot_alarm, due: 10 * second },
+    Timer { clock: :monotonic, due: 10 * second + 1500 },
+    Timer { clock: :wall, due: 20 * second },
+  ]
+
+  expect order_after(:sleep(60 * second), found).count("unordered") == 2
+  expect order_after(:sleep(10 * second), found).count("unordered") == 0
+}
+
+test "the order says when it's empty, or a firing may be over" {
+  expect order_after(:step(1), [Timer { clock: :boot, due: 3601 * second }])
+    == "Order\n  nothing fires in that time\n"
+  expect order_after(:step(1), [Timer { clock: :boot, due: 1000 }])
+    .contains("may have come already")
 }
 
 test "a process is listed as unknown exactly when it has no pending timer" (
