@@ -1,7 +1,9 @@
 // Applies a proposed change to a sample, on paper.
 import ./change { Change }
-import ./nanos { Span }
+import ./harm { Harm }
+import ./nanos { Nanos, Span, second }
 import ./order { Event, Placed }
+import ./quiet { Search }
 import ./sample { ProcessSample, Sample }
 import ./timer { Timer }
 
@@ -71,4 +73,35 @@ fn Forecast.order(self, change: Change, uncertainty: Span, extent: Extent) -> Li
   }
 
   Listing { change, rows: order.arrange(events, uncertainty), uncertainty, shortened }
+}
+
+pub data Advice {
+  start: Nanos,
+  end: Nanos,
+  may_last_longer: Bool,  // The search stopped before the window did.
+  harm: Harm,
+  proposed_harm: Harm,  // With the same leeway, so that the two can be compared.
+}
+
+// Tries each whole second of the wall clock, from the proposed moment on.
+pub fn Forecast.advice(self, within: Span, leeway: Span) -> Advice {
+  require leeway >= second
+
+  search = Search {
+    action: @proposed.action,
+    start: (@proposed.at + second - 1).floor_div(second) * second,
+    stride: second,
+    slots: Int(within / second) + 1,
+    leeway,
+    uncertainty: @uncertainty,
+  }
+
+  window = search.quietest(@timers)
+  Advice {
+    start: search.start_of(window.first_slot),
+    end: search.end_of(window.last_slot),
+    may_last_longer: window.last_slot == search.slots - 1,
+    harm: window.harm,
+    proposed_harm: Search { ..search, start: @proposed.at }.harm_in(0, @timers),
+  }
 }

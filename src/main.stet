@@ -20,13 +20,19 @@ data Options {
   at: Moment?,            // make the change then and not now, as in 2027-01-08T06:30:00+01:00
   within: Duration = 1h,  // how far past the change to look
   firings: Count = 5,     // how many firings of each timer to list
+  leeway: Leeway = 1s,    // how long the quietest moment has to last
 } where (step is none) != (sleep is none), "give either --step or --sleep"
 
 Options is cli.Cli {
-  pids as "PID", step as "--step LENGTH", sleep as "--sleep LENGTH", within as "--within LENGTH"
+  pids as "PID",
+  step as "--step LENGTH",
+  sleep as "--sleep LENGTH",
+  within as "--within LENGTH",
+  leeway as "--leeway LENGTH"
 }
 
 type Count = Size where it >= 1
+type Leeway = Duration where it >= 1s, "has to be at least 1s"
 type Pids = List<Pid> where it.size > 0
 
 // An option that is a plain Duration can't be negative.
@@ -58,7 +64,7 @@ fn fits_clock(moment: Nanos) -> Bool { 0 <= moment <= Int.max_value() }
 fn Options.change(self, now: Nanos) -> Change {
   change = Change { action: @action(), at: @at.map(at => nanos.of_moment(at)) else now }
   if change.at < now { fail Refusal.in_the_past }
-  horizon = change.end() + nanos.of_duration(@within)
+  horizon = change.end() + nanos.of_duration(@within + @leeway)
   if not fits_clock(horizon) or not fits_clock(change.wall_clock_at(change.end())) {
     fail Refusal.out_of_range
   }
@@ -76,6 +82,8 @@ fn write_report(options: Options, found: Sample, face: ClockFace) -> Text {
     sections.push(report.timers(forecast, face))
     sections.push(report.firing_order("Order without the change", before, forecast, face))
     sections.push(report.firing_order("Order with the change", after, forecast, face))
+    advice = forecast.advice(extent.within, nanos.of_duration(options.leeway))
+    sections.push(report.quietest_moment(advice, face))
   }
 
   if report.unknown(found) is some(unknown) { sections.push(unknown) }

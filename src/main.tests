@@ -44,6 +44,12 @@ const step_report = """
     2  1m40s   09:02:40.001  music[8]:4  was ahead of news[7]:3
     3  31m10s  09:32:10.001  news[7]:3   1m early
 
+  Quietest moment, for the timers above
+    From                  09:00:01 until 09:01:10, in 998.738ms
+    At worst then         1 timer is early or late
+    At worst as proposed  1 timer is early or late
+    To see it, add        --at 2027-03-01T09:00:01+00:00
+
   Unknown
     shell[9]  no pending timer could be read; it may keep time in another way
 
@@ -61,6 +67,31 @@ test "a step back that is planned for later" with scenarios {
     expect report.contains("back by 1m30s, in 4m59.998s (2027-03-01T09:05:00+00:00)")
     expect report.contains("09:32:10.001  30m    1m30s late")
     expect report.contains("09:01:40.001  once   fires before the change")
+  })
+}
+
+test "a sleep waits until the song has started and the news is over" with scenarios {
+  at_the_station(() => {
+    expect run_command("--sleep 10m 7 8").stdout.ends_with("""
+      Quietest moment, for the timers above
+        From                  09:02:11 until 09:22:10, in 2m10.998s
+        At worst then         no timer is disturbed
+        At worst as proposed  1 timer comes due in the change, 1 timer is early or late
+        To see it, add        --at 2027-03-01T09:02:11+00:00
+
+      """)
+
+    then = run_command("--sleep 10m --at 2027-03-01T09:02:11+00:00 7 8").stdout
+    expect then.contains("At worst as proposed  no timer is disturbed")
+  })
+}
+
+test "the search keeps to --within and --leeway" with scenarios {
+  at_the_station(() => {
+    expect run_command("--sleep 10m --within 2m 8").stdout
+      .contains("09:01:41 until at least 09:02:02")
+    expect run_command("--sleep 10m --leeway 25m 7").stdout
+      .contains("At worst then         1 timer comes due in the change")
   })
 }
 
@@ -92,6 +123,7 @@ table BadCommand | arguments: Str                          | message: Str {
   huge_step      | "--step 30000y 7"                       | "1970 to 2262"
   long_search    | "--step 1s --within 30000y 7"           | "1970 to 2262"
   no_firings     | "--step 1s --firings 0 7"               | "--firings"
+  short_leeway   | "--step 1s --leeway 10ms 7"             | "at least 1s"
   huge_sleep     | "--sleep 30000y 7"                      | "1970 to 2262"
 }
 

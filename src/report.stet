@@ -1,8 +1,8 @@
 // Words a forecast for the engineer. Each function returns a section, which ends with a newline.
 import unicode
 import ./change { Action }
-import ./forecast { Forecast, Listing }
-import ./harm { Outcome }
+import ./forecast { Advice, Forecast, Listing }
+import ./harm { Harm, Outcome }
 import ./nanos { Nanos }
 import ./order
 import ./sample { ProcessSample, Sample }
@@ -114,6 +114,32 @@ fn notes(listing: Listing, index: Size, forecast: Forecast) -> Text {
   }
 
   parts.join("; ")
+}
+
+pub fn quietest_moment(advice: Advice, face: ClockFace) -> Text {
+  until = if advice.may_last_longer { "until at least" } else { "until" }
+  span = "{face.to_the_second(advice.start)} {until} {face.to_the_second(advice.end)}"
+  section("Quietest moment, for the timers above", [
+    ["From", "{span}, in {length(advice.start - face.now)}"],
+    ["At worst then", summary(advice.harm)],
+    ["At worst as proposed", summary(advice.proposed_harm)],
+    ["To see it, add", "--at {face.timestamp(advice.start)}"],
+  ])
+}
+
+fn summary(total: Harm) -> Text {
+  var parts = List<Text>()
+  for (count, one, many) in [
+    (total.alarms, "alarm ends the sleep", "alarms end the sleep"),
+    (total.lost, "firing is lost", "firings are lost"),
+    (total.bunched, "timer fires twice as close", "timers fire twice as close"),
+    (total.overtaken, "timer comes due in the change", "timers come due in the change"),
+    (total.moved, "timer is early or late", "timers are early or late"),
+  ] {
+    if count > 0 { parts.push("{count} {if count == 1 { one } else { many }}") }
+  }
+
+  if parts.is_empty() { "no timer is disturbed" } else { parts.join(", ") }
 }
 
 // Lists all that the forecast can't speak for, or returns none if there's nothing.

@@ -1,0 +1,21 @@
+#!/usr/bin/env python3
+"""Runs the built program on many timers, among them the fastest and slowest that Linux allows."""
+import resource
+import sys
+import time
+
+sys.dont_write_bytecode = True
+from timerfds import *
+
+_, most_files = resource.getrlimit(resource.RLIMIT_NOFILE)
+resource.setrlimit(resource.RLIMIT_NOFILE, (most_files, most_files))
+
+start = time.time_ns() + 600 * SECOND
+fds = [make_timer(REALTIME, start, interval, ABSOLUTE) for interval in [1, 2**63 - 1]]
+for i in range(min(2000, most_files - 100)):
+    fds.append(make_timer(REALTIME, start + i * SECOND, (i + 1) * SECOND // 7, ABSOLUTE))
+
+for change in [["--step", "100y"], ["--step", "-50y"], ["--sleep", "100y"], ["--step", "40s"]]:
+    report = forecast(*change)
+    assert [fd_of(row[0]) for row in rows(report, "Timers")[1:]] == fds, change
+    assert rows(report, "Quietest moment")[0][0] == "From", change
