@@ -40,13 +40,21 @@ pub fn Forecast.is_too_close_to_call(self, timer: Timer) -> Bool {
 }
 
 // How much of the future to list: how long after the change, and how many firings of each timer.
-pub data Extent { within: Span, firings: Size }
+pub data Extent { within: Span, firings: Int }
 
 pub data Listing {
   change: Change,
   rows: List<Placed>,
   uncertainty: Span,
-  shortened: Int,  // How many timers have more firings than were listed.
+  // For each timer that has more firings, when the first of them comes.
+  left_out: Map<Size, Nanos>,
+}
+
+// Returns the event in the row above, unless its timer fires again in between without being listed.
+pub fn Listing.just_ahead_of(self, index: Size) -> Event? {
+  above = (try @rows.get(index - 1)).event
+  if @left_out.get(above.timer) is some(at) and at < @rows[index].event.firing.at { return none }
+  above
 }
 
 pub fn Forecast.order_without_change(self, extent: Extent) -> Listing {
@@ -62,17 +70,17 @@ fn Forecast.order(self, change: Change, uncertainty: Span, extent: Extent) -> Li
   claim result.uncertainty == uncertainty and order.is_separated(result.rows, uncertainty)
 
   horizon = @actual.end() + extent.within
-  var events = List<Event>(), shortened = 0
+  var events = List<Event>(), left_out = Map<Size, Nanos>()
   for index, timer in @timers {
-    // One more than is listed shows whether there are more.
-    firings = change.firings(timer, extent.firings + 1, horizon)
-    if firings.size > extent.firings { shortened += 1 }
+    // One more than is listed shows whether there are more. No list is as long as the largest Int.
+    firings = change.firings(timer, extent.firings.saturating_add(1), horizon)
+    if firings.get(extent.firings) is some(extra) { left_out[index] = extra.at }
     for firing in firings.first_items(extent.firings) {
       events.push(Event { timer: index, firing })
     }
   }
 
-  Listing { change, rows: order.arrange(events, uncertainty), uncertainty, shortened }
+  Listing { change, rows: order.arrange(events, uncertainty), uncertainty, left_out }
 }
 
 pub data Advice {

@@ -31,7 +31,7 @@ Options is cli.Cli {
   leeway as "--leeway LENGTH"
 }
 
-type Count = Size where it >= 1
+type Count = Int where it >= 1
 type Leeway = Duration where it >= 1s, "has to be at least 1s"
 type Pids = List<Pid> where it.size > 0
 

@@ -95,6 +95,12 @@ test "the search keeps to --within and --leeway" with scenarios {
   })
 }
 
+test "any number of firings can be asked for" with scenarios {
+  at_the_station(() => {
+    expect run_command("--step 1m --firings {Int.max_value()} 7 8 9").stdout.count("1m early") == 3
+  })
+}
+
 test "with no timers at all, there's no forecast" with scenarios {
   at_the_station(() => {
     run = run_command("--sleep 1m 9 404")

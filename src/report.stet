@@ -88,8 +88,8 @@ pub fn firing_order(title: Str, listing: Listing, forecast: Forecast, face: Cloc
   }
 
   text = section(title, rows)
-  if listing.shortened == 0 { return text }
-  text + "  Later firings of {listing.shortened.with_noun("timer", "timers")} are left out.\n"
+  if listing.left_out.is_empty() { return text }
+  text + "  Later firings of {listing.left_out.size.with_noun("timer", "timers")} are left out.\n"
 }
 
 fn notes(listing: Listing, index: Size, forecast: Forecast) -> Text {
@@ -104,9 +104,9 @@ fn notes(listing: Listing, index: Size, forecast: Forecast) -> Text {
   if firing.at != firing.due { parts.push(shift(firing.at - firing.due)) }
   if firing.count > 1 { parts.push("{firing.count} firings in one") }
   if firing.due - forecast.uncertainty <= listing.change.at { parts.push("may have come already") }
-  if listing.rows.get(index - 1) is some(ahead) {
-    name = forecast.labels[ahead.event.timer]
-    pair = order.compare(ahead.event.firing, firing, listing.uncertainty)
+  if listing.just_ahead_of(index) is some(ahead) {
+    name = forecast.labels[ahead.timer]
+    pair = order.compare(ahead.firing, firing, listing.uncertainty)
     if pair.has_swapped { parts.push("was ahead of {name}") }
     if pair.is_twice_as_close {
       parts.push("twice as close to {name}: {length(pair.gap)}, was {length(pair.old_gap)}")

@@ -81,6 +81,14 @@ test "the order shows ties, merges and firings that have come closer" {
     """
 }
 
+test "firings aren't compared across others that are left out" {
+  song = Timer { clock: :monotonic, due: 10 * second }
+  ticker = Timer { clock: :wall, due: 301 * second, interval: second }
+  expect not order_after(:sleep(300 * second), [song, ticker]).contains("was ")
+  expect order_after(:sleep(300 * second), [song, Timer { ..ticker, interval: 0 }])
+    .contains("was ahead of radio[7]:4; twice as close to radio[7]:4: 9s, was 4m51s")
+}
+
 test "a sleep that an alarm ends doubles the uncertainty" {
   found = [
     Timer { clock: :boot_alarm, due: 10 * second },
