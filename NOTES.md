@@ -21,3 +21,26 @@
    change that moved it.
 6. The suggested moment is the earliest of the least disturbing ones, and making the change anywhere
    in it is no worse than the report says.
+
+## Other rules
+
+- A relative `CLOCK_REALTIME` timer is shown as monotonic, since Linux counts it on that clock. A
+  relative `CLOCK_REALTIME_ALARM` timer does follow the wall clock.
+- The sampling uncertainty is the longest that one timer's reading took. It's doubled for the order
+  after a sleep that an alarm ends. A chain of close firings is one unordered group.
+- A firing within the uncertainty of the change is forecast as coming after it, and marked as one
+  that may come before.
+- A repeating timer is taken to have last fired one interval before its next firing, and its program
+  to read each firing at once.
+- A repeating timer that has fired and hasn't been read has no next time in /proc, so it's listed as
+  unknown. A stopped timer isn't listed, and a process that has only those is unknown.
+- A timer that asked to hear of clock jumps (`TFD_TIMER_CANCEL_ON_SET`) is marked, and forecast as if
+  its program keeps the same deadline.
+- A timer that is shared by two descriptors or two processes is counted for each, since /proc doesn't
+  show that they are one. A process id that is given twice counts once.
+- An alarm is assumed to be able to wake the machine, and sleeping and waking to take no time. In the
+  search, the other timers are judged by the whole sleep even if an alarm would end it.
+- The search tries whole seconds from the proposed moment on. Each timer is judged by its own worst
+  instant in the leeway, and counted only under its worst harm.
+- Both orders begin at the change, since all that comes before it is the same.
+- A change is refused if it, or the search, would take the clock outside 1970 to 2262.

@@ -5,3 +5,4 @@ limits src/main.stet
   may read /proc, /etc/localtime, /usr/share/zoneinfo
   may run nothing
   only src/main, src/sample may use ports
+  nobody may use programs
