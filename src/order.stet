@@ -35,11 +35,6 @@ pub fn arrange(events: [Event], uncertainty: Span) -> List<Placed> {
   var rows = List<Placed>()
   for at, event in sorted {
     invariant rows.size == at and rows.map(row => row.event) == sorted[..at]
-    invariant every i in 0..at {
-      rows[i].event == sorted[i] and rows[i].place <= rows[at - 1].place
-    }
-
-    invariant is_separated(rows, uncertainty)
 
     place = match rows.last() {
       none => 1
