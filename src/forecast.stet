@@ -16,6 +16,8 @@ pub type Forecast {
 }
 
 pub fn Forecast.new(sample: Sample, proposed: Change) -> Forecast {
+  claim result.uncertainty == sample.uncertainty()
+
   var timers = List<Timer>(), labels = List<Text>()
   for process in sample.processes {
     for pending in process.pending {
@@ -58,10 +60,14 @@ pub fn Listing.just_ahead_of(self, index: Size) -> Event? {
 }
 
 pub fn Forecast.order_without_change(self, extent: Extent) -> Listing {
+  claim order.is_separated(result.rows, @uncertainty)
+
   @order(Change { action: :step(0), at: @actual.at }, @uncertainty, extent)
 }
 
 pub fn Forecast.order_with_change(self, extent: Extent) -> Listing {
+  claim order.is_separated(result.rows, @uncertainty)
+
   // If an alarm ends the sleep, the delay of a monotonic timer is as uncertain as that alarm.
   @order(@actual, if @actual == @proposed { @uncertainty } else { 2 * @uncertainty }, extent)
 }

@@ -96,6 +96,8 @@ pub fn harm_to(timer: Timer, change: Change) -> Harm {
 pub fn worst_harm_to(timer: Timer, action: Action, first: Nanos, last: Nanos) -> Harm {
   require first <= last
 
+  claim if action is :step(_) and timer.clock.is_steady { result == Harm {} }
+
   due = timer.next_after(first) else return Harm {}
   shortest = max(due - last, 1)
   longest = if due <= last { max(due - first, timer.interval) } else { due - first }
