@@ -6,9 +6,9 @@ the change would disturb the least. It never changes the clock.
 
 Build it with `stet release -o out/clockchange`. Run it as the programs' user, or as root.
 
-    out/clockchange --step 1m $(pidof news music)      # set the clock forward by a minute
-    out/clockchange --step -2.5s $(pidof news music)   # or back
-    out/clockchange --sleep 10m --within 6h --leeway 30s $(pidof news music)
+    out/clockchange --step 1m $(pgrep -x 'news|music')      # set the clock forward by a minute
+    out/clockchange --step -2.5s $(pgrep -x 'news|music')   # or back
+    out/clockchange --sleep 10m --within 6h --leeway 30s $(pgrep -x 'news|music')
 
 | Option | Meaning |
 |-|-|
