@@ -17,6 +17,8 @@ pub data Firing {
   count: Span = 1,  // How many there are.
 }
 
+pub spec fn Firing.includes(self, deadline: Nanos) -> Bool { @due <= deadline <= @last_due }
+
 // How much of a clock's time goes by with no chance for its timers to fire.
 pub fn Action.skips(self, clock: TimerClock) -> Span {
   match self {
@@ -41,8 +43,20 @@ pub fn Change.wall_clock_at(self, moment: Nanos) -> Nanos {
   }
 }
 
+// Where the change moves a deadline that is still to come. This is the table in README.md.
+pub spec fn Change.moved(self, clock: TimerClock, due: Int) -> Int {
+  match (@action, clock) {
+    (:step(amount), :wall | :wall_alarm) => max(due - amount, @at)
+    (:step(_), :monotonic | :boot | :boot_alarm) => due
+    (:sleep(length), :monotonic) => due + length
+    (:sleep(length), :wall | :wall_alarm | :boot | :boot_alarm) => max(due, @at + length)
+  }
+}
+
 // Returns when a firing that was `due` comes.
 pub fn Change.fires_at(self, clock: TimerClock, due: Nanos) -> Nanos {
+  claim if due > @at { result == @moved(clock, due) }
+
   // A timer on a steady clock never moves when only the wall clock is stepped.
   claim if @action is :step(_) and clock is :monotonic | :boot | :boot_alarm { result == due }
 
@@ -59,6 +73,18 @@ pub fn Change.fires_at(self, clock: TimerClock, due: Nanos) -> Nanos {
   }
 }
 
+// The firing stands for `count` of the timer's deadlines in a row, which were still to come at the
+// change, and which all come at its moment.
+pub spec fn Change.delivers(self, timer: Timer, firing: Firing) -> Bool {
+  @at < firing.due <= firing.last_due
+    and timer.is_due_at(firing.due)
+    and timer.is_due_at(firing.last_due)
+    and firing.last_due == firing.due + (firing.count - 1) * timer.interval
+    and (timer.interval > 0 or firing.count == 1)
+    and firing.at == @moved(timer.clock, firing.due)
+    and firing.at == @moved(timer.clock, firing.last_due)
+}
+
 // Returns the timer's first firing that was due after `moment`, which isn't before the change.
 pub fn Change.next_firing(self, timer: Timer, moment: Nanos) -> Firing? {
   require moment >= @at
@@ -66,6 +92,12 @@ pub fn Change.next_firing(self, timer: Timer, moment: Nanos) -> Firing? {
   claim (result is none) == (timer.next_after(moment) is none)
   claim if result is some(firing) { firing.due == timer.next_after(moment) and firing.count >= 1 }
   claim if result is some(firing) { firing.at == @fires_at(timer.clock, firing.due) }
+  claim if result is some(firing) { @delivers(timer, firing) }
+
+  // Every deadline that the change skips over is merged into this firing.
+  claim if result is some(firing) and timer.interval > 0 {
+    firing.last_due + timer.interval > @at + @action.skips(timer.clock)
+  }
 
   due = try timer.next_after(moment)
   overdue = @at + @action.skips(timer.clock) - due
@@ -74,12 +106,58 @@ pub fn Change.next_firing(self, timer: Timer, moment: Nanos) -> Firing? {
   Firing { due, last_due, at: @fires_at(timer.clock, due), count }
 }
 
+// This is a deadline of the timer's after the change, and it was due or now comes by the `horizon`.
+pub spec fn Change.is_due_by(self, timer: Timer, due: Nanos, horizon: Nanos) -> Bool {
+  timer.is_due_at(due) and due > @at and min(due, @moved(timer.clock, due)) <= horizon
+}
+
 // Returns the timer's first `limit` firings after the change, of those that were due or now come
 // by the `horizon`.
 pub fn Change.firings(self, timer: Timer, limit: Int, horizon: Nanos) -> List<Firing> {
+  claim result.size <= max(limit, 0)
+  claim every firing in result {
+    @delivers(timer, firing) and min(firing.due, firing.at) <= horizon
+  }
+
+  // No deadline is delivered twice, and those that come together are merged.
+  claim every i in 1..result.size {
+    result[i - 1].last_due < result[i].due and result[i - 1].at < result[i].at
+  }
+
+  // No deadline goes missing, unless the limit was reached before it.
+  claim every due: Nanos {
+    if @is_due_by(timer, due, horizon) {
+      (any firing in result { firing.includes(due) })
+        or (result.size >= limit and every firing in result { firing.last_due < due })
+    }
+  }
+
   var firings = List<Firing>(), covered = @at
   while firings.size < limit {
+    invariant covered == if firings.last() is some(last) { last.last_due } else { @at }
+    invariant firings.size == 0
+      or timer.interval == 0
+      or covered + timer.interval > @at + @action.skips(timer.clock)
+    invariant every firing in firings { @delivers(timer, firing) and firing.last_due <= covered }
+    invariant every i in 1..firings.size {
+      firings[i - 1].last_due < firings[i].due and firings[i - 1].at < firings[i].at
+    }
+
+    invariant every due: Nanos {
+      if timer.is_due_at(due) and @at < due <= covered {
+        any firing in firings { firing.includes(due) }
+      }
+    }
+
     firing = @next_firing(timer, covered) else break
+    prove every due: Nanos {
+      if timer.is_due_at(due) and due > covered { due >= firing.due }
+    }
+
+    prove every due: Nanos {
+      if @is_due_by(timer, due, horizon) and due > covered { min(firing.due, firing.at) <= horizon }
+    }
+
     if min(firing.due, firing.at) > horizon { break }
     covered = firing.last_due
     firings.push(firing)

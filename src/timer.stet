@@ -28,6 +28,15 @@ pub fn Timer.next_after(self, moment: Nanos) -> Nanos? {
   claim if result is some(next) { next > moment and @is_due_at(next) }
   claim if result is some(next) { next == @due or next - @interval <= moment }
 
+  // No firing is skipped.
+  claim every due: Nanos {
+    if @is_due_at(due) and due > moment { result is some(next) and next <= due }
+  }
+
+  claim if @interval > 0 and @is_due_at(moment) {
+    result is some(next) and next == moment + @interval
+  }
+
   if @due > moment { return @due }
   if @interval == 0 { return none }
   @due + ((moment - @due) / @interval + 1) * @interval
