@@ -18,6 +18,7 @@ pub data Firing {
 }
 
 pub spec fn Firing.includes(self, deadline: Nanos) -> Bool { @due <= deadline <= @last_due }
+pub spec fn Firing.is_unmoved(self) -> Bool { @at == @due and @count == 1 }
 
 // How much of a clock's time goes by with no chance for its timers to fire.
 pub fn Action.skips(self, clock: TimerClock) -> Span {
@@ -107,7 +108,7 @@ pub fn Change.next_firing(self, timer: Timer, moment: Nanos) -> Firing? {
 }
 
 // This is a deadline of the timer's after the change, and it was due or now comes by the `horizon`.
-pub spec fn Change.is_due_by(self, timer: Timer, due: Nanos, horizon: Nanos) -> Bool {
+pub spec fn Change.is_due_by(self, timer: Timer, due: Nanos, horizon: Int) -> Bool {
   timer.is_due_at(due) and due > @at and min(due, @moved(timer.clock, due)) <= horizon
 }
 
@@ -173,8 +174,30 @@ pub fn Change.wakes_at(self, timer: Timer) -> Nanos? {
   if due < @end() { due } else { none }
 }
 
+// The timer is an alarm, and this is one of its deadlines that is still to come at the change.
+pub spec fn Change.is_alarm_at(self, timer: Timer, due: Int) -> Bool {
+  timer.clock is :wall_alarm | :boot_alarm and timer.is_due_at(due) and due > @at
+}
+
+// A step goes as proposed. A sleep does too, unless an alarm comes due in it, and then the first
+// one ends it.
+pub spec fn Change.goes_as(self, actual: Change, timers: [Timer]) -> Bool {
+  :sleep(planned) = @action else return actual == self
+  :sleep(slept) = actual.action else return false
+  actual.at == @at
+    and slept <= planned
+    and (slept == planned or any timer in timers { @is_alarm_at(timer, @at + slept) })
+    and every timer in timers {
+      every due: Nanos {
+        if @is_alarm_at(timer, due) { due >= @at + slept }
+      }
+    }
+}
+
 // Returns the change as it would really go: the first alarm ends a sleep.
 pub fn Change.cut_short_by(self, timers: [Timer]) -> Change {
+  claim @goes_as(result, timers)
+
   woken = timers.filter_map(timer => @wakes_at(timer)).min() else return self
   Change { action: :sleep(woken - @at), at: @at }
 }

@@ -14,6 +14,7 @@ pub type Forecast {
   pub readonly labels: List<Text>,  // One for each timer.
   pub readonly uncertainty: Span,
 }
+  claim @proposed.goes_as(@actual, @timers)
 
 pub fn Forecast.new(sample: Sample, proposed: Change) -> Forecast {
   claim result.uncertainty == sample.uncertainty()
@@ -59,14 +60,72 @@ pub fn Listing.just_ahead_of(self, index: Size) -> Event? {
   above
 }
 
+// Each event is a firing that the change really gives its timer, and no deadline is in two of them.
+spec fn are_genuine(events: [Event], timers: [Timer], change: Change) -> Bool {
+  every i, event in events {
+    event.timer < timers.size
+      and change.delivers(timers[event.timer], event.firing)
+      and every j, other in events {
+        if i != j and event.timer == other.timer {
+          event.firing.last_due < other.firing.due or other.firing.last_due < event.firing.due
+        }
+      }
+  }
+}
+
+// The events have each of this timer's deadlines up to the horizon. If there are too many, they
+// have as many of the first ones as were asked for, and the rest are said to be left out.
+spec fn Forecast.is_accounted_for(
+  self,
+  index: Size,
+  change: Change,
+  extent: Extent,
+  events: [Event],
+  first_left_out: Nanos?,
+) -> Bool {
+  timer = @timers.get(index) else return false
+  (first_left_out is none or events.count(event => event.timer == index) == extent.firings)
+    and every due: Nanos {
+      if change.is_due_by(timer, due, @actual.end() + extent.within) {
+        (any event in events { event.timer == index and event.firing.includes(due) })
+          or (first_left_out is some(at) and at <= change.moved(timer.clock, due))
+      }
+    }
+}
+
+// The listing is in order, makes no firing up and misses none.
+pub spec fn Forecast.is_listed_in(self, listing: Listing, extent: Extent) -> Bool {
+  events = listing.rows.map(row => row.event)
+  order.is_in_order(listing.rows, listing.uncertainty)
+    and are_genuine(events, @timers, listing.change)
+    and every index in 0..@timers.size {
+      @is_accounted_for(index, listing.change, extent, events, listing.left_out.get(index))
+    }
+}
+
 pub fn Forecast.order_without_change(self, extent: Extent) -> Listing {
   claim order.is_separated(result.rows, @uncertainty)
+  claim result.change.at == @proposed.at and @is_listed_in(result, extent)
+  claim every row in result.rows { row.event.firing.is_unmoved() }
 
   @order(Change { action: :step(0), at: @actual.at }, @uncertainty, extent)
 }
 
 pub fn Forecast.order_with_change(self, extent: Extent) -> Listing {
   claim order.is_separated(result.rows, @uncertainty)
+  claim result.change == @actual and @is_listed_in(result, extent)
+
+  // Nothing is listed as coming before the change has ended.
+  claim every row in result.rows { row.event.firing.at >= @actual.end() }
+
+  // A timer on a steady clock never moves when only the wall clock is stepped.
+  claim if @proposed.action is :step(_) {
+    every row in result.rows {
+      if @timers[row.event.timer].clock is :monotonic | :boot | :boot_alarm {
+        row.event.firing.is_unmoved()
+      }
+    }
+  }
 
   // If an alarm ends the sleep, the delay of a monotonic timer is as uncertain as that alarm.
   @order(@actual, if @actual == @proposed { @uncertainty } else { 2 * @uncertainty }, extent)
@@ -74,16 +133,22 @@ pub fn Forecast.order_with_change(self, extent: Extent) -> Listing {
 
 fn Forecast.order(self, change: Change, uncertainty: Span, extent: Extent) -> Listing {
   claim result.uncertainty == uncertainty and order.is_separated(result.rows, uncertainty)
+  claim result.change == change and @is_listed_in(result, extent)
 
   horizon = @actual.end() + extent.within
   var events = List<Event>(), left_out = Map<Size, Nanos>()
   for index, timer in @timers {
+    invariant every event in events { event.timer < index }
+    invariant every i, _ in left_out { i < index }
+    invariant are_genuine(events, @timers, change)
+    invariant every i in 0..index {
+      @is_accounted_for(i, change, extent, events, left_out.get(i))
+    }
+
     // One more than is listed shows whether there are more. No list is as long as the largest Int.
     firings = change.firings(timer, extent.firings.saturating_add(1), horizon)
     if firings.get(extent.firings) is some(extra) { left_out[index] = extra.at }
-    for firing in firings.first_items(extent.firings) {
-      events.push(Event { timer: index, firing })
-    }
+    events.append(firings.first_items(extent.firings).map(firing => Event { timer: index, firing }))
   }
 
   Listing { change, rows: order.arrange(events, uncertainty), uncertainty, left_out }

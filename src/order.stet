@@ -19,17 +19,19 @@ pub spec fn is_separated(rows: [Placed], uncertainty: Span) -> Bool {
   }
 }
 
+// The rows go forward in time, and neighbors that can be told apart are.
+pub spec fn is_in_order(rows: [Placed], uncertainty: Span) -> Bool {
+  every i in 1..rows.size {
+    gap = rows[i].event.firing.at - rows[i - 1].event.firing.at
+    gap >= 0 and rows[i].place == rows[i - 1].place + if gap > uncertainty { 1 } else { 0 }
+  }
+}
+
 // Sorts the events. A chain of close firings shares one place, even if its ends are far apart.
 pub fn arrange(events: [Event], uncertainty: Span) -> List<Placed> {
   claim is_permutation(result.map(row => row.event), events)
   claim is_separated(result, uncertainty)
-
-  // Neighbors that can be told apart are.
-  claim every i in 1..result.size {
-    if result[i].event.firing.at - result[i - 1].event.firing.at > uncertainty {
-      result[i].place == result[i - 1].place + 1
-    }
-  }
+  claim is_in_order(result, uncertainty)
 
   sorted = events.sorted_by(event => event.firing.at)
   var rows = List<Placed>()

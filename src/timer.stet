@@ -18,7 +18,7 @@ pub data Timer {
   is_told: Bool = false,  // Its program asked to hear when the wall clock jumps.
 }
 
-pub spec fn Timer.is_due_at(self, moment: Nanos) -> Bool {
+pub spec fn Timer.is_due_at(self, moment: Int) -> Bool {
   moment == @due or (@interval > 0 and moment > @due and (moment - @due) % @interval == 0)
 }
 
