@@ -27,7 +27,8 @@
 - A relative `CLOCK_REALTIME` timer is shown as monotonic, since Linux counts it on that clock. A
   relative `CLOCK_REALTIME_ALARM` timer does follow the wall clock.
 - The sampling uncertainty is the longest that one timer's reading took. It's doubled for the order
-  after a sleep that an alarm ends. A chain of close firings is one unordered group.
+  after a sleep that an alarm may end, which one may if it's due less than the uncertainty after the
+  sleep. A chain of close firings is one unordered group.
 - A firing within the uncertainty of the change is forecast as coming after it, and marked as one
   that may come before.
 - A repeating timer is taken to have last fired one interval before its next firing, and its program

@@ -42,6 +42,15 @@ pub fn Forecast.is_too_close_to_call(self, timer: Timer) -> Bool {
   timer.next_after(@actual.at) is some(due) and due - @uncertainty <= @actual.at
 }
 
+// If an alarm ends the sleep, the delay of a monotonic timer is as uncertain as that alarm too. One
+// that was sampled as due just after the sleep may really come in it.
+fn Forecast.uncertainty_with_change(self) -> Span {
+  :sleep(length) = @proposed.action else return @uncertainty
+  longer = Change { ..@proposed, action: :sleep(length + @uncertainty) }
+  may_be_woken = @timers.any(timer => longer.wakes_at(timer) is not none)
+  if may_be_woken { 2 * @uncertainty } else { @uncertainty }
+}
+
 // How much of the future to list: how long after the change, and how many firings of each timer.
 pub data Extent { within: Span, firings: Int }
 
@@ -127,8 +136,7 @@ pub fn Forecast.order_with_change(self, extent: Extent) -> Listing {
     }
   }
 
-  // If an alarm ends the sleep, the delay of a monotonic timer is as uncertain as that alarm.
-  @order(@actual, if @actual == @proposed { @uncertainty } else { 2 * @uncertainty }, extent)
+  @order(@actual, @uncertainty_with_change(), extent)
 }
 
 fn Forecast.order(self, change: Change, uncertainty: Span, extent: Extent) -> Listing {

@@ -89,7 +89,7 @@ test "firings aren't compared across others that are left out" {
     .contains("was ahead of radio[7]:4; twice as close to radio[7]:4: 9s, was 4m51s")
 }
 
-test "a sleep that an alarm ends doubles the uncertainty" {
+test "a sleep that an alarm may end doubles the uncertainty" {
   found = [
     Timer { clock: :boot_alarm, due: 10 * second },
     Timer { clock: :monotonic, due: 10 * second + 1500 },
@@ -97,7 +97,14 @@ test "a sleep that an alarm ends doubles the uncertainty" {
   ]
 
   expect order_after(:sleep(60 * second), found).count("unordered") == 2
-  expect order_after(:sleep(10 * second), found).count("unordered") == 0
+  expect order_after(:sleep(10 * second), found).count("unordered") == 2
+
+  // An alarm can't come in the sleep once it's due a whole uncertainty after it.
+  for (after, unordered) in [(999, 2), (1000, 0)] {
+    alarm = Timer { clock: :boot_alarm, due: 10 * second + after }
+    expect order_after(:sleep(10 * second), [alarm, found[1], found[2]]).count("unordered")
+      == unordered
+  }
 }
 
 test "the order says when it's empty, or a firing may be over" {
