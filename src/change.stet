@@ -188,9 +188,7 @@ pub spec fn Change.goes_as(self, actual: Change, timers: [Timer]) -> Bool {
     and slept <= planned
     and (slept == planned or any timer in timers { @is_alarm_at(timer, @at + slept) })
     and every timer in timers {
-      every due: Nanos {
-        if @is_alarm_at(timer, due) { due >= @at + slept }
-      }
+      every moment in @at..@at + slept { not @is_alarm_at(timer, moment) }
     }
 }
 

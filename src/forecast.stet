@@ -1,4 +1,6 @@
 // Applies a proposed change to a sample, on paper.
+part proofs/real_order
+
 import ./change { Change }
 import ./harm { Harm }
 import ./nanos { Nanos, Span, second }
@@ -33,18 +35,36 @@ pub fn Forecast.new(sample: Sample, proposed: Change) -> Forecast {
 
 pub fn label(process: ProcessSample) -> Text { "{process.name else ""}[{process.pid}]" }
 
+pub spec fn Forecast.is_sample_of(self, real: [Timer]) -> Bool {
+  real.size == @timers.size
+    and every i, timer in @timers { timer.is_sample_of(real[i], @uncertainty) }
+}
+
 pub fn Forecast.is_woken_by(self, timer: Timer) -> Bool {
   @proposed.wakes_at(timer) == @actual.end()
 }
 
 // True if the timer's next firing is so near the change that it may really come just before it.
 pub fn Forecast.is_too_close_to_call(self, timer: Timer) -> Bool {
+  claim every moment in @actual.at + 1..=@actual.at + @uncertainty {
+    if timer.is_due_at(moment) { result }
+  }
+
   timer.next_after(@actual.at) is some(due) and due - @uncertainty <= @actual.at
 }
 
 // If an alarm ends the sleep, the delay of a monotonic timer is as uncertain as that alarm too. One
 // that was sampled as due just after the sleep may really come in it.
 fn Forecast.uncertainty_with_change(self) -> Span {
+  claim result == @uncertainty or result == 2 * @uncertainty
+  claim if result < 2 * @uncertainty and @proposed.action is :sleep(length) {
+    every timer in @timers {
+      every moment in @proposed.at..@proposed.at + length + @uncertainty {
+        not @proposed.is_alarm_at(timer, moment)
+      }
+    }
+  }
+
   :sleep(length) = @proposed.action else return @uncertainty
   longer = Change { ..@proposed, action: :sleep(length + @uncertainty) }
   may_be_woken = @timers.any(timer => longer.wakes_at(timer) is not none)
@@ -122,6 +142,8 @@ pub fn Forecast.order_without_change(self, extent: Extent) -> Listing {
 
 pub fn Forecast.order_with_change(self, extent: Extent) -> Listing {
   claim order.is_separated(result.rows, @uncertainty)
+  claim result.uncertainty == @uncertainty_with_change()
+  claim order.is_separated(result.rows, result.uncertainty)
   claim result.change == @actual and @is_listed_in(result, extent)
 
   // Nothing is listed as coming before the change has ended.

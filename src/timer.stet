@@ -22,6 +22,11 @@ pub spec fn Timer.is_due_at(self, moment: Int) -> Bool {
   moment == @due or (@interval > 0 and moment > @due and (moment - @due) % @interval == 0)
 }
 
+// The `real` timer may have been sampled as this one, which is late by at most the uncertainty.
+pub spec fn Timer.is_sample_of(self, real: Timer, uncertainty: Span) -> Bool {
+  @clock == real.clock and @interval == real.interval and 0 <= @due - real.due <= uncertainty
+}
+
 // Returns the first firing that is later than `moment`, if there is one.
 pub fn Timer.next_after(self, moment: Nanos) -> Nanos? {
   claim (result is none) == (@interval == 0 and @due <= moment)
