@@ -1,6 +1,7 @@
 // These tests run the real main on a simulated machine, whose /proc is made of plain files.
 import sim
-import server/scenarios { CommandResult, run_command }
+import server/scenarios { CommandResult, run_command, write_file }
+import ./machine { SmallAction, SmallTimer, Wakeup }
 import ./samples { plain_file, timer_file }
 
 // A command runs a little after 09:00:00.001.
@@ -113,6 +114,65 @@ test "with no timers at all, there's no forecast" with scenarios {
         [404]     no such process
 
       """)
+  })
+}
+
+// Returns the cells of each line below a title, or nothing if there's no such section.
+fn printed_rows(report: Str, title: Str) -> List<List<Text>> {
+  (_, some(rest)) = report.cut_text("\n\n{title}\n") else return []
+  rest.cut_text("\n\n").0.lines().map(line => {
+    line.split_text("  ").filter(cell => not cell.is_blank()).map(cell => "{cell.trim()}")
+  })
+}
+
+// A tick of the model machine is a second here.
+fn file_for(timer: SmallTimer) -> Text {
+  clock_id = match timer.clock {
+    :wall => 0
+    :monotonic => 1
+    :boot => 7
+    :wall_alarm => 8
+    :boot_alarm => 9
+  }
+
+  timer_file(clock_id, "01", "{timer.due}, 0", "{timer.interval}, 0")
+}
+
+// The rows have to be each timer's first three wakeups, with a new place for each new moment.
+fn expect_printed(rows: [List<Text>], wakeups: [List<Wakeup>]) {
+  var expected = List<(Int, Int, Int)>()
+  for fd, of_timer in wakeups {
+    for wakeup in of_timer.first_items(3) { expected.push((wakeup.at, fd, wakeup.count)) }
+  }
+
+  moments = Set.of(expected.map(((at, _, _)) => at))
+  firings = rows.filter(row => row[0].to_int() is not none)
+  expect firings.size == expected.size
+  for index, (at, fd, count) in expected.sorted() {
+    row = firings[index]
+    expect row[0].to_int() == moments.count(moment => moment <= at)
+    expect time.parse_duration(row[1]) == at * 1s
+    expect row[3] == "[20]:{fd}"
+    expect row.join(" ").contains(" {count} firings in one") == (count > 1)
+  }
+}
+
+test "the printed orders are those of a machine that runs tick by tick" (
+  drawn: List<SmallTimer>,
+  action: SmallAction,
+) with scenarios {
+  timers = drawn.filter(timer => timer.due > 0)  // With no time left, a timer isn't pending.
+  at_the_station(() => {
+    for fd, timer in timers { write_file("/proc/20/fdinfo/{fd}", file_for(timer)) }
+    report = run_command(match action {
+      :step(amount) => "--step {amount}s --firings 3 20"
+      :sleep(length) => "--sleep {length}s --firings 3 20"
+    }).stdout
+
+    before = printed_rows(report, "Order without the change")
+    after = printed_rows(report, "Order with the change")
+    expect_printed(before, machine.wakeups(timers, :step(0), 0))
+    expect_printed(after, machine.wakeups(timers, action, 0))
   })
 }
 

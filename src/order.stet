@@ -75,6 +75,10 @@ pub fn is_twice_as_close(gap: Nanos, old_gap: Nanos) -> Bool { 2 * gap <= old_ga
 pub data Neighbors { gap: Nanos, old_gap: Nanos, has_swapped: Bool, is_twice_as_close: Bool }
 
 pub fn compare(first: Firing, second: Firing, uncertainty: Span) -> Neighbors {
+  // A swap is an order too, so it's only noted of firings that can be told apart before and after.
+  claim result.has_swapped
+    == (first.last_due - second.due > uncertainty and second.at - first.at > uncertainty)
+
   gap = second.at - first.at
   old_gap = (second.due - first.last_due).abs()
 

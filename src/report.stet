@@ -75,6 +75,21 @@ fn shift(delay: Nanos) -> Text {
 pub fn firing_order(title: Str, listing: Listing, forecast: Forecast, face: ClockFace) -> Text {
   if listing.rows.is_empty() { return section(title, [["nothing fires in that time"]]) }
 
+  text = section(title, order_rows(listing, forecast, face))
+  if listing.left_out.is_empty() { return text }
+  text + "  Later firings of {listing.left_out.size.with_noun("timer", "timers")} are left out.\n"
+}
+
+fn order_rows(listing: Listing, forecast: Forecast, face: ClockFace) -> List<List<Text>> {
+  // Below the header, each firing is printed in its turn, with its own place, time and timer.
+  claim result.size == 1 + listing.rows.size
+  claim every index, row in listing.rows {
+    result[1 + index] is [place, time, _, timer, _]
+      and place == "{row.place}"
+      and time == length(row.event.firing.at - face.now)
+      and timer == forecast.labels[row.event.timer]
+  }
+
   var rows: List<List<Text>> = [["#", "IN", "CLOCK READS", "TIMER", "NOTES"]]
   for index, row in listing.rows {
     at = row.event.firing.at
@@ -87,9 +102,7 @@ pub fn firing_order(title: Str, listing: Listing, forecast: Forecast, face: Cloc
     ])
   }
 
-  text = section(title, rows)
-  if listing.left_out.is_empty() { return text }
-  text + "  Later firings of {listing.left_out.size.with_noun("timer", "timers")} are left out.\n"
+  rows
 }
 
 fn notes(listing: Listing, index: Size, forecast: Forecast) -> Text {
