@@ -16,10 +16,20 @@ pub type Forecast {
   pub readonly labels: List<Text>,  // One for each timer.
   pub readonly uncertainty: Span,
 }
+  claim @labels.size == @timers.size
   claim @proposed.goes_as(@actual, @timers)
 
 pub fn Forecast.new(sample: Sample, proposed: Change) -> Forecast {
-  claim result.uncertainty == sample.uncertainty()
+  claim result.proposed == proposed and result.uncertainty == sample.uncertainty()
+
+  // Every pending timer is forecast, under its own name.
+  claim every process in sample.processes {
+    every pending in process.pending {
+      any i, timer in result.timers {
+        timer == pending.timer and result.labels[i].bytes == process.shown_fd(pending.fd)
+      }
+    }
+  }
 
   var timers = List<Timer>(), labels = List<Text>()
   for process in sample.processes {

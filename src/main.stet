@@ -7,7 +7,7 @@ import zone
 import ./change { Action, Change }
 import ./forecast { Extent, Forecast }
 import ./nanos { Nanos }
-import ./report
+import ./report { Report, Section }
 import ./sample { Pid, Sample }
 import ./show { ClockFace }
 
@@ -72,9 +72,13 @@ fn Options.change(self, now: Nanos) -> Change {
   change
 }
 
-fn write_report(options: Options, found: Sample, face: ClockFace) -> Text {
+fn write_report(options: Options, found: Sample, face: ClockFace) -> Report {
+  claim if succeeds {
+    every process in found.processes { result.accounts_for(process) }
+  }
+
   forecast = Forecast(found, options.change(face.now))
-  var sections: List<Text> = [report.heading(forecast, face)]
+  var sections = List<Section>()
   if not forecast.timers.is_empty() {
     extent = Extent { within: nanos.of_duration(options.within), firings: options.firings }
     before = forecast.order_without_change(extent)
@@ -87,21 +91,33 @@ fn write_report(options: Options, found: Sample, face: ClockFace) -> Text {
   }
 
   if report.unknown(found) is some(unknown) { sections.push(unknown) }
-  sections.join("\n")
+  Report { heading: report.heading(forecast, face), sections }
 }
 
 fn main() -> u8 {
+  // Every process that was asked for is in the report that is printed.
+  claim if result <= 1 {
+    any cli.read<Options>(_, _, _, _, _) returned options {
+      any write_report(_, found, _) returned written {
+        io.printed() == written.text() and every pid in options.pids {
+          any process in found.processes { process.pid == pid and written.accounts_for(process) }
+        }
+      }
+    }
+  }
+
   options = cli.read<Options>("clockchange") catch e { return cli.report(e) }
   local = zone.local(system.time_zone()) catch e { return io.report(2, "clockchange: {e}") }
   found = sample.read_processes(Set.of(options.pids).keys()) catch _ {
     return io.report(3, "clockchange: the clock jumped while the timers were read; try again")
   }
 
-  text = write_report(options, found, ClockFace { zone: local, now: found.finished_at }) catch e {
+  face = ClockFace { zone: local, now: found.finished_at }
+  written = write_report(options, found, face) catch e {
     return io.report(2, "clockchange: {e.message}")
   }
 
-  io.with_stdout(add => add(text)) catch e {
+  io.with_stdout(add => add(written.text())) catch e {
     return io.report(3, "clockchange: the output is incomplete: {e}")
   }
 

@@ -1,6 +1,7 @@
 // These tests run the real main on a simulated machine, whose /proc is made of plain files.
 import sim
-import server/scenarios { CommandResult, run_command, write_file }
+import unix { Process, SystemClock }
+import server/scenarios { CommandResult, main_host, run_command, write_file }
 import ./machine { SmallAction, SmallTimer, Wakeup }
 import ./samples { plain_file, timer_file }
 
@@ -173,6 +174,74 @@ test "the printed orders are those of a machine that runs tick by tick" (
     after = printed_rows(report, "Order with the change")
     expect_printed(before, machine.wakeups(timers, :step(0), 0))
     expect_printed(after, machine.wakeups(timers, action, 0))
+  })
+}
+
+// The simulated wall clock wanders within the millisecond that the monotonic one shows. Across a
+// pause that looks like a small step. Linux's two clocks keep together, and so do these.
+data EvenClock {}
+
+EvenClock is Process {
+  forward pid, user, group, identity, groups, is_alive, resource_limit, priority, host_name
+  forward program_name, program_path, system, uname, cpu_count, cpus, resource_usage
+
+  fn read_clock(self, which: SystemClock) -> Int {
+    Process.read_clock(which) / 1_000_000 * 1_000_000
+  }
+}
+
+// An empty machine, on which main can pause to read a timer again.
+fn with_even_clock(scene: fn()) {
+  sim.set_max_delay(0ms)
+  scenarios.run(
+    () => with Process = EvenClock {} { main() },
+    autostart: false,
+    settings: ["TZ=UTC"],
+    scene,
+  )
+}
+
+type Holding = file | timer | stopped_timer | unread_timer | strange_timer
+
+table file_of(holding: Holding) -> Text {
+  :file          => plain_file
+  :timer         => timer_file(1, "00", "5, 0")
+  :stopped_timer => timer_file(1, "00", "0, 0")
+  :unread_timer  => timer_file(1, "00", "0, 0", "5, 0", ticks: 1)
+  :strange_timer => timer_file(99, "00", "5, 0")
+}
+
+data DrawnProcess { holdings: List<Holding>, is_denied: Bool }
+
+test "each process is printed under Timers or Unknown, and nothing else is" (
+  processes: List<DrawnProcess>,
+) with scenarios {
+  with_even_clock(() => {
+    var command = "--sleep 1m 404", timers = List<Text>(), unknown: List<Text> = ["[404]"]
+    for index, process in processes {
+      pid = 1000 + index
+      command.add(" {pid}")
+      for fd, holding in process.holdings {
+        write_file("/proc/{pid}/fdinfo/{fd}", file_of(holding))
+      }
+
+      if process.is_denied or not process.holdings.has(:timer) { unknown.push("[{pid}]") }
+      if process.is_denied {
+        main_host().edit_disk(disk => disk.denied.push("/proc/{pid}/fdinfo"))
+        continue
+      }
+
+      for fd, holding in process.holdings {
+        if holding is :timer { timers.push("[{pid}]:{fd}") }
+        if holding is :unread_timer | :strange_timer { unknown.push("[{pid}]:{fd}") }
+      }
+    }
+
+    run = run_command("{command} --within 10s")
+    expect run.exit_code == if timers.is_empty() { 1 } else { 0 }
+    expect printed_rows(run.stdout, "Unknown").map(row => row[0]).sorted() == unknown.sorted()
+    expect printed_rows(run.stdout, "Timers").map(row => row[0]).filter(name => name != "TIMER")
+      == timers
   })
 }
 

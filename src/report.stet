@@ -1,4 +1,4 @@
-// Words a forecast for the engineer. Each function returns a section, which ends with a newline.
+// Words a forecast for the engineer.
 import unicode
 import ./change { Action }
 import ./forecast { Advice, Forecast, Listing }
@@ -8,6 +8,36 @@ import ./order
 import ./sample { ProcessSample, Sample }
 import ./show { ClockFace, length }
 import ./timer { Timer }
+
+pub data Section { title: Text, rows: List<List<Text>>, footnote: Text? = none }
+pub data Report { heading: Text, sections: List<Section> }
+
+// The section has a row that begins with this name.
+pub spec fn Section.names(self, name: [u8]) -> Bool {
+  any row in @rows { row.size > 0 and row[0].bytes == name }
+}
+
+// Each of the process's pending timers is under Timers. If it has none, it's under Unknown, and so
+// is each descriptor that couldn't be forecast.
+pub spec fn Report.accounts_for(self, process: ProcessSample) -> Bool {
+  (if not process.pending.is_empty() {
+    any section in @sections { section.has_timers_of(process) }
+  })
+    and (if process.has_unknowns() {
+      any section in @sections { section.has_unknowns_of(process) }
+    })
+}
+
+pub spec fn Section.has_timers_of(self, process: ProcessSample) -> Bool {
+  @title == "Timers" and every pending in process.pending { @names(process.shown_fd(pending.fd)) }
+}
+
+pub spec fn Section.has_unknowns_of(self, process: ProcessSample) -> Bool {
+  @title == "Unknown"
+    and (if process.pending.is_empty() { @names(process.shown()) })
+    and (every fd in process.unread { @names(process.shown_fd(fd)) })
+    and (every fd in process.unreadable { @names(process.shown_fd(fd)) })
+}
 
 pub fn heading(forecast: Forecast, face: ClockFace) -> Text {
   at = forecast.proposed.at
@@ -28,7 +58,9 @@ fn describe(action: Action) -> Text {
   }
 }
 
-pub fn timers(forecast: Forecast, face: ClockFace) -> Text {
+pub fn timers(forecast: Forecast, face: ClockFace) -> Section {
+  claim result.title == "Timers" and every label in forecast.labels { result.names(label) }
+
   var rows: List<List<Text>> = [["TIMER", "CLOCK", "NEXT DUE", "EVERY", "EFFECT"]]
   for index, timer in forecast.timers {
     rows.push([
@@ -40,7 +72,7 @@ pub fn timers(forecast: Forecast, face: ClockFace) -> Text {
     ])
   }
 
-  section("Timers", rows)
+  Section { title: "Timers", rows }
 }
 
 fn effect(forecast: Forecast, timer: Timer) -> Text {
@@ -72,22 +104,18 @@ fn shift(delay: Nanos) -> Text {
   "{length(delay.abs())} {if delay < 0 { "early" } else { "late" }}"
 }
 
-pub fn firing_order(title: Str, listing: Listing, forecast: Forecast, face: ClockFace) -> Text {
-  if listing.rows.is_empty() { return section(title, [["nothing fires in that time"]]) }
-
-  text = section(title, order_rows(listing, forecast, face))
-  if listing.left_out.is_empty() { return text }
-  text + "  Later firings of {listing.left_out.size.with_noun("timer", "timers")} are left out.\n"
-}
-
-fn order_rows(listing: Listing, forecast: Forecast, face: ClockFace) -> List<List<Text>> {
+pub fn firing_order(title: Str, listing: Listing, forecast: Forecast, face: ClockFace) -> Section {
   // Below the header, each firing is printed in its turn, with its own place, time and timer.
-  claim result.size == 1 + listing.rows.size
+  claim result.rows.size == 1 + listing.rows.size
   claim every index, row in listing.rows {
-    result[1 + index] is [place, time, _, timer, _]
+    result.rows[1 + index] is [place, time, _, timer, _]
       and place == "{row.place}"
       and time == length(row.event.firing.at - face.now)
       and timer == forecast.labels[row.event.timer]
+  }
+
+  if listing.rows.is_empty() {
+    return Section { title, rows: [["nothing fires in that time"]] }
   }
 
   var rows: List<List<Text>> = [["#", "IN", "CLOCK READS", "TIMER", "NOTES"]]
@@ -102,7 +130,9 @@ fn order_rows(listing: Listing, forecast: Forecast, face: ClockFace) -> List<Lis
     ])
   }
 
-  rows
+  if listing.left_out.is_empty() { return Section { title, rows } }
+  footnote = "Later firings of {listing.left_out.size.with_noun("timer", "timers")} are left out."
+  Section { title, rows, footnote }
 }
 
 fn notes(listing: Listing, index: Size, forecast: Forecast) -> Text {
@@ -129,15 +159,17 @@ fn notes(listing: Listing, index: Size, forecast: Forecast) -> Text {
   parts.join("; ")
 }
 
-pub fn quietest_moment(advice: Advice, face: ClockFace) -> Text {
+pub fn quietest_moment(advice: Advice, face: ClockFace) -> Section {
   until = if advice.may_last_longer { "until at least" } else { "until" }
   span = "{face.to_the_second(advice.start)} {until} {face.to_the_second(advice.end)}"
-  section("Quietest moment, for the timers above", [
+  rows: List<List<Text>> = [
     ["From", "{span}, in {length(advice.start - face.now)}"],
     ["At worst then", summary(advice.harm)],
     ["At worst as proposed", summary(advice.proposed_harm)],
     ["To see it, add", "--at {face.timestamp(advice.start)}"],
-  ])
+  ]
+
+  Section { title: "Quietest moment, for the timers above", rows }
 }
 
 fn summary(total: Harm) -> Text {
@@ -156,7 +188,11 @@ fn summary(total: Harm) -> Text {
 }
 
 // Lists all that the forecast can't speak for, or returns none if there's nothing.
-pub fn unknown(sample: Sample) -> Text? {
+pub fn unknown(sample: Sample) -> Section? {
+  claim every process in sample.processes {
+    if process.has_unknowns() { result is some(section) and section.has_unknowns_of(process) }
+  }
+
   var rows = List<List<Text>>()
   for process in sample.processes {
     name = forecast.label(process)
@@ -170,7 +206,7 @@ pub fn unknown(sample: Sample) -> Text? {
     }
   }
 
-  if rows.is_empty() { none } else { section("Unknown", rows) }
+  if rows.is_empty() { none } else { Section { title: "Unknown", rows } }
 }
 
 fn why_unknown(process: ProcessSample) -> Text {
@@ -182,9 +218,16 @@ fn why_unknown(process: ProcessSample) -> Text {
   }
 }
 
+pub fn Report.text(self) -> Text {
+  var text = @heading
+  for section in @sections { text.add("\n{section.text()}") }
+  text
+}
+
 // The table replaces any control characters, which a process can put in its name.
-fn section(title: Str, rows: [List<Text>]) -> Text {
-  var text = "{title}\n"
-  for line in unicode.format_table(rows, []).lines() { text.add("  {line}\n") }
+fn Section.text(self) -> Text {
+  var text = "{@title}\n"
+  for line in unicode.format_table(@rows, []).lines() { text.add("  {line}\n") }
+  if @footnote is some(line) { text.add("  {line}\n") }
   text
 }

@@ -42,7 +42,7 @@ test "an alarm shortens the sleep for every timer" {
     Timer { clock: :monotonic, due: 30 * second, interval: 5 * second },
   ])
 
-  expect heading(found, face()) + timers(found, face()) == """
+  expect heading(found, face()) + timers(found, face()).text() == """
     Change: sleep for 10m, now (1970-01-01T00:00:00+00:00)
     An alarm wakes the machine after only 1m30s.
     Sampling uncertainty: 1us
@@ -59,7 +59,7 @@ test "an alarm shortens the sleep for every timer" {
 fn order_after(action: Action, found: [Timer]) -> Text {
   forecast = forecast_for(action, found)
   listing = forecast.order_with_change(Extent { within: 3600 * second, firings: 2 })
-  firing_order("Order", listing, forecast, face())
+  firing_order("Order", listing, forecast, face()).text()
 }
 
 test "the order shows ties, merges and firings that have come closer" {
@@ -117,7 +117,7 @@ test "the order says when it's empty, or a firing may be over" {
 test "a process is listed as unknown exactly when it has no pending timer" (
   process: ProcessSample,
 ) {
-  text = unknown(Sample { processes: [process], finished_at: 0 }) else ""
+  text = unknown(Sample { processes: [process], finished_at: 0 })?.text() else ""
   expect text.contains("[{process.pid}] ") or not process.pending.is_empty()
   listed = process.unread.size
     + process.unreadable.size
@@ -132,7 +132,7 @@ test "each kind of unknown has its reason, and a name can't control the terminal
     ProcessSample { pid: 3, name: "a\nb", unread: [4], unreadable: [5] },
   ]
 
-  expect unknown(Sample { processes, finished_at: 0 }) == """
+  expect unknown(Sample { processes, finished_at: 0 })?.text() == """
     Unknown
       init[1]   not allowed to read its descriptors
       [2]       no such process

@@ -22,6 +22,14 @@ pub data ProcessSample {
   unreadable: List<Int> = [],  // Descriptors that may be timers, and couldn't be read or parsed.
 }
 
+pub spec fn ProcessSample.has_unknowns(self) -> Bool {
+  @pending.is_empty() or not @unread.is_empty() or not @unreadable.is_empty()
+}
+
+// What the report has to call a process, and one of its descriptors.
+pub spec fn ProcessSample.shown(self) -> [u8] { "{@name else ""}[{@pid}]" }
+pub spec fn ProcessSample.shown_fd(self, fd: Int) -> [u8] { @shown() + ":{fd}" }
+
 pub data Sample { processes: List<ProcessSample>, finished_at: Nanos }
 
 // The clock was stepped or the machine slept between two readings, so they can't be compared.
@@ -35,6 +43,8 @@ const slow_reading = 200_000
 const pauses: List<Duration> = [700us, 1900us, 4300us]
 
 pub fn read_processes(pids: [Pid]) -> Sample {
+  claim if succeeds { result.processes.map(process => process.pid) == pids }
+
   (low, high) = clock_offset()
   processes = pids.map(pid => read_process(pid))
   finished_at = wall_clock()
@@ -78,6 +88,8 @@ fn Reading.is_settled(self) -> Bool {
 }
 
 fn read_process(pid: Pid) -> ProcessSample {
+  claim if succeeds { result.pid == pid }
+
   // The name is only a label, so the timers are worth reading without it.
   comm: List<u8>? = io.read("/proc/{pid}/comm") catch _ { none }
   var process = ProcessSample { pid, name: comm.map(bytes => bytes.trim_end().utf8_lossy()) }
