@@ -117,7 +117,7 @@ fn main() -> u8 {
     return io.report(2, "clockchange: {e.message}")
   }
 
-  io.with_stdout(add => add(written.text())) catch e {
+  io.write_stdout(written.text()) catch e {
     return io.report(3, "clockchange: the output is incomplete: {e}")
   }
 

@@ -1,7 +1,9 @@
 // These tests run the real main on a simulated machine, whose /proc is made of plain files.
 import sim
 import unix { Process, SystemClock }
-import server/scenarios { CommandResult, main_host, run_command, write_file }
+import server/scenarios {
+  CommandResult, main_host, move_clock, run_command, start_command, wait, write_file,
+}
 import ./machine { SmallAction, SmallTimer, Wakeup }
 import ./samples { plain_file, timer_file }
 
@@ -242,6 +244,36 @@ test "each process is printed under Timers or Unknown, and nothing else is" (
     expect printed_rows(run.stdout, "Unknown").map(row => row[0]).sorted() == unknown.sorted()
     expect printed_rows(run.stdout, "Timers").map(row => row[0]).filter(name => name != "TIMER")
       == timers
+  })
+}
+
+test "nothing is printed if the clock jumps while the timers are read" with scenarios {
+  jump = each(0s, 1ms, -1ms, 1h, -1h)
+  with_even_clock(() => {
+    write_file("/proc/7/fdinfo/3", file_of(:timer))
+    write_file("/proc/7/fdinfo/4", file_of(:unread_timer))  // This keeps main reading for 7ms.
+    run = start_command("--step 1m 7")
+    wait(3ms)
+    move_clock(jump)
+    exit_code = run.wait_for_exit(1s)
+    if jump == 0s {
+      expect exit_code == 0
+    } else {
+      expect exit_code == 3 and run.stdout() == ""
+      expect run.stderr() == "clockchange: the clock jumped while the timers were read; try again\n"
+    }
+  })
+}
+
+test "a report that nobody reads is lost output, with timers or without" with scenarios {
+  holding = each(Holding.timer, Holding.file)
+  with_even_clock(() => {
+    write_file("/proc/7/fdinfo/3", file_of(holding))
+    write_file("/proc/7/fdinfo/4", file_of(:unread_timer))
+    run = start_command("--step 1m 7")
+    run.close_output()
+    expect run.wait_for_exit(1s) == 3
+    expect run.stderr().starts_with("clockchange: the output is incomplete")
   })
 }
 

@@ -69,3 +69,8 @@ test "a sample across a jump of the clock is refused" {
   for _ in 0..2 { Process.read_clock.answer_next(jumped) }
   expect read_processes([7]) fails ClockJumped {}
 }
+
+test "a reading during which the clock went back is refused" {
+  for moment in [1400, 1000] { Process.read_clock.answer_next(moment) }
+  expect read_process(8) fails ClockJumped {}
+}
