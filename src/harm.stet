@@ -2,7 +2,7 @@
 import ./change { Action, Change, Firing }
 import ./nanos { Nanos, Span }
 import ./order { is_twice_as_close }
-import ./timer { Timer }
+import ./timer { Timer, TimerClock }
 
 // The kinds of harm, worst first. Each timer counts only under the worst that happens to it.
 pub data Harm {
@@ -49,6 +49,32 @@ pub fn Outcome.harm(self) -> Harm {
   if @delay != 0 { Harm { moved: 1 } } else { Harm {} }
 }
 
+// What each kind of harm means, for a timer whose next deadline is `lead` after the change.
+pub spec fn harm_with_lead(action: Action, clock: TimerClock, interval: Span, lead: Int) -> Harm {
+  require lead > 0
+
+  if clock is :wall_alarm | :boot_alarm and action is :sleep(length) and lead < length {
+    return Harm { alarms: 1 }
+  }
+
+  overdue = action.skips(clock) - lead
+  if 0 < interval <= overdue { return Harm { lost: overdue / interval } }
+
+  change = Change { action, at: 0 }
+  at = change.moved(clock, lead)
+  is_near_previous = lead <= interval and 2 * (at - (lead - interval)) <= interval
+  is_near_next = interval > 0 and 2 * (change.moved(clock, lead + interval) - at) <= interval
+  if is_near_previous or is_near_next { return Harm { bunched: 1 } }
+  if overdue >= 0 { return Harm { overtaken: 1 } }
+  if at != lead { Harm { moved: 1 } } else { Harm {} }
+}
+
+// The harm to a timer if the change is made at this moment.
+pub spec fn harm_at(timer: Timer, action: Action, moment: Int) -> Harm {
+  lead = timer.lead_at(moment) else return Harm {}
+  harm_with_lead(action, timer.clock, timer.interval, lead)
+}
+
 // Returns none if the timer has fired for the last time by then.
 pub fn outcome(change: Change, timer: Timer) -> Outcome? {
   due = try timer.next_after(change.at)
@@ -58,6 +84,8 @@ pub fn outcome(change: Change, timer: Timer) -> Outcome? {
 // The lead is the time from the change to the timer's next firing.
 fn outcome_with_lead(action: Action, timer: Timer, lead: Nanos) -> Outcome {
   require lead > 0
+
+  claim result.harm() == harm_with_lead(action, timer.clock, timer.interval, lead)
 
   change = Change { action, at: 0 }
   ahead = Timer { ..timer, due: lead }
@@ -84,6 +112,7 @@ fn close_gap(change: Change, timer: Timer, firing: Firing) -> Nanos? {
 
 pub fn harm_to(timer: Timer, change: Change) -> Harm {
   claim if change.action is :step(_) and timer.clock.is_steady { result == Harm {} }
+  claim result == harm_at(timer, change.action, change.at)
 
   found = outcome(change, timer) else return Harm {}
   found.harm()
@@ -98,11 +127,25 @@ pub fn worst_harm_to(timer: Timer, action: Action, first: Nanos, last: Nanos) ->
 
   claim if action is :step(_) and timer.clock.is_steady { result == Harm {} }
 
+  // No moment is worse, and one is that bad.
+  claim every moment in first..=last { not harm_at(timer, action, moment).is_worse_than(result) }
+  claim any moment in first..=last { harm_at(timer, action, moment) == result }
+
+  prove if timer.lead_at(first) is none { harm_at(timer, action, first) == Harm {} }
   due = timer.next_after(first) else return Harm {}
   shortest = max(due - last, 1)
   longest = if due <= last { max(due - first, timer.interval) } else { due - first }
   just_before = outcome_with_lead(action, timer, shortest).harm()
   just_after = outcome_with_lead(action, timer, timer.interval.clamp(shortest, longest)).harm()
+
+  spec lead = timer.interval.clamp(shortest, longest)
+  prove just_before == harm_at(timer, action, due - shortest)
+  prove just_after == harm_at(timer, action, if due - lead >= first { due - lead } else { due })
+  prove every moment in first..=last {
+    if timer.lead_at(moment) is some(other) { shortest <= other <= longest }
+  }
+
+  proof two_leads_decide(action, timer.clock, timer.interval, shortest, longest)
   if just_after.is_worse_than(just_before) { just_after } else { just_before }
 }
 
@@ -110,4 +153,22 @@ pub proof fn no_moment_is_worse(timer: Timer, change: Change, first: Nanos, last
   require first <= change.at <= last
 
   claim not harm_to(timer, change).is_worse_than(worst_harm_to(timer, change.action, first, last))
+}
+
+proof fn two_leads_decide(
+  action: Action,
+  clock: TimerClock,
+  interval: Span,
+  shortest: Int,
+  longest: Int,
+) {
+  require 0 < shortest <= longest
+
+  claim every lead in shortest..=longest {
+    harm = harm_with_lead(action, clock, interval, lead)
+    not harm.is_worse_than(harm_with_lead(action, clock, interval, shortest))
+      or not harm.is_worse_than(
+        harm_with_lead(action, clock, interval, max(shortest, min(interval, longest)))
+      )
+  }
 }

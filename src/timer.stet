@@ -27,11 +27,20 @@ pub spec fn Timer.is_sample_of(self, real: Timer, uncertainty: Span) -> Bool {
   @clock == real.clock and @interval == real.interval and 0 <= @due - real.due <= uncertainty
 }
 
+// How long after `moment` the timer next fires, if it does.
+pub spec fn Timer.lead_at(self, moment: Int) -> Int? {
+  claim if result is some(lead) { lead > 0 }
+
+  if @due > moment { return @due - moment }
+  if @interval == 0 { none } else { @interval - (moment - @due) % @interval }
+}
+
 // Returns the first firing that is later than `moment`, if there is one.
 pub fn Timer.next_after(self, moment: Nanos) -> Nanos? {
   claim (result is none) == (@interval == 0 and @due <= moment)
   claim if result is some(next) { next > moment and @is_due_at(next) }
   claim if result is some(next) { next == @due or next - @interval <= moment }
+  claim if result is some(next) { @lead_at(moment) == next - moment }
 
   // No firing is skipped.
   claim every due: Nanos {
