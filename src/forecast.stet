@@ -2,7 +2,7 @@
 part proofs/real_order
 
 import ./change { Change }
-import ./harm { Harm }
+import ./harm { Harm, worst_between }
 import ./nanos { Nanos, Span, second }
 import ./order { Event, Placed }
 import ./quiet { Search }
@@ -202,9 +202,45 @@ pub data Advice {
   proposed_harm: Harm,  // With the same leeway, so that the two can be compared.
 }
 
+// The harm that is counted for making the change in the leeway after `start`.
+pub spec fn Forecast.is_harm_from(self, total: Harm, start: Int, leeway: Span) -> Bool {
+  total.is_total_of(
+    @timers.map(
+      timer => worst_between(timer, @proposed.action, start, start + leeway + @uncertainty)
+    )
+  )
+}
+
 // Tries each whole second of the wall clock, from the proposed moment on.
 pub fn Forecast.advice(self, within: Span, leeway: Span) -> Advice {
   require leeway >= second
+
+  claim @is_harm_from(result.proposed_harm, @proposed.at, leeway)
+  claim @proposed.at <= result.start <= result.end - leeway < @proposed.at + within + second
+  claim result.start % second == 0 and (result.end - leeway) % second == 0
+
+  // Each whole second of the window that leaves the leeway has the harm that is reported.
+  claim every start in result.start..=result.end - leeway {
+    if start % second == 0 { @is_harm_from(result.harm, start, leeway) }
+  }
+
+  // The window ends where the search did, or else where the harm grows.
+  spec next = result.end - leeway + second
+  claim if result.may_last_longer {
+    next > @proposed.at + within
+  } else {
+    not @is_harm_from(result.harm, next, leeway)
+  }
+
+  // No whole second within reach is quieter, and every earlier one is worse.
+  claim every start in @proposed.at..=@proposed.at + within {
+    every other: Harm {
+      if start % second == 0 and @is_harm_from(other, start, leeway) {
+        not result.harm.is_worse_than(other)
+          and (start >= result.start or other.is_worse_than(result.harm))
+      }
+    }
+  }
 
   search = Search {
     action: @proposed.action,
@@ -216,6 +252,15 @@ pub fn Forecast.advice(self, within: Span, leeway: Span) -> Advice {
   }
 
   window = search.quietest(@timers)
+  prove every start in @proposed.at..=@proposed.at + within {
+    slot = (start - search.start) / second
+    if start % second == 0 {
+      0 <= slot < search.slots
+        and start == search.start + slot * second
+        and @is_harm_from(search.harm_in(slot, @timers), start, leeway)
+    }
+  }
+
   Advice {
     start: search.start_of(window.first_slot),
     end: search.end_of(window.last_slot),

@@ -23,6 +23,14 @@ pub fn Harm.plus(self, other: Harm) -> Harm {
   }
 }
 
+pub spec fn Harm.is_total_of(self, harms: [Harm]) -> Bool {
+  @alarms == harms.sum(harm => harm.alarms)
+    and @lost == harms.sum(harm => harm.lost)
+    and @bunched == harms.sum(harm => harm.bunched)
+    and @overtaken == harms.sum(harm => harm.overtaken)
+    and @moved == harms.sum(harm => harm.moved)
+}
+
 // The worst kind that differs decides.
 pub fn Harm.is_worse_than(self, other: Harm) -> Bool {
   if @alarms != other.alarms { return @alarms > other.alarms }
@@ -118,6 +126,19 @@ pub fn harm_to(timer: Timer, change: Change) -> Harm {
   found.harm()
 }
 
+// The worst harm to a timer from `first` to `last`, found by trying every nanosecond.
+pub spec fn worst_between(timer: Timer, action: Action, first: Int, last: Int) -> Harm {
+  decreases last - first
+
+  claim every moment in first..=last { not harm_at(timer, action, moment).is_worse_than(result) }
+  claim first > last or any moment in first..=last { harm_at(timer, action, moment) == result }
+
+  latest = harm_at(timer, action, last)
+  if last <= first { return latest }
+  earlier = worst_between(timer, action, first, last - 1)
+  if latest.is_worse_than(earlier) { latest } else { earlier }
+}
+
 // Returns the worst harm to a timer if the change is made at any moment from `first` to `last`.
 //
 // The harm grows as the lead shrinks, with one exception: the gap from the previous firing is
@@ -130,6 +151,7 @@ pub fn worst_harm_to(timer: Timer, action: Action, first: Nanos, last: Nanos) ->
   // No moment is worse, and one is that bad.
   claim every moment in first..=last { not harm_at(timer, action, moment).is_worse_than(result) }
   claim any moment in first..=last { harm_at(timer, action, moment) == result }
+  claim result == worst_between(timer, action, first, last)
 
   prove if timer.lead_at(first) is none { harm_at(timer, action, first) == Harm {} }
   due = timer.next_after(first) else return Harm {}

@@ -3,7 +3,7 @@
 // Nobody can hit an exact instant, so the search tries slots. Each is as long as the leeway that
 // the engineer needs, and each timer is judged by the worst instant in it.
 import ./change { Action }
-import ./harm { Harm, worst_harm_to }
+import ./harm { Harm, worst_between, worst_harm_to }
 import ./nanos { Nanos, Span }
 import ./timer { Timer }
 
@@ -21,11 +21,21 @@ pub fn Search.start_of(self, slot: Int) -> Nanos { @start + slot * @stride }
 pub fn Search.end_of(self, slot: Int) -> Nanos { @start_of(slot) + @leeway }
 
 pub fn Search.harm_in(self, slot: Int, timers: [Timer]) -> Harm {
+  // Every timer counts once, by its worst instant.
+  spec from = @start + slot * @stride
+  claim result.is_total_of(
+    timers.map(timer => worst_between(timer, @action, from, from + @leeway + @uncertainty))
+  )
+
   // A deadline that is really earlier than it was sampled has the effect of a later change.
   first = @start_of(slot)
   last = @end_of(slot) + @uncertainty
   var total = Harm {}
-  for timer in timers {
+  for index, timer in timers {
+    invariant total.is_total_of(
+      timers[..index].map(each => worst_between(each, @action, first, last))
+    )
+
     total = total.plus(worst_harm_to(timer, @action, first, last))
   }
 
@@ -42,6 +52,9 @@ pub fn Search.quietest(self, timers: [Timer]) -> Window {
   // No slot is quieter, and every earlier one is worse.
   claim every slot in 0..@slots { not result.harm.is_worse_than(@harm_in(slot, timers)) }
   claim every slot in 0..result.first_slot { @harm_in(slot, timers).is_worse_than(result.harm) }
+
+  // The window goes on for as long as it's that quiet.
+  claim result.last_slot == @slots - 1 or @harm_in(result.last_slot + 1, timers) != result.harm
 
   var best = Window { first_slot: 0, last_slot: 0, harm: @harm_in(0, timers) }
   for slot in 1..@slots {
