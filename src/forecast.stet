@@ -1,8 +1,8 @@
 // Applies a proposed change to a sample, on paper.
-part proofs/real_order
+part proofs/real_harm, proofs/real_order
 
 import ./change { Change }
-import ./harm { Harm, worst_between }
+import ./harm { Harm, harm_at, harm_with_lead, worst_between }
 import ./nanos { Nanos, Span, second }
 import ./order { Event, Placed }
 import ./quiet { Search }

@@ -1,4 +1,5 @@
 import ./change { Action }
+import ./harm { harm_to }
 import ./machine { SmallAction, SmallTimer, Tick, Wakeup }
 import ./sample { Pending }
 
@@ -63,4 +64,68 @@ test "that holds for an alarm that is due about when the sleep ends" {
   song = (SmallTimer { clock: :monotonic, due: 6, interval: 0 }, each(0..=2))
   news = (SmallTimer { clock: :wall, due: each(7..=15), interval: 0 }, 0)
   expect_real_order([alarm, song, news], :sleep(5))
+}
+
+// Several ticks fit in each second that the search tries.
+const tick = second / 2
+
+fn in_nanos(timer: SmallTimer, error: Int) -> Timer {
+  Timer { clock: timer.clock, due: (timer.due + error) * tick, interval: timer.interval * tick }
+}
+
+// The harm as the report would show it for this very moment, with the sleep that an alarm leaves.
+fn harm_done(timers: [Timer], action: Action, at: Nanos) -> Harm {
+  forecast = forecast_for(timers, action, at, 0)
+  var total = Harm {}
+  for timer in timers {
+    total = total.plus(
+      if forecast.is_woken_by(timer) { Harm { alarms: 1 } } else { harm_to(timer, forecast.actual) }
+    )
+  }
+
+  total
+}
+
+type LeewayTicks = Int where 2 <= it <= 5
+
+test "no instant of the advice is worse than it says, even if an alarm ends the sleep" (
+  timers: List<(SmallTimer, SamplingError)>,
+  small: SmallAction,
+  at: Tick,
+  within: Tick,
+  leeway: LeewayTicks,
+) {
+  action: Action = match small {
+    :step(amount) => :step(amount * tick)
+    :sleep(length) => :sleep(length * tick)
+  }
+
+  sampled = timers.map(((timer, error)) => in_nanos(timer, error))
+  real = timers.map(((timer, _)) => in_nanos(timer, 0))
+  advice = forecast_for(sampled, action, at * tick, sampling_error * tick)
+    .advice(within * tick, leeway * tick)
+  expect advice.start >= at * tick and advice.end - advice.start >= leeway * tick
+  for moment in Int(advice.start)..=Int(advice.end) by tick / 2 {
+    expect not harm_done(real, action, moment).is_worse_than(advice.harm)
+  }
+
+  for moment in at * tick..=(at + leeway) * tick by tick / 2 {
+    expect not harm_done(real, action, moment).is_worse_than(advice.proposed_harm)
+  }
+}
+
+test "if an alarm ends every sleep, the other timers are still judged by all of it" {
+  timers = [
+    Timer { clock: :boot_alarm, due: 10 * second, interval: 10 * second },
+    Timer { clock: :wall, due: 30 * second },
+  ]
+
+  expect harm_done(timers, :sleep(60 * second), 1) == Harm { alarms: 1 }
+  expect forecast_for(timers, :sleep(60 * second), 1, 0).advice(100 * second, second) == Advice {
+    start: 30 * second,
+    end: 102 * second,
+    may_last_longer: true,
+    harm: Harm { alarms: 1 },
+    proposed_harm: Harm { alarms: 1, overtaken: 1 },
+  }
 }
