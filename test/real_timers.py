@@ -10,10 +10,6 @@ sys.dont_write_bytecode = True
 from timerfds import *
 
 
-def effects(*arguments):
-    return {fd_of(row[0]): row[4] for row in rows(forecast(*arguments), "Timers")[1:]}
-
-
 def wall_clock_offset():
     return time.time_ns() - time.monotonic_ns()
 

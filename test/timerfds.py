@@ -5,7 +5,7 @@ import re
 import struct
 import subprocess
 
-REALTIME, MONOTONIC, BOOTTIME = 0, 1, 7
+REALTIME, MONOTONIC, BOOTTIME, REALTIME_ALARM, BOOTTIME_ALARM = 0, 1, 7, 8, 9
 ABSOLUTE, CANCEL_ON_SET = 1, 2
 SECOND = 10**9
 
@@ -34,3 +34,7 @@ def rows(report, title):
 
 def fd_of(label):
     return int(label.rsplit(":", 1)[1])
+
+
+def effects(*arguments):
+    return {fd_of(row[0]): row[4] for row in rows(forecast(*arguments), "Timers")[1:]}

@@ -1,0 +1,49 @@
+#!/usr/bin/env python3
+"""Runs the built program on the kernel's own alarm timers, if this user may make them."""
+import errno
+import os
+import sys
+import time
+
+sys.dont_write_bytecode = True
+from timerfds import *
+
+try:
+    absolute = make_timer(REALTIME_ALARM, time.time_ns() + 1000 * SECOND, flags=ABSOLUTE)
+except OSError as error:
+    if error.errno != errno.EPERM:
+        raise
+    with open(os.environ["SKIP_FILE"], "w") as reason:
+        reason.write("making an alarm timer takes CAP_WAKE_ALARM")
+    sys.exit()
+
+relative = make_timer(REALTIME_ALARM, 1100 * SECOND)
+boot = make_timer(BOOTTIME_ALARM, 1200 * SECOND, interval=3600 * SECOND)
+song = make_timer(MONOTONIC, 500 * SECOND)
+
+clocks = [(fd_of(row[0]), row[1]) for row in rows(forecast("--step", "30s"), "Timers")[1:]]
+assert clocks == [
+    (absolute, "wall alarm"),
+    (relative, "wall alarm"),
+    (boot, "boot alarm"),
+    (song, "monotonic"),
+], clocks
+
+on_time = dict.fromkeys([absolute, relative, boot, song], "on time")
+found = effects("--step", "30s")
+assert found == {**on_time, absolute: "30s early", relative: "30s early"}, found
+found = effects("--sleep", "30s")
+assert found == {**on_time, song: "30s late"}, found
+
+# Each alarm in turn is the first. It ends the sleep, and the song is only that much late.
+waiting = [absolute, relative, boot]
+while waiting:
+    report = forecast("--sleep", "1h", "--firings", "1")
+    order = rows(report, "Order with the change")[1 : len(waiting) + 2]
+    assert [fd_of(row[3]) for row in order] == [*waiting, song], report
+
+    slept = order[0][1]
+    assert f"An alarm wakes the machine after only {slept}." in report, report
+    expected = ["ends the sleep", *["on time"] * (len(waiting) - 1), f"{slept} late"]
+    assert [row[4] for row in rows(report, "Timers")[1:]] == expected, report
+    os.close(waiting.pop(0))
