@@ -35,6 +35,8 @@
   to read each firing at once.
 - A repeating timer that has fired and hasn't been read has no next time in /proc, so it's listed as
   unknown. A stopped timer isn't listed, and a process that has only those is unknown.
+- A stopped alarm is the exception: /proc shows it as pending until its old deadline. It's forecast
+  as if it were set, and the report warns of that whenever an alarm ends the sleep.
 - A timer that asked to hear of clock jumps (`TFD_TIMER_CANCEL_ON_SET`) is marked, and forecast as if
   its program keeps the same deadline.
 - A timer that is shared by two descriptors or two processes is counted for each, since /proc doesn't

@@ -45,6 +45,7 @@ pub fn heading(forecast: Forecast, face: ClockFace) -> Text {
   var text = "Change: {describe(forecast.proposed.action)}, {when} ({face.timestamp(at)})\n"
   if forecast.actual != forecast.proposed {
     text.add("An alarm wakes the machine after only {length(forecast.actual.end() - at)}.\n")
+    text.add("Linux shows a stopped alarm as pending, so check that it's still set.\n")
   }
 
   text + "Sampling uncertainty: {length(forecast.uncertainty)}\n"

@@ -45,6 +45,7 @@ test "an alarm shortens the sleep for every timer" {
   expect heading(found, face()) + timers(found, face()).text() == """
     Change: sleep for 10m, now (1970-01-01T00:00:00+00:00)
     An alarm wakes the machine after only 1m30s.
+    Linux shows a stopped alarm as pending, so check that it's still set.
     Sampling uncertainty: 1us
     Timers
       TIMER       CLOCK       NEXT DUE      EVERY  EFFECT

@@ -47,3 +47,14 @@ while waiting:
     expected = ["ends the sleep", *["on time"] * (len(waiting) - 1), f"{slept} late"]
     assert [row[4] for row in rows(report, "Timers")[1:]] == expected, report
     os.close(waiting.pop(0))
+
+# Linux goes on counting down to a stopped alarm's old deadline. While it does, the report can't
+# tell that the sleep will run its whole length, and has to warn of that.
+stopped = make_timer(BOOTTIME_ALARM, 1000 * SECOND)
+stop_timer(stopped)
+with open(f"/proc/self/fdinfo/{stopped}") as info:
+    looks_pending = "it_value: (0, 0)" not in info.read()
+
+report = forecast("--sleep", "1h")
+assert ("An alarm wakes the machine" in report) == looks_pending, report
+assert ("check that it's still set" in report) == looks_pending, report

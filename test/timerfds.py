@@ -21,6 +21,11 @@ def make_timer(clock, value, interval=0, flags=0):
     return fd
 
 
+def stop_timer(fd):
+    if libc.timerfd_settime(fd, 0, struct.pack("4q", 0, 0, 0, 0), None) != 0:
+        raise OSError(ctypes.get_errno(), "couldn't stop a timer")
+
+
 def forecast(*arguments):
     command = [os.environ["PROGRAM"], *arguments, str(os.getpid())]
     return subprocess.check_output(command, text=True, env={**os.environ, "TZ": "UTC"})
