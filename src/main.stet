@@ -65,10 +65,8 @@ fn Options.change(self, now: Nanos) -> Change {
   change = Change { action: @action(), at: @at.map(at => nanos.of_moment(at)) else now }
   if change.at < now { fail Refusal.in_the_past }
   horizon = change.end() + nanos.of_duration(@within + @leeway)
-  if not fits_clock(horizon) or not fits_clock(change.wall_clock_at(change.end())) {
-    fail Refusal.out_of_range
-  }
-
+  readings = [horizon, change.wall_clock_at(change.end()), change.wall_clock_at(horizon)]
+  if not readings.all(fits_clock) { fail Refusal.out_of_range }
   change
 }
 

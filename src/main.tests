@@ -277,21 +277,22 @@ test "a report that nobody reads is lost output, with timers or without" with sc
   })
 }
 
-table BadCommand | arguments: Str                          | message: Str {
-  no_change      | "7"                                     | "either --step or --sleep"
-  two_changes    | "--step 1s --sleep 1s 7"                | "either --step or --sleep"
-  no_process     | "--step 1s"                             | "PID"
-  bad_process    | "--step 1s 0"                           | "1 or more"
-  negative_sleep | "--sleep -1s 7"                         | "length of time"
-  bad_step       | "--step soon 7"                         | "30s or -1h30m"
-  past           | "--step 1s --at 1999-01-01T00:00:00Z 7" | "in the past"
-  far_future     | "--step 1s --at 9999-01-01T00:00:00Z 7" | "1970 to 2262"
-  before_1970    | "--step -100y 7"                        | "1970 to 2262"
-  huge_step      | "--step 30000y 7"                       | "1970 to 2262"
-  long_search    | "--step 1s --within 30000y 7"           | "1970 to 2262"
-  no_firings     | "--step 1s --firings 0 7"               | "--firings"
-  short_leeway   | "--step 1s --leeway 10ms 7"             | "at least 1s"
-  huge_sleep     | "--sleep 30000y 7"                      | "1970 to 2262"
+table BadCommand  | arguments: Str                          | message: Str {
+  no_change       | "7"                                     | "either --step or --sleep"
+  two_changes     | "--step 1s --sleep 1s 7"                | "either --step or --sleep"
+  no_process      | "--step 1s"                             | "PID"
+  bad_process     | "--step 1s 0"                           | "1 or more"
+  negative_sleep  | "--sleep -1s 7"                         | "length of time"
+  bad_step        | "--step soon 7"                         | "30s or -1h30m"
+  past            | "--step 1s --at 1999-01-01T00:00:00Z 7" | "in the past"
+  far_future      | "--step 1s --at 9999-01-01T00:00:00Z 7" | "1970 to 2262"
+  before_1970     | "--step -100y 7"                        | "1970 to 2262"
+  huge_step       | "--step 30000y 7"                       | "1970 to 2262"
+  long_search     | "--step 1s --within 30000y 7"           | "1970 to 2262"
+  step_and_search | "--step 235y --within 1y 9"             | "1970 to 2262"
+  no_firings      | "--step 1s --firings 0 7"               | "--firings"
+  short_leeway    | "--step 1s --leeway 10ms 7"             | "at least 1s"
+  huge_sleep      | "--sleep 30000y 7"                      | "1970 to 2262"
 }
 
 test "a bad command is refused" with scenarios {
