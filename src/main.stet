@@ -3,6 +3,7 @@ import cli
 import io
 import system
 import time
+import unix { Process }
 import zone
 import ./change { Action, Change }
 import ./forecast { Extent, Forecast }
@@ -92,7 +93,9 @@ fn write_report(options: Options, found: Sample, face: ClockFace) -> Report {
   Report { heading: report.heading(forecast, face), sections }
 }
 
-fn main() -> u8 {
+// Nothing in this list can set a clock or disturb another program.
+fn main() -> u8
+    uses files.read, Process.read_clock, Clock, tasks, settings, Stdout, Console, Log, Exit.quit {
   // Every process that was asked for is in the report that is printed.
   claim if result <= 1 {
     any cli.read<Options>(_, _, _, _, _) returned options {
