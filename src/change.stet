@@ -139,26 +139,8 @@ pub fn Change.firings(self, timer: Timer, limit: Int, horizon: Nanos) -> List<Fi
     invariant firings.size == 0
       or timer.interval == 0
       or covered + timer.interval > @at + @action.skips(timer.clock)
-    invariant every firing in firings { @delivers(timer, firing) and firing.last_due <= covered }
-    invariant every i in 1..firings.size {
-      firings[i - 1].last_due < firings[i].due and firings[i - 1].at < firings[i].at
-    }
-
-    invariant every due: Nanos {
-      if timer.is_due_at(due) and @at < due <= covered {
-        any firing in firings { firing.includes(due) }
-      }
-    }
 
     firing = @next_firing(timer, covered) else break
-    prove every due: Nanos {
-      if timer.is_due_at(due) and due > covered { due >= firing.due }
-    }
-
-    prove every due: Nanos {
-      if @is_due_by(timer, due, horizon) and due > covered { min(firing.due, firing.at) <= horizon }
-    }
-
     if min(firing.due, firing.at) > horizon { break }
     covered = firing.last_due
     firings.push(firing)

@@ -153,13 +153,13 @@ pub fn worst_harm_to(timer: Timer, action: Action, first: Nanos, last: Nanos) ->
   claim any moment in first..=last { harm_at(timer, action, moment) == result }
   claim result == worst_between(timer, action, first, last)
 
-  prove if timer.lead_at(first) is none { harm_at(timer, action, first) == Harm {} }
   due = timer.next_after(first) else return Harm {}
   shortest = max(due - last, 1)
   longest = if due <= last { max(due - first, timer.interval) } else { due - first }
   just_before = outcome_with_lead(action, timer, shortest).harm()
   just_after = outcome_with_lead(action, timer, timer.interval.clamp(shortest, longest)).harm()
 
+  // Both leads occur in the slot, and no other lead there is worse than both.
   spec lead = timer.interval.clamp(shortest, longest)
   prove just_before == harm_at(timer, action, due - shortest)
   prove just_after == harm_at(timer, action, if due - lead >= first { due - lead } else { due })

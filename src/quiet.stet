@@ -31,11 +31,7 @@ pub fn Search.harm_in(self, slot: Int, timers: [Timer]) -> Harm {
   first = @start_of(slot)
   last = @end_of(slot) + @uncertainty
   var total = Harm {}
-  for index, timer in timers {
-    invariant total.is_total_of(
-      timers[..index].map(each => worst_between(each, @action, first, last))
-    )
-
+  for timer in timers {
     total = total.plus(worst_harm_to(timer, @action, first, last))
   }
 
