@@ -2,7 +2,7 @@
 part proofs/real_harm, proofs/real_order
 
 import ./change { Change }
-import ./harm { Harm, harm_at, harm_with_lead, worst_between }
+import ./harm { Harm, harm_at, worst_between }
 import ./nanos { Nanos, Span, second }
 import ./order { Event, Placed }
 import ./quiet { Search }
@@ -22,7 +22,8 @@ pub type Forecast {
 pub fn Forecast.new(sample: Sample, proposed: Change) -> Forecast {
   claim result.proposed == proposed and result.uncertainty == sample.uncertainty()
 
-  // Every pending timer is forecast, under its own name.
+  // Every pending timer is forecast, under its own name, and no other is.
+  claim result.timers.size == sample.processes.sum(process => process.pending.size)
   claim every process in sample.processes {
     every pending in process.pending {
       any i, timer in result.timers {
@@ -56,9 +57,8 @@ pub fn Forecast.is_woken_by(self, timer: Timer) -> Bool {
 
 // True if the timer's next firing is so near the change that it may really come just before it.
 pub fn Forecast.is_too_close_to_call(self, timer: Timer) -> Bool {
-  claim every moment in @actual.at + 1..=@actual.at + @uncertainty {
-    if timer.is_due_at(moment) { result }
-  }
+  claim result
+    == any moment in @actual.at + 1..=@actual.at + @uncertainty { timer.is_due_at(moment) }
 
   timer.next_after(@actual.at) is some(due) and due - @uncertainty <= @actual.at
 }
@@ -123,13 +123,17 @@ spec fn Forecast.is_accounted_for(
   first_left_out: Nanos?,
 ) -> Bool {
   timer = @timers.get(index) else return false
-  (first_left_out is none or events.count(event => event.timer == index) == extent.firings)
-    and every due: Nanos {
-      if change.is_due_by(timer, due, @actual.end() + extent.within) {
-        (any event in events { event.timer == index and event.firing.includes(due) })
-          or (first_left_out is some(at) and at <= change.moved(timer.clock, due))
-      }
+  is_cut_fairly = if first_left_out is some(at) {
+    events.count(event => event.timer == index) == extent.firings
+      and every event in events { event.timer != index or event.firing.at < at }
+  }
+
+  is_cut_fairly and every due: Nanos {
+    if change.is_due_by(timer, due, @actual.end() + extent.within) {
+      (any event in events { event.timer == index and event.firing.includes(due) })
+        or (first_left_out is some(at) and at <= change.moved(timer.clock, due))
     }
+  }
 }
 
 // The listing is in order, makes no firing up and misses none.

@@ -20,12 +20,9 @@ pub spec fn Section.names(self, name: [u8]) -> Bool {
 // Each of the process's pending timers is under Timers. If it has none, it's under Unknown, and so
 // is each descriptor that couldn't be forecast.
 pub spec fn Report.accounts_for(self, process: ProcessSample) -> Bool {
-  (if not process.pending.is_empty() {
-    any section in @sections { section.has_timers_of(process) }
-  })
-    and (if process.has_unknowns() {
-      any section in @sections { section.has_unknowns_of(process) }
-    })
+  has_timers = any section in @sections { section.has_timers_of(process) }
+  has_unknowns = any section in @sections { section.has_unknowns_of(process) }
+  (has_timers or process.pending.is_empty()) and (has_unknowns or not process.has_unknowns())
 }
 
 pub spec fn Section.has_timers_of(self, process: ProcessSample) -> Bool {
@@ -114,6 +111,9 @@ pub fn firing_order(title: Str, listing: Listing, forecast: Forecast, face: Cloc
       and time == length(row.event.firing.at - face.now)
       and timer == forecast.labels[row.event.timer]
   }
+
+  // It says so if any are left out.
+  claim listing.rows.is_empty() or (result.footnote is none) == listing.left_out.is_empty()
 
   if listing.rows.is_empty() {
     return Section { title, rows: [["nothing fires in that time"]] }
