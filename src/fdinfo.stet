@@ -61,12 +61,13 @@ fn field(text: Str, name: Str) -> Str? {
   none
 }
 
-// Parses "(SECONDS, NANOSECONDS)".
+// Parses "(SECONDS, NANOSECONDS)", which Linux keeps in signed 64-bit nanoseconds.
 fn parse_timespec(text: Str) -> Span? {
   inside = try (try text.strip_prefix("(")).strip_suffix(")")
   (whole, fraction) = inside.cut(',')
   seconds = try whole.to_u64()
   nanoseconds = try (try fraction).trim().to_u64()
-  if nanoseconds >= second { return none }
-  i128(seconds) * second + i128(nanoseconds)
+  total = i128(seconds) * second + i128(nanoseconds)
+  if nanoseconds >= second or total > Int.max_value() { return none }
+  total
 }

@@ -36,6 +36,12 @@ test "the kernel's largest values fit" {
     and timer.interval == Int.max_value()
 }
 
+test "a time that is beyond the kernel's range isn't believed" {
+  too_large = each("9223372036, 854775808", "9372854775807, 0")
+  expect parse(timer_file(1, "00", too_large), 0) == :malformed
+  expect parse(timer_file(1, "00", "1, 0", too_large), 0) == :malformed
+}
+
 test "a timer with no time left isn't pending" {
   expect parse(timer_file(1, "00", "0, 0"), 0) == :idle
   expect parse(timer_file(1, "00", "0, 0", ticks: 1), 0) == :idle
