@@ -63,30 +63,48 @@ measured by it. Firings that share a number are unordered. Times are local.
 | wall alarm, boot alarm | as wall and boot | is ended by it |
 
 Only timer descriptors (timerfd) are seen, as they are set now. A program that waits in `sleep`, a
-`poll` timeout or a POSIX timer, or that sets a new timer later, may be disturbed too. The search
-takes about a second for a day of 100 timers, and grows with both.
+`poll` timeout or a POSIX timer, or that sets a new timer later, may be disturbed too. An alarm that
+has been stopped still looks pending. The search takes about a second for a day of 100 timers, and
+grows with both.
 
 ## What is proved, and what is tested
 
-Proved, of the arithmetic on sampled timers:
+Proved, of the timers as they were sampled, for any run that doesn't panic:
 
-- A step never moves a firing on a steady clock, and never counts as harm to such a timer.
-- A firing that was due by the time of the change doesn't move, and no other comes before the change
-  has ended. Only a step forward makes one early, and by no more than the step.
-- Sorting keeps every firing, and gives two of them different places only if they are further apart
-  than the uncertainty, which is at least that of every timer's reading. For a change of a given
-  length, two firings that are still to come and are that far apart really come in that order.
-- Of the slots that the search tries, it picks the earliest with the least harm. No instant in a
-  slot ranks worse for a timer than the harm that is counted for it.
+- **A step never moves a timer on a steady clock.** Each of its firings is listed at its old time,
+  unmerged, and the step never counts as harm to it.
+- **No firing goes missing from either order, and none is made up.** Each deadline after the change
+  and inside `--within` is in exactly one row, at the time that the table above gives it, and a
+  merged row has the exact count. The only ones left out come after a timer's first `--firings`
+  rows. Nothing comes before the change has ended, and only a step forward makes a firing early, by
+  no more than the step. The first alarm in a sleep ends it.
+- **An order that is shown is real.** Two rows have different numbers only if they are further apart
+  than the uncertainty, which is at least that of every timer's reading. They then come in that
+  order wherever the real deadlines are within the uncertainty, even if an alarm ends the sleep. The
+  proof leaves out a firing that was really over before the change. It says nothing of a sleep that
+  has an alarm marked "may fire just before the change", which may not end the sleep at all.
+- **Every process that was asked for is in the report,** if the exit code is 0 or 1. Each pending
+  timer that was found has a row under Timers. A process with none has a row under Unknown, and so
+  has each descriptor that was found unread or unreadable.
+- **The quietest moment is the earliest with the least harm,** of the whole seconds in `--within`,
+  where each timer is judged by its worst instant in the leeway, and by the whole sleep. A change at
+  any instant of the window does no more harm than "At worst then", wherever the real deadlines are
+  within the uncertainty, even if an alarm ends the sleep. The same goes for "At worst as proposed".
 
-Only tested:
+The proofs begin after /proc has been read. They end at the rows of the tables, and for the quietest
+moment at its times and counts. The rest is only tested:
 
-- Telling which clock a timer is on, reading /proc, and listing processes as unknown. Scripts try
-  these on the kernel's own timers, apart from alarms, and check the order against known deadlines.
-- Merged firings, alarms that end a sleep and the kinds of harm, against a model machine that runs
-  tick by tick. No test steps or suspends a real clock, so the model rests on how Linux is
-  documented and known to behave.
-- Choosing the slots, adding up the harm in one, and the wording of the report.
+- Reading /proc, telling which clock a timer is on, and that a real deadline is within the
+  uncertainty of the sampled one. Scripts try these on the kernel's own timers, and check the order
+  against known deadlines. The one for alarms is skipped without `CAP_WAKE_ALARM`.
+- That the table of clocks and the kinds of harm match a model machine that runs tick by tick. The
+  printed orders are compared with it too. No test steps or suspends a real clock, so both the
+  proofs and the model rest on how Linux is documented and known to behave.
+- Which kind of harm is worse than which. The proofs use the program's own ranking.
+- Reading the options and accepting a valid command, and putting the two orders and the quietest
+  moment into the report. Its wording and layout, including the effects, the notes and the times.
+- The exit codes. A clock that jumps is simulated, and a full disk and a closed pipe are real.
 
-Enforced by the limits in package.stet: the program can read only /proc and time zone files. It
-can't write a file, or run or signal a program, and it has no call that sets a clock.
+Enforced by the limits in package.stet, and by the list of ports on `main`: the program can read
+only /proc and time zone files, which is also checked at run time. It can't write a file, or run or
+signal a program, and it has no call that sets a clock.
