@@ -247,6 +247,15 @@ test "each process is printed under Timers or Unknown, and nothing else is" (
   })
 }
 
+test "a repeating timer that is caught as it fires isn't left out" with scenarios {
+  with_even_clock(() => {
+    write_file("/proc/7/fdinfo/3", file_of(:timer))
+    write_file("/proc/7/fdinfo/4", timer_file(1, "00", "0, 0", "0, 5000"))
+    expect printed_rows(run_command("--sleep 1m 7").stdout, "Unknown").map(row => row[0])
+      == ["[7]:4"]
+  })
+}
+
 test "nothing is printed if the clock jumps while the timers are read" with scenarios {
   jump = each(0s, 1ms, -1ms, 1h, -1h)
   with_even_clock(() => {
