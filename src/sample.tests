@@ -53,6 +53,29 @@ test "a timer that is caught as it fires is read again" {
   expect read_until_settled(8, [3])[0].descriptor is :pending(_)
 }
 
+// All that a reading may find of a repeating timer that is running.
+type Phase = counting_down | firing | waiting_to_be_read
+
+table file_in(phase: Phase) -> Text {
+  :counting_down      => timer_file(1, "00", "2, 0", "5, 0")
+  :firing             => timer_file(1, "00", "0, 0", "5, 0")
+  :waiting_to_be_read => timer_file(1, "00", "0, 0", "5, 0", ticks: 1)
+}
+
+test "a running timer is pending or unknown, however each reading catches it" (
+  readings: [(Phase, Bool); 4],
+) {
+  Fs.read.answer_next(:ok(copy "news\n".bytes))
+  for (phase, is_slow) in readings {
+    Fs.read.answer_next(:ok(file_in(phase).into_bytes()))
+    Process.read_clock.answer_next(0)
+    Process.read_clock.answer_next(if is_slow { 9_000_000 } else { 300 })
+  }
+
+  process = read_process(8)
+  expect process.pending.map(found => found.fd) + process.unread == [3]
+}
+
 test "a deadline is counted from the end of its reading, whose length is its uncertainty" {
   for moment in [1000, 1400] { Process.read_clock.answer_next(moment) }
   expect read_process(8).pending.map(found => (found.timer.due, found.uncertainty))
