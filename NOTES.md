@@ -36,7 +36,8 @@
 - A repeating timer is taken to have last fired one interval before its next firing, and its program
   to read each firing at once.
 - A repeating timer that has fired and hasn't been read has no next time in /proc, so it's listed as
-  unknown. A stopped timer isn't listed, and a process that has only those is unknown.
+  unknown. So is a stopped timer that kept its interval, since it looks like one that is just firing.
+  Other stopped timers aren't listed, and a process that has only those is unknown.
 - A stopped alarm is the exception: /proc shows it as pending until its old deadline. It's forecast
   as if it were set, and the report warns of that whenever an alarm ends the sleep.
 - A timer that asked to hear of clock jumps (`TFD_TIMER_CANCEL_ON_SET`) is marked, and forecast as if

@@ -11,8 +11,8 @@ import ./timer { Timer, TimerClock }
 pub type Descriptor =
   | not_a_timer
   | pending(Timer)
-  | idle       // A timer that was never set, was stopped or has fired for the last time.
-  | unread     // A repeating timer that Linux won't set again until its program reads it.
+  | idle       // A timer with no time left and no interval.
+  | unread     // One with just an interval. Unless it was stopped, it's set again once it's read.
   | malformed  // A timer with a clock or a line that this program doesn't know.
 
 const absolute_flag = 1       // TFD_TIMER_ABSTIME
@@ -38,15 +38,15 @@ pub fn parse(text: Str, read_at: Nanos) -> Descriptor {
 
 fn parse_timer(text: Str, read_at: Nanos) -> Descriptor? {
   clock_id = try (try field(text, "clockid:")).to_int()
-  ticks = try (try field(text, "ticks:")).to_u64()
   flags = try (try field(text, "settime flags:")).parse_digits(8)
   remaining = try parse_timespec(try field(text, "it_value:"))
   interval = try parse_timespec(try field(text, "it_interval:"))
   is_absolute = (flags & absolute_flag) != 0
   clock = try clock_of(clock_id, is_absolute)
 
+  // The ticks can't tell whether it was stopped, since a timer that is just firing has none yet.
   if remaining == 0 {
-    return if interval > 0 and ticks > 0 { :unread } else { :idle }
+    return if interval > 0 { :unread } else { :idle }
   }
 
   is_told = is_absolute and not clock.is_steady and (flags & cancel_on_set_flag) != 0

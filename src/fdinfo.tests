@@ -45,8 +45,7 @@ test "a time that is beyond the kernel's range isn't believed" {
 test "a timer with no time left isn't pending" {
   expect parse(timer_file(1, "00", "0, 0"), 0) == :idle
   expect parse(timer_file(1, "00", "0, 0", ticks: 1), 0) == :idle
-  expect parse(timer_file(1, "00", "0, 0", "5, 0"), 0) == :idle
-  expect parse(timer_file(1, "00", "0, 0", "5, 0", ticks: 1), 0) == :unread
+  expect parse(timer_file(1, "00", "0, 0", "5, 0", ticks: each(0, 1)), 0) == :unread
 }
 
 test "other descriptors aren't timers" { expect parse(each("", plain_file), 0) == :not_a_timer }

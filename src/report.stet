@@ -199,7 +199,7 @@ pub fn unknown(sample: Sample) -> Section? {
     name = forecast.label(process)
     if process.pending.is_empty() { rows.push([name, why_unknown(process)]) }
     for fd in process.unread {
-      rows.push(["{name}:{fd}", "has fired, and has no next time until its program reads it"])
+      rows.push(["{name}:{fd}", "has no next time: it's waiting to be read, or was stopped"])
     }
 
     for fd in process.unreadable {

@@ -138,7 +138,7 @@ test "each kind of unknown has its reason, and a name can't control the terminal
       init[1]   not allowed to read its descriptors
       [2]       no such process
       a�b[3]    no pending timer could be read; it may keep time in another way
-      a�b[3]:4  has fired, and has no next time until its program reads it
+      a�b[3]:4  has no next time: it's waiting to be read, or was stopped
       a�b[3]:5  couldn't be read, and may be a timer
 
     """

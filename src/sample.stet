@@ -18,7 +18,7 @@ pub data ProcessSample {
   name: Text? = none,
   failure: FsError? = none,  // Why its descriptors couldn't be listed.
   pending: List<Pending> = [],
-  unread: List<Int> = [],      // Repeating timers that are waiting for the program to read them.
+  unread: List<Int> = [],      // Repeating timers that have no next time.
   unreadable: List<Int> = [],  // Descriptors that may be timers, and couldn't be read or parsed.
 }
 
