@@ -128,6 +128,15 @@ fn printed_rows(report: Str, title: Str) -> List<List<Text>> {
   })
 }
 
+test "a song that is put off past --within is listed after the news that now comes first"
+    with scenarios {
+  at_the_station(() => {
+    report = run_command("--sleep 1m --within 1m 7 8").stdout
+    expect printed_rows(report, "Order with the change")[1..].map(row => "{row[1]} {row[3]}")
+      == ["2m10s news[7]:3", "2m40s music[8]:4"]
+  })
+}
+
 // A tick of the model machine is a second here.
 fn file_for(timer: SmallTimer) -> Text {
   clock_id = match timer.clock {
