@@ -146,9 +146,24 @@ pub spec fn Forecast.is_listed_in(self, listing: Listing, extent: Extent) -> Boo
     }
 }
 
+// Whatever comes by the time of some row is listed too, or else is said to be left out.
+pub spec fn Forecast.has_no_gaps_in(self, listing: Listing) -> Bool {
+  every index, timer in @timers {
+    every due: Nanos {
+      at = listing.change.moved(timer.clock, due)
+      is_passed = any row in listing.rows { at <= row.event.firing.at }
+      if timer.is_due_at(due) and due > listing.change.at and is_passed {
+        (any row in listing.rows { row.event.timer == index and row.event.firing.includes(due) })
+          or (listing.left_out.get(index) is some(first) and first <= at)
+      }
+    }
+  }
+}
+
 pub fn Forecast.order_without_change(self, extent: Extent) -> Listing {
   claim order.is_separated(result.rows, @uncertainty)
   claim result.change.at == @proposed.at and @is_listed_in(result, extent)
+  claim @has_no_gaps_in(result)
   claim every row in result.rows { row.event.firing.is_unmoved() }
 
   @order(Change { action: :step(0), at: @actual.at }, @uncertainty, extent)
@@ -159,6 +174,7 @@ pub fn Forecast.order_with_change(self, extent: Extent) -> Listing {
   claim result.uncertainty == @uncertainty_with_change()
   claim order.is_separated(result.rows, result.uncertainty)
   claim result.change == @actual and @is_listed_in(result, extent)
+  claim @has_no_gaps_in(result)
 
   // Nothing is listed as coming before the change has ended.
   claim every row in result.rows { row.event.firing.at >= @actual.end() }
@@ -178,6 +194,7 @@ pub fn Forecast.order_with_change(self, extent: Extent) -> Listing {
 fn Forecast.order(self, change: Change, uncertainty: Span, extent: Extent) -> Listing {
   claim result.uncertainty == uncertainty and order.is_separated(result.rows, uncertainty)
   claim result.change == change and @is_listed_in(result, extent)
+  claim @has_no_gaps_in(result)
 
   horizon = @actual.end() + extent.within
   var events = List<Event>(), left_out = Map<Size, Nanos>()

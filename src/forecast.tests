@@ -33,6 +33,19 @@ test "both orders list what a machine that runs tick by tick does" (
     == machine.wakeups(timers, action, at).map(wakeups => copy wakeups.first_items(4))
 }
 
+test "an order has all that the machine does by its last row, wherever the horizon falls" (
+  timers: List<SmallTimer>,
+  action: SmallAction,
+  at: Tick,
+  within: Tick,
+) {
+  forecast = forecast_for(timers.map(timer => timer.real()), action.real(), at, 1)
+  listing = forecast.order_with_change(Extent { within, firings: 1000 })
+  end = max(listing.rows.last()?.event.firing.at else 0, forecast.actual.end() + within)
+  expect listed_wakeups(listing, timers.size)
+    == machine.wakeups(timers, action, at).map(all => all.filter(wakeup => wakeup.at <= end))
+}
+
 const sampling_error = 2
 type SamplingError = Int where 0 <= it <= sampling_error
 
