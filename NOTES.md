@@ -48,5 +48,6 @@
   search, the other timers are judged by the whole sleep even if an alarm would end it.
 - The search tries whole seconds from the proposed moment on. Each timer is judged by its own worst
   instant in the leeway, and counted only under its worst harm.
-- Both orders begin at the change, since all that comes before it is the same.
+- Both orders begin at the change, since all that comes before it is the same. If the change puts a
+  firing off until after `--within`, the order with the change runs on to it, for every timer.
 - A change is refused if it, or the search, would take the clock outside 1970 to 2262.

@@ -74,10 +74,11 @@ Proved, of the timers as they were sampled, for any run that doesn't panic:
 - **A step never moves a timer on a steady clock.** Each of its firings is listed at its old time,
   unmerged, and the step never counts as harm to it.
 - **No firing goes missing from either order, and none is made up.** Each deadline after the change
-  and inside `--within` is in exactly one row, at the time that the table above gives it, and a
-  merged row has the exact count. The only ones left out come after a timer's first `--firings`
-  rows. Nothing comes before the change has ended, and only a step forward makes a firing early, by
-  no more than the step. The first alarm in a sleep ends it.
+  and inside `--within` is in exactly one row, at the time that the table above gives it. So is any
+  later one that comes by the time of some row. A merged row has the exact count, and the only
+  firings left out come after a timer's first `--firings` rows. Nothing comes before the change has
+  ended, and only a step forward makes a firing early, by no more than the step. The first alarm in
+  a sleep ends it.
 - **An order that is shown is real.** Two rows have different numbers only if they are further apart
   than the uncertainty, which is at least that of every timer's reading. They then come in that
   order wherever the real deadlines are within the uncertainty, even if an alarm ends the sleep. The

@@ -107,18 +107,39 @@ pub fn Change.next_firing(self, timer: Timer, moment: Nanos) -> Firing? {
   Firing { due, last_due, at: @fires_at(timer.clock, due), count }
 }
 
-// This is a deadline of the timer's after the change, and it was due or now comes by the `horizon`.
-pub spec fn Change.is_due_by(self, timer: Timer, due: Nanos, horizon: Int) -> Bool {
-  timer.is_due_at(due) and due > @at and min(due, @moved(timer.clock, due)) <= horizon
+// This is a deadline of the timer's after the change, and it now comes by the `horizon`.
+pub spec fn Change.comes_by(self, timer: Timer, due: Nanos, horizon: Int) -> Bool {
+  timer.is_due_at(due) and due > @at and @moved(timer.clock, due) <= horizon
 }
 
-// Returns the timer's first `limit` firings after the change, of those that were due or now come
-// by the `horizon`.
+// Returns the first moment from `horizon` on by which all that was due by the horizon has come.
+pub fn Change.caught_up_at(self, timers: [Timer], horizon: Nanos) -> Nanos {
+  claim @is_caught_up_at(result, timers, horizon)
+
+  var end = horizon
+  for timer in timers {
+    if timer.last_by(horizon) is some(due) { end = max(end, @fires_at(timer.clock, due)) }
+  }
+
+  end
+}
+
+pub spec fn Change.is_caught_up_at(self, end: Nanos, timers: [Timer], horizon: Int) -> Bool {
+  is_needed = end == horizon or any timer in timers {
+    any due in @at + 1..=horizon { timer.is_due_at(due) and @moved(timer.clock, due) == end }
+  }
+
+  end >= horizon and is_needed and every timer in timers {
+    every due in @at + 1..=horizon {
+      if timer.is_due_at(due) { @moved(timer.clock, due) <= end }
+    }
+  }
+}
+
+// Returns the timer's first `limit` firings after the change, of those that come by the `horizon`.
 pub fn Change.firings(self, timer: Timer, limit: Int, horizon: Nanos) -> List<Firing> {
   claim result.size <= max(limit, 0)
-  claim every firing in result {
-    @delivers(timer, firing) and min(firing.due, firing.at) <= horizon
-  }
+  claim every firing in result { @delivers(timer, firing) and firing.at <= horizon }
 
   // No deadline is delivered twice, and those that come together are merged.
   claim every i in 1..result.size {
@@ -127,7 +148,7 @@ pub fn Change.firings(self, timer: Timer, limit: Int, horizon: Nanos) -> List<Fi
 
   // No deadline goes missing, unless the limit was reached before it.
   claim every due: Nanos {
-    if @is_due_by(timer, due, horizon) {
+    if @comes_by(timer, due, horizon) {
       (any firing in result { firing.includes(due) })
         or (result.size >= limit and every firing in result { firing.last_due < due })
     }
@@ -141,7 +162,7 @@ pub fn Change.firings(self, timer: Timer, limit: Int, horizon: Nanos) -> List<Fi
       or covered + timer.interval > @at + @action.skips(timer.clock)
 
     firing = @next_firing(timer, covered) else break
-    if min(firing.due, firing.at) > horizon { break }
+    if firing.at > horizon { break }
     covered = firing.last_due
     firings.push(firing)
   }

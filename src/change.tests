@@ -28,8 +28,10 @@ test "a step back doesn't repeat a firing" {
 
 test "a firing that crosses the horizon is kept, whichever way it goes" {
   timer = Timer { clock: :wall, due: 10, interval: 10 }
-  expect Change { action: :step(5), at: 0 }.firings(timer, 9, 25).map(f => f.at) == [5, 15, 25]
-  expect Change { action: :step(-50), at: 0 }.firings(timer, 9, 25).map(f => f.at) == [60, 70]
+  forward = Change { action: :step(5), at: 0 }
+  back = Change { action: :step(-50), at: 0 }
+  expect forward.firings(timer, 9, forward.caught_up_at([timer], 25)).map(f => f.at) == [5, 15, 25]
+  expect back.firings(timer, 9, back.caught_up_at([timer], 25)).map(f => f.at) == [60, 70]
 }
 
 test "a sleep delays a monotonic timer, and holds back the others until it ends" {

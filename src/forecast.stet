@@ -87,6 +87,7 @@ pub data Extent { within: Span, firings: Int }
 pub data Listing {
   change: Change,
   rows: List<Placed>,
+  end: Nanos,  // This is past the extent if the change puts a firing off until then.
   uncertainty: Span,
   // For each timer that has more firings, when the first of them comes.
   left_out: Map<Size, Nanos>,
@@ -112,24 +113,25 @@ spec fn are_genuine(events: [Event], timers: [Timer], change: Change) -> Bool {
   }
 }
 
-// The events have each of this timer's deadlines up to the horizon. If there are too many, they
-// have as many of the first ones as were asked for, and the rest are said to be left out.
+// The events have each of this timer's deadlines that come by the `end`. If there are too many,
+// they have as many of the first ones as were asked for, and the rest are said to be left out.
 spec fn Forecast.is_accounted_for(
   self,
   index: Size,
   change: Change,
-  extent: Extent,
+  end: Nanos,
+  limit: Int,
   events: [Event],
   first_left_out: Nanos?,
 ) -> Bool {
   timer = @timers.get(index) else return false
   is_cut_fairly = if first_left_out is some(at) {
-    events.count(event => event.timer == index) == extent.firings
+    events.count(event => event.timer == index) == limit
       and every event in events { event.timer != index or event.firing.at < at }
   }
 
   is_cut_fairly and every due: Nanos {
-    if change.is_due_by(timer, due, @actual.end() + extent.within) {
+    if change.comes_by(timer, due, end) {
       (any event in events { event.timer == index and event.firing.includes(due) })
         or (first_left_out is some(at) and at <= change.moved(timer.clock, due))
     }
@@ -141,8 +143,11 @@ pub spec fn Forecast.is_listed_in(self, listing: Listing, extent: Extent) -> Boo
   events = listing.rows.map(row => row.event)
   order.is_in_order(listing.rows, listing.uncertainty)
     and are_genuine(events, @timers, listing.change)
+    and listing.change.is_caught_up_at(listing.end, @timers, @actual.end() + extent.within)
+    and (every event in events { event.firing.at <= listing.end })
     and every index in 0..@timers.size {
-      @is_accounted_for(index, listing.change, extent, events, listing.left_out.get(index))
+      first_left_out = listing.left_out.get(index)
+      @is_accounted_for(index, listing.change, listing.end, extent.firings, events, first_left_out)
     }
 }
 
@@ -196,23 +201,23 @@ fn Forecast.order(self, change: Change, uncertainty: Span, extent: Extent) -> Li
   claim result.change == change and @is_listed_in(result, extent)
   claim @has_no_gaps_in(result)
 
-  horizon = @actual.end() + extent.within
+  end = change.caught_up_at(@timers, @actual.end() + extent.within)
   var events = List<Event>(), left_out = Map<Size, Nanos>()
   for index, timer in @timers {
-    invariant every event in events { event.timer < index }
+    invariant every event in events { event.timer < index and event.firing.at <= end }
     invariant every i, _ in left_out { i < index }
     invariant are_genuine(events, @timers, change)
     invariant every i in 0..index {
-      @is_accounted_for(i, change, extent, events, left_out.get(i))
+      @is_accounted_for(i, change, end, extent.firings, events, left_out.get(i))
     }
 
     // One more than is listed shows whether there are more. No list is as long as the largest Int.
-    firings = change.firings(timer, extent.firings.saturating_add(1), horizon)
+    firings = change.firings(timer, extent.firings.saturating_add(1), end)
     if firings.get(extent.firings) is some(extra) { left_out[index] = extra.at }
     events.append(firings.first_items(extent.firings).map(firing => Event { timer: index, firing }))
   }
 
-  Listing { change, rows: order.arrange(events, uncertainty), uncertainty, left_out }
+  Listing { change, rows: order.arrange(events, uncertainty), end, uncertainty, left_out }
 }
 
 pub data Advice {

@@ -56,6 +56,17 @@ pub fn Timer.next_after(self, moment: Nanos) -> Nanos? {
   @due + ((moment - @due) / @interval + 1) * @interval
 }
 
+// Returns the last firing that isn't later than `moment`, if there is one.
+pub fn Timer.last_by(self, moment: Nanos) -> Nanos? {
+  claim if result is some(last) { last <= moment and @is_due_at(last) }
+  claim every due: Nanos {
+    if @is_due_at(due) and due <= moment { result is some(last) and due <= last }
+  }
+
+  if @due > moment { return none }
+  if @interval == 0 { @due } else { @due + (moment - @due) / @interval * @interval }
+}
+
 test "a timer that fires once has nothing after that" {
   once = Timer { clock: :wall, due: 10 }
   expect once.next_after(9) == 10
