@@ -90,6 +90,14 @@ test "firings aren't compared across others that are left out" {
     .contains("was ahead of radio[7]:4; twice as close to radio[7]:4: 9s, was 4m51s")
 }
 
+test "a firing is compared with all of a tie, whichever of them is printed last" {
+  song = Timer { clock: :wall, due: 10 * second }
+  jingle = Timer { clock: :wall, due: 599 * second }
+  news = Timer { clock: :wall, due: 610 * second }
+  expect order_after(:sleep(600 * second), each([song, jingle, news], [jingle, song, news]))
+    .contains(": 10s, was 10m")
+}
+
 test "a sleep that an alarm may end doubles the uncertainty" {
   found = [
     Timer { clock: :boot_alarm, due: 10 * second },
