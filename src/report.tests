@@ -1,6 +1,7 @@
 import zone { Zone }
 import ./change { Change }
 import ./forecast { Extent }
+import ./machine { SmallAction, SmallTimer }
 import ./nanos { second }
 import ./sample { Pending }
 
@@ -96,6 +97,26 @@ test "a firing is compared with all of a tie, whichever of them is printed last"
   news = Timer { clock: :wall, due: 610 * second }
   expect order_after(:sleep(600 * second), each([song, jingle, news], [jingle, song, news]))
     .contains(": 10s, was 10m")
+}
+
+test "a row notes any swap or halved gap with the place ahead of it" (
+  small: List<SmallTimer>,
+  action: SmallAction,
+) {
+  pending = small.map(timer => Pending { fd: 3, timer: timer.real(), uncertainty: 1 })
+  sample = Sample { processes: [ProcessSample { pid: 7, pending }], finished_at: 0 }
+  forecast = Forecast(sample, Change { action: action.real(), at: 0 })
+  listing = forecast.order_with_change(Extent { within: 20, firings: 1000 })
+  for index, row in listing.rows {
+    own = row.event.firing
+    ahead =
+      listing.rows.filter(other => other.place == row.place - 1).map(other => other.event.firing)
+    noted = notes(listing, index, forecast)
+    expect noted.contains("was ahead of") == ahead.any(other => other.last_due - own.due > 1)
+    if ahead.any(other => 2 * (own.at - other.at) <= (own.due - other.last_due).abs()) {
+      expect noted.contains("twice as close")
+    }
+  }
 }
 
 test "a sleep that an alarm may end doubles the uncertainty" {
