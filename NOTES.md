@@ -31,6 +31,9 @@
 - The sampling uncertainty is the longest that one timer's reading took. It's doubled for the order
   after a sleep that an alarm may end, which one may if it's due less than the uncertainty after the
   sleep. A chain of close firings is one unordered group.
+- A row's neighbors are the row above and all that have the number before its own, unless their
+  timer fires again in between without being listed. "Was ahead of" and "twice as close to" each
+  name just one of them.
 - A firing within the uncertainty of the change is forecast as coming after it, and marked as one
   that may come before.
 - A repeating timer is taken to have last fired one interval before its next firing, and its program

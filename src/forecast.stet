@@ -93,11 +93,29 @@ pub data Listing {
   left_out: Map<Size, Nanos>,
 }
 
-// Returns the event in the row above, unless its timer fires again in between without being listed.
-pub fn Listing.just_ahead_of(self, index: Size) -> Event? {
-  above = (try @rows.get(index - 1)).event
-  if @left_out.get(above.timer) is some(at) and at < @rows[index].event.firing.at { return none }
-  above
+// Returns, for each row, the events to compare it with: the row above if that shares its place, and
+// those that stand for the place before.
+pub fn Listing.events_ahead(self) -> List<List<Event>> {
+  claim result.size == @rows.size
+
+  var ahead = List<List<Event>>(), same_place = List<Event>(), place_before = List<Event>()
+  for index, row in @rows {
+    if @rows.get(index - 1)?.place != row.place {
+      at = row.event.firing.at
+      place_before = order.extremes(same_place.filter(event => not @leaves_out(event.timer, at)))
+      same_place.clear()
+    }
+
+    ahead.push(same_place.last_items(1) + place_before)
+    same_place.push(row.event)
+  }
+
+  ahead
+}
+
+// True if the timer has a firing before this moment that isn't listed.
+fn Listing.leaves_out(self, timer: Size, before: Nanos) -> Bool {
+  @left_out.get(timer) is some(at) and at < before
 }
 
 // Each event is a firing that the change really gives its timer, and no deadline is in two of them.

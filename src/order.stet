@@ -91,3 +91,36 @@ pub fn compare(first: Firing, second: Firing, uncertainty: Span) -> Neighbors {
     is_twice_as_close: were_ordered and is_twice_as_close(gap, old_gap),
   }
 }
+
+// The gap from some event of the group to a later firing is half what it was, or less.
+spec fn has_halved_gap(group: [Event], later: Firing) -> Bool {
+  any event in group {
+    old_gap = later.due - event.firing.last_due
+    2 * (later.at - event.firing.at) <= max(old_gap, -old_gap)
+  }
+}
+
+// Picks three events to stand for a group, since comparing two large ones pair by pair is slow.
+pub fn extremes(group: [Event]) -> List<Event> {
+  claim every event in result { group.has(event) }
+
+  // A later firing that has swapped with the group, or halved a gap to it, has with these too.
+  claim every event in group {
+    any picked in result { picked.firing.last_due >= event.firing.last_due }
+  }
+
+  claim every later: Firing {
+    if has_halved_gap(group, later) { has_halved_gap(result, later) }
+  }
+
+  if group.is_empty() { return [] }
+  [
+    greatest(group, firing => firing.last_due),
+    greatest(group, firing => 2 * firing.at + firing.last_due),
+    greatest(group, firing => 2 * firing.at - firing.last_due),
+  ]
+}
+
+fn greatest(group: [Event], key: fn(Firing) -> Nanos) -> Event {
+  group.max_by(event => key(event.firing)) else panic("the group isn't empty")
+}

@@ -4,7 +4,7 @@ import ./change { Action }
 import ./forecast { Advice, Forecast, Listing }
 import ./harm { Harm, Outcome }
 import ./nanos { Nanos }
-import ./order
+import ./order { Event }
 import ./sample { ProcessSample, Sample }
 import ./show { ClockFace, length }
 import ./timer { Timer }
@@ -119,6 +119,7 @@ pub fn firing_order(title: Str, listing: Listing, forecast: Forecast, face: Cloc
     return Section { title, rows: [["nothing fires in that time"]] }
   }
 
+  ahead = listing.events_ahead()
   var rows: List<List<Text>> = [["#", "IN", "CLOCK READS", "TIMER", "NOTES"]]
   for index, row in listing.rows {
     at = row.event.firing.at
@@ -127,7 +128,7 @@ pub fn firing_order(title: Str, listing: Listing, forecast: Forecast, face: Cloc
       length(at - face.now),
       face.to_the_millisecond(listing.change.wall_clock_at(at)),
       forecast.labels[row.event.timer],
-      notes(listing, index, forecast),
+      notes(listing, index, ahead[index], forecast),
     ])
   }
 
@@ -136,7 +137,7 @@ pub fn firing_order(title: Str, listing: Listing, forecast: Forecast, face: Cloc
   Section { title, rows, footnote }
 }
 
-fn notes(listing: Listing, index: Size, forecast: Forecast) -> Text {
+fn notes(listing: Listing, index: Size, ahead: [Event], forecast: Forecast) -> Text {
   row = listing.rows[index]
   firing = row.event.firing
   var parts = List<Text>()
@@ -148,13 +149,15 @@ fn notes(listing: Listing, index: Size, forecast: Forecast) -> Text {
   if firing.at != firing.due { parts.push(shift(firing.at - firing.due)) }
   if firing.count > 1 { parts.push("{firing.count} firings in one") }
   if firing.due - forecast.uncertainty <= listing.change.at { parts.push("may have come already") }
-  if listing.just_ahead_of(index) is some(ahead) {
-    name = forecast.labels[ahead.timer]
-    pair = order.compare(ahead.firing, firing, listing.uncertainty)
-    if pair.has_swapped { parts.push("was ahead of {name}") }
-    if pair.is_twice_as_close {
-      parts.push("twice as close to {name}: {length(pair.gap)}, was {length(pair.old_gap)}")
-    }
+  pairs =
+    ahead.map(event => (event.timer, order.compare(event.firing, firing, listing.uncertainty)))
+  if pairs.first_where(((_, pair)) => pair.has_swapped) is some((timer, _)) {
+    parts.push("was ahead of {forecast.labels[timer]}")
+  }
+
+  if pairs.first_where(((_, pair)) => pair.is_twice_as_close) is some((timer, pair)) {
+    name = forecast.labels[timer]
+    parts.push("twice as close to {name}: {length(pair.gap)}, was {length(pair.old_gap)}")
   }
 
   parts.join("; ")

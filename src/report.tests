@@ -107,11 +107,12 @@ test "a row notes any swap or halved gap with the place ahead of it" (
   sample = Sample { processes: [ProcessSample { pid: 7, pending }], finished_at: 0 }
   forecast = Forecast(sample, Change { action: action.real(), at: 0 })
   listing = forecast.order_with_change(Extent { within: 20, firings: 1000 })
+  printed = firing_order("Order", listing, forecast, face()).rows
   for index, row in listing.rows {
     own = row.event.firing
     ahead =
       listing.rows.filter(other => other.place == row.place - 1).map(other => other.event.firing)
-    noted = notes(listing, index, forecast)
+    noted = printed[1 + index][4]
     expect noted.contains("was ahead of") == ahead.any(other => other.last_due - own.due > 1)
     if ahead.any(other => 2 * (own.at - other.at) <= (own.due - other.last_due).abs()) {
       expect noted.contains("twice as close")
