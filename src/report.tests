@@ -58,6 +58,14 @@ test "an alarm shortens the sleep for every timer" {
     """
 }
 
+test "the news isn't promised to be on time because of an alarm that may not come" {
+  // The first is set for the very start of the sleep, and sampled late. The second may be stopped.
+  alarm = Timer { clock: :wall_alarm, due: each(500, 60 * second) }
+  news = Timer { clock: :wall, due: 300 * second }
+  expect effect(forecast_for(:sleep(600 * second), [alarm, news]), news)
+    == "on time; if no alarm ends the sleep: 5m late, on waking"
+}
+
 fn order_after(action: Action, found: [Timer]) -> Text {
   forecast = forecast_for(action, found)
   listing = forecast.order_with_change(Extent { within: 3600 * second, firings: 2 })
