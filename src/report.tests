@@ -66,6 +66,23 @@ test "the news isn't promised to be on time because of an alarm that may not com
     == "on time; if no alarm ends the sleep: 5m late, on waking"
 }
 
+test "the worst that an effect names is what the machine does if no alarm comes" (
+  small: List<SmallTimer>,
+  action: SmallAction,
+) {
+  forecast = forecast_for(action.real(), small.map(timer => timer.real()))
+  for timer in small.filter(timer => timer.clock is :wall | :monotonic | :boot) {
+    usual = machine.wakeups([timer], :step(0), 0)[0].first() else continue
+    real = machine.wakeups([timer], action, 0)[0][0]
+    (trusting, without_alarms) =
+      effect(forecast, timer.real()).cut_text("no alarm ends the sleep: ")
+    worst = without_alarms else trusting
+    expect worst.starts_with("on time") == (real.at == usual.at)
+    expect worst.starts_with("{real.at - usual.at}ns late") == (real.at > usual.at)
+    expect worst.contains("; {real.count} firings merge") == (real.count > 1)
+  }
+}
+
 fn order_after(action: Action, found: [Timer]) -> Text {
   forecast = forecast_for(action, found)
   listing = forecast.order_with_change(Extent { within: 3600 * second, firings: 2 })
