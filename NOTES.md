@@ -10,8 +10,9 @@
   worse. Every timer counts the same, and the order of different timers isn't weighed.
 - **Early or late by which clock?** By the time that really passes. After a step of +30s, a timer
   set for 06:00 still fires when the clock reads 06:00, and is reported as 30s early.
-- **Should an alarm be trusted to end a sleep?** /proc can't tell a stopped alarm from a set one.
-  It's trusted, with a warning, and the order for the whole sleep isn't shown.
+- **Should an alarm be trusted to end a sleep?** /proc can't tell a stopped alarm from a set one, and
+  one that is due at the very start may be over by then. It's trusted, with a warning. The other
+  timers' effects also say what the whole sleep would do, but the order for that isn't shown.
 
 ## Rules that must always hold
 

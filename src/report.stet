@@ -75,18 +75,31 @@ pub fn timers(forecast: Forecast, face: ClockFace) -> Section {
 
 fn effect(forecast: Forecast, timer: Timer) -> Text {
   outcome = harm.outcome(forecast.actual, timer) else return "fires before the change"
-  var parts: List<Text> = [
-    if forecast.is_woken_by(timer) {
-      "ends the sleep"
-    } else {
-      timing(outcome, forecast.actual.action)
-    },
-  ]
-  if outcome.lost > 0 { parts.push("{outcome.lost + 1} firings merge into one") }
-  if outcome.close_gap is some(gap) { parts.push("twice as close: {length(gap)} apart") }
+  expected = if forecast.is_woken_by(timer) {
+    "ends the sleep"
+  } else {
+    consequences(outcome, forecast.actual.action)
+  }
+
+  var parts: List<Text> = [expected]
   if forecast.is_too_close_to_call(timer) { parts.push("may fire just before the change") }
   if timer.is_told { parts.push("its program is told, and may set it again") }
+
+  // The alarm that ends the sleep may have been stopped, or be over just before it.
+  if not timer.clock.wakes_machine
+      and harm.outcome(forecast.proposed, timer) is some(worst)
+      and worst.delay != outcome.delay {
+    parts.push("if no alarm ends the sleep: {consequences(worst, forecast.proposed.action)}")
+  }
+
   parts.join("; ")
+}
+
+fn consequences(outcome: Outcome, action: Action) -> Text {
+  var text = timing(outcome, action)
+  if outcome.lost > 0 { text.add("; {outcome.lost + 1} firings merge into one") }
+  if outcome.close_gap is some(gap) { text.add("; twice as close: {length(gap)} apart") }
+  text
 }
 
 fn timing(outcome: Outcome, action: Action) -> Text {

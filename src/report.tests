@@ -52,8 +52,8 @@ test "an alarm shortens the sleep for every timer" {
       TIMER       CLOCK       NEXT DUE      EVERY  EFFECT
       radio[7]:3  wall alarm  00:01:30.000  once   ends the sleep
       radio[7]:4  boot alarm  00:01:40.000  once   on time
-      radio[7]:5  wall        00:00:30.000  once   1m late, on waking
-      radio[7]:6  monotonic   00:00:30.000  5s     1m30s late
+      radio[7]:5  wall        00:00:30.000  once   1m late, on waking; if no alarm ends the sleep: 9m30s late, on waking
+      radio[7]:6  monotonic   00:00:30.000  5s     1m30s late; if no alarm ends the sleep: 10m late
 
     """
 }

@@ -44,7 +44,8 @@ while waiting:
 
     slept = order[0][1]
     assert f"An alarm wakes the machine after only {slept}." in report, report
-    expected = ["ends the sleep", *["on time"] * (len(waiting) - 1), f"{slept} late"]
+    late = f"{slept} late; if no alarm ends the sleep: 1h late"
+    expected = ["ends the sleep", *["on time"] * (len(waiting) - 1), late]
     assert [row[4] for row in rows(report, "Timers")[1:]] == expected, report
     os.close(waiting.pop(0))
 
@@ -58,3 +59,4 @@ with open(f"/proc/self/fdinfo/{stopped}") as info:
 report = forecast("--sleep", "1h")
 assert ("An alarm wakes the machine" in report) == looks_pending, report
 assert ("check that it's still set" in report) == looks_pending, report
+assert effects("--sleep", "1h")[song].endswith("1h late"), report
