@@ -184,9 +184,9 @@ pub spec fn Forecast.has_no_gaps_in(self, listing: Listing) -> Bool {
 }
 
 pub fn Forecast.order_without_change(self, extent: Extent) -> Listing {
-  claim order.is_separated(result.rows, @uncertainty)
-  claim result.change.at == @proposed.at and @is_listed_in(result, extent)
-  claim @has_no_gaps_in(result)
+  claim result.uncertainty == @uncertainty and order.is_separated(result.rows, @uncertainty)
+  claim result.change == Change { action: :step(0), at: @proposed.at }
+  claim @is_listed_in(result, extent) and @has_no_gaps_in(result)
   claim every row in result.rows { row.event.firing.is_unmoved() }
 
   @order(Change { action: :step(0), at: @actual.at }, @uncertainty, extent)

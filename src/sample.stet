@@ -59,6 +59,10 @@ pub fn Sample.uncertainty(self) -> Span {
     every pending in process.pending { pending.uncertainty <= result }
   }
 
+  claim result == 0 or any process in @processes {
+    any pending in process.pending { pending.uncertainty == result }
+  }
+
   var widest: Span = 0
   for process in @processes {
     for pending in process.pending { widest = max(widest, pending.uncertainty) }
