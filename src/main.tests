@@ -151,7 +151,7 @@ fn file_for(timer: SmallTimer) -> Text {
 }
 
 // The rows have to be each timer's first three wakeups, with a new place for each new moment.
-fn expect_printed(rows: [List<Text>], wakeups: [List<Wakeup>]) {
+fn expect_printed(rows: [List<Text>], wakeups: [List<Wakeup>], step: Int) {
   var expected = List<(Int, Int, Int)>()
   for fd, of_timer in wakeups {
     for wakeup in of_timer.first_items(3) { expected.push((wakeup.at, fd, wakeup.count)) }
@@ -164,6 +164,8 @@ fn expect_printed(rows: [List<Text>], wakeups: [List<Wakeup>]) {
     row = firings[index]
     expect row[0].to_int() == moments.count(moment => moment <= at)
     expect time.parse_duration(row[1]) == at * 1s
+    expect time.parse("2027-03-01T{row[2]}Z")
+      == time.parse("2027-03-01T09:00:00.001Z").map(start => start + (at + step) * 1s)
     expect row[3] == "[20]:{fd}"
     expect row.join(" ").contains(" {count} firings in one") == (count > 1)
   }
@@ -183,8 +185,9 @@ test "the printed orders are those of a machine that runs tick by tick" (
 
     before = printed_rows(report, "Order without the change")
     after = printed_rows(report, "Order with the change")
-    expect_printed(before, machine.wakeups(timers, :step(0), 0))
-    expect_printed(after, machine.wakeups(timers, action, 0))
+    expect_printed(before, machine.wakeups(timers, :step(0), 0), 0)
+    step = if action is :step(amount) { amount } else { 0 }
+    expect_printed(after, machine.wakeups(timers, action, 0), step)
   })
 }
 
