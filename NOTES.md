@@ -3,7 +3,8 @@
 ## Open questions about the spec
 
 - **What is "twice as close together"?** Taken to mean that the gap between two firings shrinks to
-  half or less. It is reported both for two firings of one timer and for neighbors in the order.
+  half or less. It is reported both for two firings of one timer and for neighbors in the order. Two
+  firings with another place between them get no note, even if they swap or their gap is halved.
 - **What does "disturb the least" weigh?** From worst to mildest: an alarm that ends the sleep, a
   lost firing, a timer whose firings come twice as close, a timer that comes due during the change,
   and a timer that is only early or late. Any amount of a milder harm is preferred to one more of a
@@ -13,6 +14,10 @@
 - **Should an alarm be trusted to end a sleep?** /proc can't tell a stopped alarm from a set one, and
   one that is due at the very start may be over by then. It's trusted, with a warning. The other
   timers' effects also say what the whole sleep would do, but the order for that isn't shown.
+- **Is a program undisturbed once its last timer has fired?** It's taken to be, so the quietest
+  moment is often a second after a song starts, when its program may have set the next timer.
+- **Should the quietest moment allow time to act?** It doesn't. It may begin in less than a second,
+  and its `--at` is then in the past before it can be typed.
 
 ## Rules that must always hold
 
@@ -22,8 +27,8 @@
 4. The real clock is never changed, and the programs that are looked at aren't disturbed.
 5. No firing goes missing on paper: each one is delivered, alone or merged, and never before the
    change that moved it.
-6. The suggested moment is the earliest of the least disturbing ones, and making the change anywhere
-   in it is no worse than the report says.
+6. The suggested moment is the earliest of the least disturbing whole seconds, and making the change
+   anywhere in it is no worse than the report says.
 
 ## Other rules
 

@@ -53,7 +53,8 @@ zone, and 3 if the clock jumped while it was reading or the output was lost.
       bash[1421]  no pending timer could be read; it may keep time in another way
 
 A timer is named `program[pid]:descriptor`. IN is time that really passes, and early and late are
-measured by it. Firings that share a number are unordered. Times are local.
+measured by it. Firings that share a number are unordered. Times are local. If the quietest moment
+has already begun, its `--at` is refused as past, so run the command without one.
 
 | Clock | A step | A sleep |
 |-|-|-|
@@ -64,8 +65,9 @@ measured by it. Firings that share a number are unordered. Times are local.
 
 Only timer descriptors (timerfd) are seen, as they are set now. A program that waits in `sleep`, a
 `poll` timeout or a POSIX timer, or that sets a new timer later, may be disturbed too. An alarm that
-has been stopped still looks pending. The search takes about a second for a day of 100 timers, and
-grows with both.
+has been stopped still looks pending, so where an alarm ends the sleep, EFFECT also says what happens
+if none does. A process whose first thread has exited is unknown, unless you give the id of another
+of its threads. The search takes about a second for a day of 100 timers, and grows with both.
 
 ## What is proved, and what is tested
 
@@ -80,17 +82,19 @@ Proved, of the timers as they were sampled, for any run that doesn't panic:
   ended, and only a step forward makes a firing early, by no more than the step. The first alarm in
   a sleep ends it.
 - **An order that is shown is real.** Two rows have different numbers only if they are further apart
-  than the uncertainty, which is at least that of every timer's reading. They then come in that
+  than the uncertainty, which is that of the slowest timer's reading. They then come in that
   order wherever the real deadlines are within the uncertainty, even if an alarm ends the sleep. The
   proof leaves out a firing that was really over before the change. It says nothing of a sleep that
   has an alarm marked "may fire just before the change", which may not end the sleep at all.
 - **Every process that was asked for is in the report,** if the exit code is 0 or 1. Each pending
   timer that was found has a row under Timers. A process with none has a row under Unknown, and so
   has each descriptor that was found unread or unreadable.
-- **The quietest moment is the earliest with the least harm,** of the whole seconds in `--within`,
-  where each timer is judged by its worst instant in the leeway, and by the whole sleep. A change at
-  any instant of the window does no more harm than "At worst then", wherever the real deadlines are
-  within the uncertainty, even if an alarm ends the sleep. The same goes for "At worst as proposed".
+- **No whole second in `--within` is quieter than the quietest moment,** and each earlier one is
+  worse, where each timer is judged by its worst instant in the leeway, and by the whole sleep. It
+  may begin up to a second after `--within`, and a proposed moment between two seconds may be
+  quieter. A change at any instant of the window does no more harm than "At worst then", wherever
+  the real deadlines are within the uncertainty, even if an alarm ends the sleep. The same goes for
+  "At worst as proposed".
 
 The proofs begin after /proc has been read. They end at the rows of the tables, and for the quietest
 moment at its times and counts. The rest is only tested:
