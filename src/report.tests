@@ -163,6 +163,12 @@ test "a sleep that an alarm may end doubles the uncertainty" {
   }
 }
 
+test "the uncertainty isn't doubled for the order before such a sleep" {
+  song = Timer { clock: :monotonic, due: 10 * second - 1500 }
+  alarm = Timer { clock: :boot_alarm, due: 10 * second }
+  expect order_after(:sleep(60 * second), [song, alarm]).contains("was ahead of radio[7]:4")
+}
+
 test "the order says when it's empty, or a firing may be over" {
   expect order_after(:step(1), [Timer { clock: :boot, due: 3601 * second }])
     == "Order\n  nothing fires in that time\n"
