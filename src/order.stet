@@ -74,16 +74,22 @@ pub fn is_twice_as_close(gap: Nanos, old_gap: Nanos) -> Bool { 2 * gap <= old_ga
 // What a change did to a firing and the one that is now just ahead of it.
 pub data Neighbors { gap: Nanos, old_gap: Nanos, has_swapped: Bool, is_twice_as_close: Bool }
 
-pub fn compare(first: Firing, second: Firing, uncertainty: Span) -> Neighbors {
+// The uncertainties are those of the orders without the change and with it.
+pub fn compare(
+  first: Firing,
+  second: Firing,
+  old_uncertainty: Span,
+  uncertainty: Span,
+) -> Neighbors {
   // A swap is an order too, so it's only noted of firings that can be told apart before and after.
   claim result.has_swapped
-    == (first.last_due - second.due > uncertainty and second.at - first.at > uncertainty)
+    == (first.last_due - second.due > old_uncertainty and second.at - first.at > uncertainty)
 
   gap = second.at - first.at
   old_gap = (second.due - first.last_due).abs()
 
   // Firings that were unordered had no order or gap to lose.
-  were_ordered = old_gap > uncertainty
+  were_ordered = old_gap > old_uncertainty
   Neighbors {
     gap,
     old_gap,

@@ -20,19 +20,19 @@ test "a chain of close firings is one group" {
 }
 
 test "neighbors are twice as close from half their old gap" {
-  expect compare(firing(100, 100), firing(140, 120), 1).is_twice_as_close
-  expect not compare(firing(100, 100), firing(140, 121), 1).is_twice_as_close
+  expect compare(firing(100, 100), firing(140, 120), 1, 1).is_twice_as_close
+  expect not compare(firing(100, 100), firing(140, 121), 1, 1).is_twice_as_close
 }
 
 test "a swap needs a known order both before and after" {
-  expect compare(firing(130, 70), firing(100, 100), 5).has_swapped
-  expect not compare(firing(103, 70), firing(100, 100), 5).has_swapped
-  expect not compare(firing(130, 97), firing(100, 100), 5).has_swapped
-  expect not compare(firing(70, 70), firing(100, 100), 5).has_swapped
+  expect compare(firing(130, 70), firing(100, 100), 5, 5).has_swapped
+  expect not compare(firing(103, 70), firing(100, 100), 5, 5).has_swapped
+  expect not compare(firing(130, 97), firing(100, 100), 5, 5).has_swapped
+  expect not compare(firing(70, 70), firing(100, 100), 5, 5).has_swapped
 }
 
 test "the old gap is counted from the last of the merged firings" {
   merged = Firing { due: 3, last_due: 23, at: 0, count: 3 }
-  expect compare(merged, firing(33, 8), 0)
+  expect compare(merged, firing(33, 8), 0, 0)
     == Neighbors { gap: 8, old_gap: 10, has_swapped: false, is_twice_as_close: false }
 }

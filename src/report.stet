@@ -162,8 +162,10 @@ fn notes(listing: Listing, index: Size, ahead: [Event], forecast: Forecast) -> T
   if firing.at != firing.due { parts.push(shift(firing.at - firing.due)) }
   if firing.count > 1 { parts.push("{firing.count} firings in one") }
   if firing.due - forecast.uncertainty <= listing.change.at { parts.push("may have come already") }
-  pairs =
-    ahead.map(event => (event.timer, order.compare(event.firing, firing, listing.uncertainty)))
+  pairs = ahead.map(event => {
+    (event.timer, order.compare(event.firing, firing, forecast.uncertainty, listing.uncertainty))
+  })
+
   if pairs.first_where(((_, pair)) => pair.has_swapped) is some((timer, _)) {
     parts.push("was ahead of {forecast.labels[timer]}")
   }
