@@ -137,6 +137,58 @@ test "a song that is put off past --within is listed after the news that now com
   })
 }
 
+const quietest_title = "Quietest moment, for the timers above"
+const may_be_set_again = "fires before the change; its program may set it again"
+
+// These timers fire once, this long after 09:05:00.
+fn wall_timer(due: Duration) -> Text { timer_file(0, "01", timespec(5m + due)) }
+fn steady_timer(due: Duration) -> Text { timer_file(1, "00", timespec(5m + due)) }
+fn timespec(left: Duration) -> Text { "{left.seconds()}, {left.ms() % 1000 * 1_000_000}" }
+
+// The timers become descriptors 3, 4 and so on of process 20.
+fn set_timers(files: [Text]) {
+  for index, file in files { write_file("/proc/20/fdinfo/{3 + index}", file) }
+}
+
+test "a moment after the last timers have fired isn't an all-clear" with scenarios {
+  at_the_station(() => {
+    set_timers([wall_timer(100.5s), steady_timer(200.5s)])
+    report = run_command("--sleep 10m --at 2027-03-01T09:05:00Z 20").stdout
+    rows = printed_rows(report, quietest_title)
+    expect rows[0][1].starts_with("09:08:21 until")
+    expect rows[1] == ["At worst then", "no known timer is disturbed"]
+    expect rows[2] == ["Unknown by then", "[20]:3, [20]:4"]
+    expect printed_rows(report, "Unknown").is_empty()
+  })
+}
+
+test "a timer that is spent at the change is under both Timers and Unknown" with scenarios {
+  at_the_station(() => {
+    set_timers([wall_timer(100.5s), steady_timer(200.5s)])
+    between = run_command("--sleep 10m --at 2027-03-01T09:07:30Z 20").stdout
+    expect printed_rows(between, "Timers")[1..].map(row => row[4])
+      == ["fires before the change", "10m late"]
+    expect printed_rows(between, "Unknown") == [["[20]:3", may_be_set_again]]
+
+    after_both = run_command("--sleep 10m --at 2027-03-01T09:08:21Z 20")
+    expect after_both.exit_code == 0
+    expect printed_rows(after_both.stdout, "Unknown")
+      == [["[20]:3", may_be_set_again], ["[20]:4", may_be_set_again]]
+  })
+}
+
+test "five spent timers are named, and the rest are counted" with scenarios {
+  (count, rest) = each((5, ""), (6, " and 1 more"), (7, " and 2 more"))
+  at_the_station(() => {
+    set_timers(List.filled_by(count, index => wall_timer(10.5s + index * 10s)))
+    report = run_command("--step 5s --at 2027-03-01T09:05:00Z 20").stdout
+    rows = printed_rows(report, quietest_title)
+    expect rows[2] == ["Unknown by then", "[20]:3, [20]:4, [20]:5, [20]:6, [20]:7{rest}"]
+    expect time.parse(rows[4][1].trim_prefix("--at "))
+      == time.parse("2027-03-01T09:05:01Z").map(start => start + count * 10s)
+  })
+}
+
 // A tick of the model machine is a second here.
 fn file_for(timer: SmallTimer) -> Text {
   clock_id = match timer.clock {
