@@ -62,8 +62,10 @@ table Refusal  | message: LogLine {
 // Linux counts the wall clock in signed 64-bit nanoseconds, and won't set it below zero.
 fn fits_clock(moment: Nanos) -> Bool { 0 <= moment <= Int.max_value() }
 
+fn Options.change_at(self, now: Nanos) -> Nanos { @at.map(at => nanos.of_moment(at)) else now }
+
 fn Options.change(self, now: Nanos) -> Change {
-  change = Change { action: @action(), at: @at.map(at => nanos.of_moment(at)) else now }
+  change = Change { action: @action(), at: @change_at(now) }
   if change.at < now { fail Refusal.in_the_past }
   horizon = change.end() + nanos.of_duration(@within + @leeway)
   readings = [horizon, change.wall_clock_at(change.end()), change.wall_clock_at(horizon)]
@@ -74,6 +76,11 @@ fn Options.change(self, now: Nanos) -> Change {
 fn write_report(options: Options, found: Sample, face: ClockFace) -> Report {
   claim if succeeds {
     every process in found.processes { result.accounts_for(process) }
+  }
+
+  // A timer that is spent at the change is unknown.
+  claim if succeeds {
+    every process in found.processes { result.warns_of_spent(process, options.change_at(face.now)) }
   }
 
   forecast = Forecast(found, options.change(face.now))

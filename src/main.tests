@@ -4,8 +4,11 @@ import unix { Process, SystemClock }
 import server/scenarios {
   CommandResult, main_host, move_clock, run_command, start_command, wait, write_file,
 }
-import ./machine { SmallAction, SmallTimer, Wakeup }
+import ./machine { SmallAction, SmallTimer, Tick, Wakeup }
+import ./nanos { second }
+import ./sample { Pending, ProcessSample }
 import ./samples { plain_file, timer_file }
+import ./timer { Timer }
 
 // A command runs a little after 09:00:00.001.
 // Process 7 starts the news by the wall clock, and 8 the next song by a steady one. 9 has no
@@ -241,6 +244,77 @@ test "the printed orders are those of a machine that runs tick by tick" (
     step = if action is :step(amount) { amount } else { 0 }
     expect_printed(after, machine.wakeups(timers, action, 0), step)
   })
+}
+
+const midnight = 86_400  // In seconds. It's a day into 1970, so that the clock can be set back.
+
+// Reports at midnight on descriptors 0, 1 and so on of process 20. A tick is a second here.
+fn report_on(timers: [SmallTimer], action: SmallAction, at: Tick?, within: Tick) -> Text {
+  now = midnight * second
+  var pending = List<Pending>()
+  for fd, small in timers {
+    timer = Timer {
+      clock: small.clock,
+      due: now + small.due * second,
+      interval: small.interval * second,
+    }
+
+    pending.push(Pending { fd, timer, uncertainty: 0 })
+  }
+
+  options = Options {
+    pids: [20],
+    step: if action is :step(amount) { Step { amount: amount * 1s } } else { none },
+    sleep: if action is :sleep(length) { length * 1s } else { none },
+    at: at.map(tick => Moment.from_seconds(midnight + tick)),
+    within: within * 1s,
+  }
+
+  found = Sample { processes: [ProcessSample { pid: 20, pending }], finished_at: now }
+  write_report(options, found, ClockFace { zone: zone.Zone.new_utc(), now }).text()
+}
+
+// Returns the seconds after midnight at which the printed window begins and ends.
+fn printed_window(report: Str) -> List<Int> {
+  printed_rows(report, quietest_title)[0][1]
+    .replace(",", "")
+    .words()
+    .filter_map(word => time.parse("1970-01-01T{word}Z")?.seconds())
+}
+
+test "a timer is unknown at the change, and by the window's end, just if it never fires again" (
+  drawn: List<(SmallTimer, Bool)>,
+  action: SmallAction,
+  at: Tick?,
+  within: Tick,
+) {
+  timers = drawn.map(((timer, is_once)) => if is_once {
+    SmallTimer { ..timer, interval: 0 }
+  } else {
+    timer
+  })
+
+  report = report_on(timers, action, at, within)
+  if timers.is_empty() { return }
+  expect printed_rows(report, "Unknown").map(row => row[0]) == silent_after(timers, at else 0)
+
+  silent = silent_after(timers, printed_window(report)[1])
+  row = printed_rows(report, quietest_title)[2]
+  expect (row[0] == "Unknown by then") == not silent.is_empty()
+  if silent.is_empty() { return }
+  (names, more) = row[1].cut_text(" and ")
+  expect names == silent.first_items(5).join(", ")
+  expect if silent.size > 5 { more == "{silent.size - 5} more" } else { more is none }
+}
+
+// Names the timers that the model machine doesn't fire after this tick.
+fn silent_after(timers: [SmallTimer], tick: Int) -> List<Text> {
+  var names = List<Text>()
+  for fd, wakeups in machine.wakeups(timers, :step(0), tick) {
+    if wakeups.is_empty() { names.push("[20]:{fd}") }
+  }
+
+  names
 }
 
 // The simulated wall clock wanders within the millisecond that the monotonic one shows. Across a

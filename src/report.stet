@@ -36,6 +36,17 @@ pub spec fn Section.has_unknowns_of(self, process: ProcessSample) -> Bool {
     and (every fd in process.unreadable { @names(process.shown_fd(fd)) })
 }
 
+// Each of the process's timers that is over at this moment is under Unknown.
+pub spec fn Report.warns_of_spent(self, process: ProcessSample, moment: Nanos) -> Bool {
+  every pending in process.pending {
+    if pending.timer.is_over_at(moment) {
+      any section in @sections {
+        section.title == "Unknown" and section.names(process.shown_fd(pending.fd))
+      }
+    }
+  }
+}
+
 pub fn heading(forecast: Forecast, face: ClockFace) -> Text {
   at = forecast.proposed.at
   when = if at == face.now { "now" } else { "in {length(at - face.now)}" }

@@ -35,6 +35,9 @@ pub spec fn Timer.lead_at(self, moment: Int) -> Int? {
   if @interval == 0 { none } else { @interval - (moment - @due) % @interval }
 }
 
+// None of the timer's deadlines is after this moment, so nothing is known of its program from then.
+pub spec fn Timer.is_over_at(self, moment: Int) -> Bool { @lead_at(moment) is none }
+
 // Returns the first firing that is later than `moment`, if there is one.
 pub fn Timer.next_after(self, moment: Nanos) -> Nanos? {
   claim (result is none) == (@interval == 0 and @due <= moment)
