@@ -14,8 +14,6 @@
 - **Should an alarm be trusted to end a sleep?** /proc can't tell a stopped alarm from a set one, and
   one that is due at the very start may be over by then. It's trusted, with a warning. The other
   timers' effects also say what the whole sleep would do, but the order for that isn't shown.
-- **Is a program undisturbed once its last timer has fired?** It's taken to be, so the quietest
-  moment is often a second after a song starts, when its program may have set the next timer.
 - **Should the quietest moment allow time to act?** It doesn't. It may begin in less than a second,
   and its `--at` is then in the past before it can be typed.
 
@@ -29,6 +27,8 @@
    change that moved it.
 6. The suggested moment is the earliest of the least disturbing whole seconds, and making the change
    anywhere in it is no worse than the report says.
+7. A timer that's spent at the proposed change, or by the end of the suggested window, is always
+   reported as unknown there.
 
 ## Other rules
 

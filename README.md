@@ -56,6 +56,12 @@ A timer is named `program[pid]:descriptor`. IN is time that really passes, and e
 measured by it. Firings that share a number are unordered. Times are local. If the quietest moment
 has already begun, its `--at` is refused as past, so run the command without one.
 
+A timer that fires once is *spent* from its sampled deadline on, and the report can't know what its
+program sets next. One that is spent at the change is listed under Unknown as well as Timers. Those
+that are spent by the end of the quietest moment are named in a row "Unknown by then", five at most.
+A spent timer doesn't count as harm, so check that row before you trust "no known timer is
+disturbed".
+
 | Clock | A step | A sleep |
 |-|-|-|
 | wall | moves it | holds it until waking, if it comes due |
@@ -89,6 +95,8 @@ Proved, of the timers as they were sampled, for any run that doesn't panic:
 - **Every process that was asked for is in the report,** if the exit code is 0 or 1. Each pending
   timer that was found has a row under Timers. A process with none has a row under Unknown, and so
   has each descriptor that was found unread or unreadable.
+- **A timer that is spent at the change has a row under Unknown.** The quietest moment has the row
+  "Unknown by then" exactly when a timer is spent by its end. The names in that row are only tested.
 - **No whole second in `--within` is quieter than the quietest moment,** and each earlier one is
   worse, where each timer is judged by its worst instant in the leeway, and by the whole sleep. It
   may begin up to a second after `--within`, and a proposed moment between two seconds may be

@@ -55,6 +55,21 @@ pub fn Forecast.is_woken_by(self, timer: Timer) -> Bool {
   @proposed.wakes_at(timer) == @actual.end()
 }
 
+// Returns the labels of the timers that are spent at this moment, in their order.
+pub fn Forecast.spent_at(self, moment: Nanos) -> List<Text> {
+  claim result.size == @timers.count(timer => timer.is_over_at(moment))
+  claim every index, timer in @timers {
+    if timer.is_over_at(moment) { result.has(@labels[index]) }
+  }
+
+  var spent = List<Text>()
+  for index, timer in @timers {
+    if timer.is_spent_at(moment) { spent.push(@labels[index]) }
+  }
+
+  spent
+}
+
 // True if the timer's next firing is so near the change that it may really come just before it.
 pub fn Forecast.is_too_close_to_call(self, timer: Timer) -> Bool {
   claim result

@@ -75,12 +75,7 @@ fn Options.change(self, now: Nanos) -> Change {
 
 fn write_report(options: Options, found: Sample, face: ClockFace) -> Report {
   claim if succeeds {
-    every process in found.processes { result.accounts_for(process) }
-  }
-
-  // A timer that is spent at the change is unknown.
-  claim if succeeds {
-    every process in found.processes { result.warns_of_spent(process, options.change_at(face.now)) }
+    every process in found.processes { result.accounts_for(process, options.change_at(face.now)) }
   }
 
   forecast = Forecast(found, options.change(face.now))
@@ -93,10 +88,10 @@ fn write_report(options: Options, found: Sample, face: ClockFace) -> Report {
     sections.push(report.firing_order("Order without the change", before, forecast, face))
     sections.push(report.firing_order("Order with the change", after, forecast, face))
     advice = forecast.advice(extent.within, nanos.of_duration(options.leeway))
-    sections.push(report.quietest_moment(advice, face))
+    sections.push(report.quietest_moment(advice, forecast, face))
   }
 
-  if report.unknown(found) is some(unknown) { sections.push(unknown) }
+  if report.unknown(found, forecast.proposed.at) is some(unknown) { sections.push(unknown) }
   Report { heading: report.heading(forecast, face), sections }
 }
 
@@ -106,9 +101,11 @@ fn main() -> u8
   // Every process that was asked for is in the report that is printed.
   claim if result <= 1 {
     any cli.read<Options>(_, _, _, _, _) returned options {
-      any write_report(_, found, _) returned written {
+      any write_report(_, found, face) returned written {
         io.printed() == written.text() and every pid in options.pids {
-          any process in found.processes { process.pid == pid and written.accounts_for(process) }
+          any process in found.processes {
+            process.pid == pid and written.accounts_for(process, options.change_at(face.now))
+          }
         }
       }
     }

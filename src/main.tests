@@ -82,14 +82,15 @@ test "a sleep waits until the song has started and the news is over" with scenar
     expect run_command("--sleep 10m 7 8").stdout.ends_with("""
       Quietest moment, for the timers above
         From                  09:02:11 until 09:22:10, in 2m10.998s
-        At worst then         no timer is disturbed
+        At worst then         no known timer is disturbed
+        Unknown by then       music[8]:4
         At worst as proposed  1 timer comes due in the change, 1 timer is early or late
         To see it, add        --at 2027-03-01T09:02:11+00:00
 
       """)
 
     then = run_command("--sleep 10m --at 2027-03-01T09:02:11+00:00 7 8").stdout
-    expect then.contains("At worst as proposed  no timer is disturbed")
+    expect then.contains("At worst as proposed  no known timer is disturbed")
   })
 }
 

@@ -18,33 +18,26 @@ pub spec fn Section.names(self, name: [u8]) -> Bool {
 }
 
 // Each of the process's pending timers is under Timers. If it has none, it's under Unknown, and so
-// is each descriptor that couldn't be forecast.
-pub spec fn Report.accounts_for(self, process: ProcessSample) -> Bool {
+// is each descriptor that couldn't be forecast, and each timer that is over at the change.
+pub spec fn Report.accounts_for(self, process: ProcessSample, change_at: Nanos) -> Bool {
   has_timers = any section in @sections { section.has_timers_of(process) }
-  has_unknowns = any section in @sections { section.has_unknowns_of(process) }
-  (has_timers or process.pending.is_empty()) and (has_unknowns or not process.has_unknowns())
+  has_unknowns = any section in @sections { section.has_unknowns_of(process, change_at) }
+  (has_timers or process.pending.is_empty())
+    and (has_unknowns or not process.has_unknowns(change_at))
 }
 
 pub spec fn Section.has_timers_of(self, process: ProcessSample) -> Bool {
   @title == "Timers" and every pending in process.pending { @names(process.shown_fd(pending.fd)) }
 }
 
-pub spec fn Section.has_unknowns_of(self, process: ProcessSample) -> Bool {
+pub spec fn Section.has_unknowns_of(self, process: ProcessSample, change_at: Nanos) -> Bool {
   @title == "Unknown"
     and (if process.pending.is_empty() { @names(process.shown()) })
     and (every fd in process.unread { @names(process.shown_fd(fd)) })
     and (every fd in process.unreadable { @names(process.shown_fd(fd)) })
-}
-
-// Each of the process's timers that is over at this moment is under Unknown.
-pub spec fn Report.warns_of_spent(self, process: ProcessSample, moment: Nanos) -> Bool {
-  every pending in process.pending {
-    if pending.timer.is_over_at(moment) {
-      any section in @sections {
-        section.title == "Unknown" and section.names(process.shown_fd(pending.fd))
-      }
+    and every pending in process.pending {
+      if pending.timer.is_over_at(change_at) { @names(process.shown_fd(pending.fd)) }
     }
-  }
 }
 
 pub fn heading(forecast: Forecast, face: ClockFace) -> Text {
@@ -189,17 +182,29 @@ fn notes(listing: Listing, index: Size, ahead: [Event], forecast: Forecast) -> T
   parts.join("; ")
 }
 
-pub fn quietest_moment(advice: Advice, face: ClockFace) -> Section {
+pub fn quietest_moment(advice: Advice, forecast: Forecast, face: ClockFace) -> Section {
+  claim result.names("Unknown by then")
+    == any timer in forecast.timers { timer.is_over_at(advice.end) }
+
   until = if advice.may_last_longer { "until at least" } else { "until" }
   span = "{face.to_the_second(advice.start)} {until} {face.to_the_second(advice.end)}"
-  rows: List<List<Text>> = [
+  var rows: List<List<Text>> = [
     ["From", "{span}, in {length(advice.start - face.now)}"],
     ["At worst then", summary(advice.harm)],
-    ["At worst as proposed", summary(advice.proposed_harm)],
-    ["To see it, add", "--at {face.timestamp(advice.start)}"],
   ]
 
+  spent = forecast.spent_at(advice.end)
+  if not spent.is_empty() { rows.push(["Unknown by then", short_list(spent)]) }
+  rows.push(["At worst as proposed", summary(advice.proposed_harm)])
+  rows.push(["To see it, add", "--at {face.timestamp(advice.start)}"])
   Section { title: "Quietest moment, for the timers above", rows }
+}
+
+const max_names = 5
+
+fn short_list(names: [Text]) -> Text {
+  named = names.first_items(max_names).join(", ")
+  if names.size > max_names { "{named} and {names.size - max_names} more" } else { named }
 }
 
 fn summary(total: Harm) -> Text {
@@ -214,29 +219,42 @@ fn summary(total: Harm) -> Text {
     if count > 0 { parts.push("{count} {if count == 1 { one } else { many }}") }
   }
 
-  if parts.is_empty() { "no timer is disturbed" } else { parts.join(", ") }
+  if parts.is_empty() { "no known timer is disturbed" } else { parts.join(", ") }
 }
 
 // Lists all that the forecast can't speak for, or returns none if there's nothing.
-pub fn unknown(sample: Sample) -> Section? {
+pub fn unknown(sample: Sample, change_at: Nanos) -> Section? {
   claim every process in sample.processes {
-    if process.has_unknowns() { result is some(section) and section.has_unknowns_of(process) }
-  }
-
-  var rows = List<List<Text>>()
-  for process in sample.processes {
-    name = forecast.label(process)
-    if process.pending.is_empty() { rows.push([name, why_unknown(process)]) }
-    for fd in process.unread {
-      rows.push(["{name}:{fd}", "has no next time: it's waiting to be read, or was stopped"])
-    }
-
-    for fd in process.unreadable {
-      rows.push(["{name}:{fd}", "couldn't be read, and may be a timer"])
+    if process.has_unknowns(change_at) {
+      result is some(section) and section.has_unknowns_of(process, change_at)
     }
   }
 
+  rows = sample.processes.flat_map(process => unknown_rows(process, change_at))
   if rows.is_empty() { none } else { Section { title: "Unknown", rows } }
+}
+
+fn unknown_rows(process: ProcessSample, change_at: Nanos) -> List<List<Text>> {
+  claim Section { title: "Unknown", rows: result }.has_unknowns_of(process, change_at)
+
+  name = forecast.label(process)
+  var rows = List<List<Text>>()
+  if process.pending.is_empty() { rows.push([name, why_unknown(process)]) }
+  for pending in process.pending {
+    if pending.timer.is_spent_at(change_at) {
+      rows.push(["{name}:{pending.fd}", "fires before the change; its program may set it again"])
+    }
+  }
+
+  for fd in process.unread {
+    rows.push(["{name}:{fd}", "has no next time: it's waiting to be read, or was stopped"])
+  }
+
+  for fd in process.unreadable {
+    rows.push(["{name}:{fd}", "couldn't be read, and may be a timer"])
+  }
+
+  rows
 }
 
 fn why_unknown(process: ProcessSample) -> Text {

@@ -178,11 +178,13 @@ test "the order says when it's empty, or a firing may be over" {
 
 test "a process is listed as unknown exactly when it has no pending timer" (
   process: ProcessSample,
+  at: Nanos,
 ) {
-  text = unknown(Sample { processes: [process], finished_at: 0 })?.text() else ""
+  text = unknown(Sample { processes: [process], finished_at: 0 }, at)?.text() else ""
   expect text.contains("[{process.pid}] ") or not process.pending.is_empty()
   listed = process.unread.size
     + process.unreadable.size
+    + process.pending.count(pending => pending.timer.interval == 0 and pending.timer.due <= at)
     + if process.pending.is_empty() { 1 } else { 0 }
   expect text.count("\n") == if listed == 0 { 0 } else { 1 + listed }
 }
@@ -194,7 +196,7 @@ test "each kind of unknown has its reason, and a name can't control the terminal
     ProcessSample { pid: 3, name: "a\nb", unread: [4], unreadable: [5] },
   ]
 
-  expect unknown(Sample { processes, finished_at: 0 })?.text() == """
+  expect unknown(Sample { processes, finished_at: 0 }, 0)?.text() == """
     Unknown
       init[1]   not allowed to read its descriptors
       [2]       no such process

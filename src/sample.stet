@@ -22,8 +22,11 @@ pub data ProcessSample {
   unreadable: List<Int> = [],  // Descriptors that may be timers, and couldn't be read or parsed.
 }
 
-pub spec fn ProcessSample.has_unknowns(self) -> Bool {
-  @pending.is_empty() or not @unread.is_empty() or not @unreadable.is_empty()
+pub spec fn ProcessSample.has_unknowns(self, change_at: Nanos) -> Bool {
+  @pending.is_empty()
+    or not @unread.is_empty()
+    or not @unreadable.is_empty()
+    or any pending in @pending { pending.timer.is_over_at(change_at) }
 }
 
 // What the report has to call a process, and one of its descriptors.

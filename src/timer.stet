@@ -38,6 +38,12 @@ pub spec fn Timer.lead_at(self, moment: Int) -> Int? {
 // None of the timer's deadlines is after this moment, so nothing is known of its program from then.
 pub spec fn Timer.is_over_at(self, moment: Int) -> Bool { @lead_at(moment) is none }
 
+pub fn Timer.is_spent_at(self, moment: Nanos) -> Bool {
+  claim result == @is_over_at(moment)
+
+  @interval == 0 and @due <= moment
+}
+
 // Returns the first firing that is later than `moment`, if there is one.
 pub fn Timer.next_after(self, moment: Nanos) -> Nanos? {
   claim (result is none) == (@interval == 0 and @due <= moment)
