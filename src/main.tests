@@ -193,6 +193,40 @@ test "five spent timers are named, and the rest are counted" with scenarios {
   })
 }
 
+// The hourly news is next due this long from now.
+fn hourly_news(left: Duration) -> Text { timer_file(0, "01", timespec(left), "3600, 0") }
+
+test "there's time to type the suggested moment" with scenarios {
+  at_the_station(() => {
+    set_timers([hourly_news(1000s)])
+    report = run_command("--step 5s 20").stdout
+    expect report.starts_with("Change: step the wall clock forward by 5s, now (")
+    rows = printed_rows(report, quietest_title)
+    expect not report.contains("Unknown by then")
+    wait(2s)
+    expect run_command("--step 5s {rows[3][1]} 20").exit_code == 0
+    expect rows[0][1].starts_with("09:00:31 until") and rows[0][1].ends_with("in 30.998s")
+  })
+}
+
+test "with --at, the search begins then, however soon that is" with scenarios {
+  at_the_station(() => {
+    set_timers([hourly_news(1000s)])
+    report = run_command("--step 5s --at 2027-03-01T09:00:05Z 20").stdout
+    expect printed_rows(report, quietest_title)[0][1].starts_with("09:00:05 until")
+  })
+}
+
+test "a quiet moment that is too soon is passed over" with scenarios {
+  at_the_station(() => {
+    set_timers([hourly_news(35.5s)])
+    rows = printed_rows(run_command("--step 10s 20").stdout, quietest_title)
+    expect rows[0][1].starts_with("09:00:36 until")
+    expect rows[1] == ["At worst then", "1 timer is early or late"]
+    expect rows[2] == ["At worst as proposed", "1 timer is early or late"]
+  })
+}
+
 // A tick of the model machine is a second here.
 fn file_for(timer: SmallTimer) -> Text {
   clock_id = match timer.clock {
