@@ -78,6 +78,11 @@ fn write_report(options: Options, found: Sample, face: ClockFace) -> Report {
     every process in found.processes { result.accounts_for(process, options.change_at(face.now)) }
   }
 
+  // Without --at, there are at least 30 seconds to act on the advice.
+  claim every report.quietest_moment(suggested, _, _) returned _ {
+    options.at is not none or suggested.start - face.now >= 30 * nanos.second
+  }
+
   forecast = Forecast(found, options.change(face.now))
   var sections = List<Section>()
   if not forecast.timers.is_empty() {

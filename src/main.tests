@@ -4,6 +4,7 @@ import unix { Process, SystemClock }
 import server/scenarios {
   CommandResult, main_host, move_clock, run_command, start_command, wait, write_file,
 }
+import ./harm { Harm }
 import ./machine { SmallAction, SmallTimer, Tick, Wakeup }
 import ./nanos { second }
 import ./sample { Pending, ProcessSample }
@@ -283,19 +284,18 @@ test "the printed orders are those of a machine that runs tick by tick" (
 
 const midnight = 86_400  // In seconds. It's a day into 1970, so that the clock can be set back.
 
-// Reports at midnight on descriptors 0, 1 and so on of process 20. A tick is a second here.
+// A tick is a second here too.
+fn after_midnight(timer: SmallTimer) -> Timer {
+  due = (midnight + timer.due) * second
+  Timer { clock: timer.clock, due, interval: timer.interval * second }
+}
+
+// Reports at midnight on descriptors 0, 1 and so on of process 20.
 fn report_on(timers: [SmallTimer], action: SmallAction, at: Tick?, within: Tick) -> Text {
   now = midnight * second
-  var pending = List<Pending>()
-  for fd, small in timers {
-    timer = Timer {
-      clock: small.clock,
-      due: now + small.due * second,
-      interval: small.interval * second,
-    }
-
-    pending.push(Pending { fd, timer, uncertainty: 0 })
-  }
+  pending = List.filled_by(timers.size, fd => {
+    Pending { fd, timer: after_midnight(timers[fd]), uncertainty: 0 }
+  })
 
   options = Options {
     pids: [20],
@@ -350,6 +350,39 @@ fn silent_after(timers: [SmallTimer], tick: Int) -> List<Text> {
   }
 
   names
+}
+
+test "the window is the earliest of the quietest seconds from --at, or else from 30s on" (
+  timers: List<SmallTimer>,
+  action: SmallAction,
+  at: Tick?,
+  within: Tick,
+) {
+  if timers.is_empty() { return }
+  first = at.map(tick => Int(tick)) else 30
+  var best = first
+  for start in first..=first + within {
+    if harm_in_second(timers, action, best).is_worse_than(harm_in_second(timers, action, start)) {
+      best = start
+    }
+  }
+
+  expect printed_window(report_on(timers, action, at, within))[0] == best
+}
+
+fn harm_in_second(timers: [SmallTimer], small: SmallAction, tick: Int) -> Harm {
+  action: Action = match small {
+    :step(amount) => :step(amount * second)
+    :sleep(length) => :sleep(length * second)
+  }
+
+  start = (midnight + tick) * second
+  var total = Harm {}
+  for timer in timers {
+    total = total.plus(harm.worst_harm_to(after_midnight(timer), action, start, start + second))
+  }
+
+  total
 }
 
 // The simulated wall clock wanders within the millisecond that the monotonic one shows. Across a
