@@ -14,8 +14,6 @@
 - **Should an alarm be trusted to end a sleep?** /proc can't tell a stopped alarm from a set one, and
   one that is due at the very start may be over by then. It's trusted, with a warning. The other
   timers' effects also say what the whole sleep would do, but the order for that isn't shown.
-- **Should the quietest moment allow time to act?** It doesn't. It may begin in less than a second,
-  and its `--at` is then in the past before it can be typed.
 
 ## Rules that must always hold
 
@@ -25,8 +23,9 @@
 4. The real clock is never changed, and the programs that are looked at aren't disturbed.
 5. No firing goes missing on paper: each one is delivered, alone or merged, and never before the
    change that moved it.
-6. The suggested moment is the earliest of the least disturbing whole seconds, and making the change
-   anywhere in it is no worse than the report says.
+6. The suggested moment is the earliest of the least disturbing whole seconds that were searched,
+   and making the change anywhere in it is no worse than the report says. Without `--at`, it's at
+   least 30 seconds after the report's now.
 7. A timer that's spent at the proposed change, or by the end of the suggested window, is always
    reported as unknown there.
 
@@ -55,8 +54,8 @@
   show that they are one. A process id that is given twice counts once.
 - An alarm is assumed to be able to wake the machine, and sleeping and waking to take no time. In the
   search, the other timers are judged by the whole sleep even if an alarm would end it.
-- The search tries whole seconds from the proposed moment on. Each timer is judged by its own worst
-  instant in the leeway, and counted only under its worst harm.
+- The search tries its first whole second, and one more for each whole second of `--within`. Each
+  timer is judged by its own worst instant in the leeway, and counted only under its worst harm.
 - Both orders begin at the change, since all that comes before it is the same. If the change puts a
   firing off until after `--within`, the order with the change runs on to it, for every timer.
 - A change is refused if it, or the search, would take the clock outside 1970 to 2262.

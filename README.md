@@ -14,7 +14,7 @@ Build it with `stet release -o out/clockchange`. Run it as the programs' user, o
 |-|-|
 | `--step LENGTH` or `--sleep LENGTH` | The change. Give exactly one. |
 | `--at TIME` | When it's made, in RFC 3339. The default is now. |
-| `--within LENGTH` | How far past the change to list firings and to search. The default is 1h. |
+| `--within LENGTH` | How far past the change to list firings, and how long a span to search. The default is 1h. |
 | `--firings N` | How many firings of each timer to list. The default is 5. |
 | `--leeway LENGTH` | How long the quietest moment has to last. The default, and the least, is 1s. |
 
@@ -44,17 +44,20 @@ zone, and 3 if the clock jumped while it was reading or the output was lost.
       3  31m8.99s   06:45:01.000  news[3708]:3   1m early
 
     Quietest moment, for the timers above
-      From                  06:12:53 until 06:14:00, in 990.389ms
+      From                  06:13:23 until 06:14:00, in 30.99s
       At worst then         1 timer is early or late
       At worst as proposed  1 timer is early or late
-      To see it, add        --at 2027-01-08T06:12:53+00:00
+      To see it, add        --at 2027-01-08T06:13:23+00:00
 
     Unknown
       bash[1421]  no pending timer could be read; it may keep time in another way
 
 A timer is named `program[pid]:descriptor`. IN is time that really passes, and early and late are
-measured by it. Firings that share a number are unordered. Times are local. If the quietest moment
-has already begun, its `--at` is refused as past, so run the command without one.
+measured by it. Firings that share a number are unordered. Times are local.
+
+The search for the quietest moment tries whole seconds from `--at` on. Without `--at` it begins 30s
+after the timers were read, to leave time to act, so now may be quieter than what it suggests. A
+long search uses up some of that time. An `--at` that has passed is refused.
 
 A timer that fires once is *spent* from its sampled deadline on, and the report can't know what its
 program sets next. One that is spent at the change is listed under Unknown as well as Timers. Those
@@ -97,9 +100,11 @@ Proved, of the timers as they were sampled, for any run that doesn't panic:
   has each descriptor that was found unread or unreadable.
 - **A timer that is spent at the change has a row under Unknown.** The quietest moment has the row
   "Unknown by then" exactly when a timer is spent by its end. The names in that row are only tested.
-- **No whole second in `--within` is quieter than the quietest moment,** and each earlier one is
-  worse, where each timer is judged by its worst instant in the leeway, and by the whole sleep. It
-  may begin up to a second after `--within`, and a proposed moment between two seconds may be
+- **Without `--at`, the quietest moment is at least 30s after the report's now.** The search begins
+  just then, or at `--at` if that is given.
+- **No whole second for `--within` from there is quieter than the quietest moment,** and each
+  earlier one is worse, where each timer is judged by its worst instant in the leeway, and by the
+  whole sleep. It may begin up to a second past that span, and a moment between two seconds may be
   quieter. A change at any instant of the window does no more harm than "At worst then", wherever
   the real deadlines are within the uncertainty, even if an alarm ends the sleep. The same goes for
   "At worst as proposed".

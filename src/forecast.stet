@@ -270,12 +270,12 @@ pub spec fn Forecast.is_harm_from(self, total: Harm, start: Int, leeway: Span) -
   )
 }
 
-// Tries each whole second of the wall clock, from the proposed moment on.
-pub fn Forecast.advice(self, within: Span, leeway: Span) -> Advice {
+// Tries each whole second of the wall clock, from the `earliest` moment on.
+pub fn Forecast.advice(self, earliest: Nanos, within: Span, leeway: Span) -> Advice {
   require leeway >= second
 
   claim @is_harm_from(result.proposed_harm, @proposed.at, leeway)
-  claim @proposed.at <= result.start <= result.end - leeway < @proposed.at + within + second
+  claim earliest <= result.start <= result.end - leeway < earliest + within + second
   claim result.start % second == 0 and (result.end - leeway) % second == 0
 
   // Each whole second of the window that leaves the leeway has the harm that is reported.
@@ -286,13 +286,13 @@ pub fn Forecast.advice(self, within: Span, leeway: Span) -> Advice {
   // The window ends where the search did, or else where the harm grows.
   spec next = result.end - leeway + second
   claim if result.may_last_longer {
-    next > @proposed.at + within
+    next > earliest + within
   } else {
     not @is_harm_from(result.harm, next, leeway)
   }
 
   // No whole second within reach is quieter, and every earlier one is worse.
-  claim every start in @proposed.at..=@proposed.at + within {
+  claim every start in earliest..=earliest + within {
     every other: Harm {
       if start % second == 0 and @is_harm_from(other, start, leeway) {
         not result.harm.is_worse_than(other)
@@ -303,7 +303,7 @@ pub fn Forecast.advice(self, within: Span, leeway: Span) -> Advice {
 
   search = Search {
     action: @proposed.action,
-    start: (@proposed.at + second - 1).floor_div(second) * second,
+    start: (earliest + second - 1).floor_div(second) * second,
     stride: second,
     slots: Int(within / second) + 1,
     leeway,
@@ -311,7 +311,7 @@ pub fn Forecast.advice(self, within: Span, leeway: Span) -> Advice {
   }
 
   window = search.quietest(@timers)
-  prove every start in @proposed.at..=@proposed.at + within {
+  prove every start in earliest..=earliest + within {
     slot = (start - search.start) / second
     if start % second == 0 {
       0 <= slot < search.slots

@@ -116,7 +116,7 @@ test "no instant of the advice is worse than it says, even if an alarm ends the 
   sampled = timers.map(((timer, error)) => in_nanos(timer, error))
   real = timers.map(((timer, _)) => in_nanos(timer, 0))
   advice = forecast_for(sampled, action, at * tick, sampling_error * tick)
-    .advice(within * tick, leeway * tick)
+    .advice(at * tick, within * tick, leeway * tick)
   expect advice.start >= at * tick and advice.end - advice.start >= leeway * tick
   for moment in Int(advice.start)..=Int(advice.end) by tick / 2 {
     expect not harm_done(real, action, moment).is_worse_than(advice.harm)
@@ -134,7 +134,7 @@ test "if an alarm ends every sleep, the other timers are still judged by all of 
   ]
 
   expect harm_done(timers, :sleep(60 * second), 1) == Harm { alarms: 1 }
-  expect forecast_for(timers, :sleep(60 * second), 1, 0).advice(100 * second, second) == Advice {
+  expect forecast_for(timers, :sleep(60 * second), 1, 0).advice(1, 100 * second, second) == Advice {
     start: 30 * second,
     end: 102 * second,
     may_last_longer: true,

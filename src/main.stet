@@ -64,10 +64,18 @@ fn fits_clock(moment: Nanos) -> Bool { 0 <= moment <= Int.max_value() }
 
 fn Options.change_at(self, now: Nanos) -> Nanos { @at.map(at => nanos.of_moment(at)) else now }
 
+const time_to_act = 30s
+
+// Whoever gives --at has chosen how soon they can act.
+fn Options.search_from(self, now: Nanos) -> Nanos {
+  if @at is none { now + nanos.of_duration(time_to_act) } else { @change_at(now) }
+}
+
 fn Options.change(self, now: Nanos) -> Change {
   change = Change { action: @action(), at: @change_at(now) }
   if change.at < now { fail Refusal.in_the_past }
-  horizon = change.end() + nanos.of_duration(@within + @leeway)
+  first_tried = Change { ..change, at: @search_from(now) }
+  horizon = first_tried.end() + nanos.of_duration(@within + @leeway)
   readings = [horizon, change.wall_clock_at(change.end()), change.wall_clock_at(horizon)]
   if not readings.all(fits_clock) { fail Refusal.out_of_range }
   change
@@ -83,6 +91,14 @@ fn write_report(options: Options, found: Sample, face: ClockFace) -> Report {
     options.at is not none or suggested.start - face.now >= 30 * nanos.second
   }
 
+  // The search begins no later than that needs, and the change is still forecast for --at or now.
+  claim every Forecast.advice(of, earliest, _, _) returned _ {
+    match options.at {
+      some(at) => of.proposed.at == nanos.of_moment(at) and earliest == of.proposed.at
+      none => of.proposed.at == face.now and earliest == face.now + 30 * nanos.second
+    }
+  }
+
   forecast = Forecast(found, options.change(face.now))
   var sections = List<Section>()
   if not forecast.timers.is_empty() {
@@ -92,7 +108,8 @@ fn write_report(options: Options, found: Sample, face: ClockFace) -> Report {
     sections.push(report.timers(forecast, face))
     sections.push(report.firing_order("Order without the change", before, forecast, face))
     sections.push(report.firing_order("Order with the change", after, forecast, face))
-    advice = forecast.advice(extent.within, nanos.of_duration(options.leeway))
+    leeway = nanos.of_duration(options.leeway)
+    advice = forecast.advice(options.search_from(face.now), extent.within, leeway)
     sections.push(report.quietest_moment(advice, forecast, face))
   }
 

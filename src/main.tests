@@ -53,10 +53,10 @@ const step_report = """
     3  31m10s  09:32:10.001  news[7]:3   1m early
 
   Quietest moment, for the timers above
-    From                  09:00:01 until 09:01:10, in 998.738ms
+    From                  09:00:31 until 09:01:10, in 30.998s
     At worst then         1 timer is early or late
     At worst as proposed  1 timer is early or late
-    To see it, add        --at 2027-03-01T09:00:01+00:00
+    To see it, add        --at 2027-03-01T09:00:31+00:00
 
   Unknown
     shell[9]  no pending timer could be read; it may keep time in another way
@@ -98,7 +98,7 @@ test "a sleep waits until the song has started and the news is over" with scenar
 test "the search keeps to --within and --leeway" with scenarios {
   at_the_station(() => {
     expect run_command("--sleep 10m --within 2m 8").stdout
-      .contains("09:01:41 until at least 09:02:02")
+      .contains("09:01:41 until at least 09:02:32")
     expect run_command("--sleep 10m --leeway 25m 7").stdout
       .contains("At worst then         1 timer comes due in the change")
   })
@@ -508,6 +508,14 @@ table BadCommand  | arguments: Str                          | message: Str {
   no_firings      | "--step 1s --firings 0 7"               | "--firings"
   short_leeway    | "--step 1s --leeway 10ms 7"             | "at least 1s"
   huge_sleep      | "--sleep 30000y 7"                      | "1970 to 2262"
+}
+
+test "the time to act counts toward the end of the clock's range" with scenarios {
+  step = "--step 7419476820s"  // An hour and 16s later, the clock runs out.
+  at_the_station(() => {
+    expect run_command("{step} --at 2027-03-01T09:00:05Z 7").exit_code == 0
+    expect run_command("{step} 7").stderr.contains("1970 to 2262")
+  })
 }
 
 test "a bad command is refused" with scenarios {

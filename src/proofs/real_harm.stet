@@ -15,6 +15,7 @@ pub spec fn real_harm(timer: Timer, made: Change, real_change: Change) -> Harm {
 // This holds at every nanosecond of the window, wherever the `real` deadlines are.
 pub proof fn advice_is_safe(
   forecast: Forecast,
+  earliest: Nanos,
   within: Span,
   leeway: Span,
   real: [Timer],
@@ -26,17 +27,17 @@ pub proof fn advice_is_safe(
   require made.action == forecast.proposed.action and made.goes_as(real_change, real)
   require total.is_total_of(real.map(timer => real_harm(timer, made, real_change)))
 
-  claim if forecast.advice(within, leeway) returns advice {
+  claim if forecast.advice(earliest, within, leeway) returns advice {
     if advice.start <= made.at <= advice.end { not total.is_worse_than(advice.harm) }
   }
 
-  claim if forecast.advice(within, leeway) returns advice {
+  claim if forecast.advice(earliest, within, leeway) returns advice {
     if 0 <= made.at - forecast.proposed.at <= leeway {
       not total.is_worse_than(advice.proposed_harm)
     }
   }
 
-  if forecast.advice(within, leeway) returns advice {
+  if forecast.advice(earliest, within, leeway) returns advice {
     if advice.start <= made.at <= advice.end {
       start = min(made.at - (made.at - advice.start) % second, advice.end - leeway)
       slot_is_safe(forecast, start, leeway, advice.harm, real, made, real_change, total)
