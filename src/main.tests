@@ -228,6 +228,39 @@ test "a quiet moment that is too soon is passed over" with scenarios {
   })
 }
 
+// Returns each row's timer and notes.
+fn printed_notes(report: Str, title: Str) -> List<Text> {
+  printed_rows(report, title)[1..].map(row => row[3..].join(" "))
+}
+
+test "each song that the news jumps says so" with scenarios {
+  at_the_station(() => {
+    set_timers([wall_timer(130s), steady_timer(100s), steady_timer(110s), steady_timer(120s)])
+    report = run_command("--step 1m --at 2027-03-01T09:05:00Z 20").stdout
+    expect printed_notes(report, "Order with the change") == [
+      "[20]:3 1m early",
+      "[20]:4 was ahead of [20]:3",
+      "[20]:5 was ahead of [20]:3",
+      "[20]:6 was ahead of [20]:3",
+    ]
+  })
+}
+
+test "a song names the one that was due last of those that jump it" with scenarios {
+  at_the_station(() => {
+    songs = [100s, 110s, 135s, 150s].map(steady_timer)
+    set_timers([130s, 140s].map(wall_timer) + songs)
+    report = run_command("--step 1m --at 2027-03-01T09:05:00Z 20").stdout
+    expect printed_notes(report, "Order with the change")[2..5] == [
+      "[20]:5 was ahead of [20]:4; twice as close to [20]:4: 20s, was 40s",
+      "[20]:6 was ahead of [20]:4",
+      "[20]:7 was ahead of [20]:4",
+    ]
+
+    expect report.count("was ahead of") == 3
+  })
+}
+
 // A tick of the model machine is a second here.
 fn file_for(timer: SmallTimer) -> Text {
   clock_id = match timer.clock {
