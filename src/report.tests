@@ -1,8 +1,8 @@
 import zone { Zone }
 import ./change { Change }
 import ./forecast { Extent }
-import ./machine { SmallAction, SmallTimer }
-import ./nanos { second }
+import ./machine { SmallAction, SmallTimer, Tick }
+import ./nanos { Span, second }
 import ./sample { Pending }
 
 fn face() -> ClockFace { ClockFace { zone: Zone.new_utc(), now: 0 } }
@@ -124,13 +124,46 @@ test "a firing is compared with all of a tie, whichever of them is printed last"
     .contains(": 10s, was 10m")
 }
 
-test "a row notes any swap or halved gap with the place ahead of it" (
+type SmallUncertainty = Int where 0 <= it <= 3
+
+fn small_forecast(small: [SmallTimer], action: SmallAction, uncertainty: Span) -> Forecast {
+  pending = List.filled_by(small.size, fd => Pending { fd, timer: small[fd].real(), uncertainty })
+  sample = Sample { processes: [ProcessSample { pid: 7, pending }], finished_at: 0 }
+  Forecast(sample, Change { action: action.real(), at: 0 })
+}
+
+test "a row was ahead of the last due of all the lower numbers that it has swapped with" (
+  small: List<SmallTimer>,
+  action: SmallAction,
+  uncertainty: SmallUncertainty,
+  more_firings: Tick,
+) {
+  forecast = small_forecast(small, action, uncertainty)
+  extent = Extent { within: 20, firings: 1 + more_firings }
+  for listing in [forecast.order_without_change(extent), forecast.order_with_change(extent)] {
+    printed = firing_order("Order", listing, forecast, face()).rows
+    for index, row in listing.rows {
+      swapped = listing.rows.filter(other => {
+        other.place < row.place and other.event.firing.last_due - row.event.firing.due > uncertainty
+      })
+
+      named = printed[1 + index][4].cut_text("was ahead of ").1
+      expect (named is none) == swapped.is_empty()
+      rest = named else continue
+      last_due = swapped.map(other => other.event.firing.last_due).max()
+      expect swapped.any(other => {
+        other.event.firing.last_due == last_due
+          and forecast.labels[other.event.timer] == rest.cut(';').0
+      })
+    }
+  }
+}
+
+test "a row notes any halved gap with the place ahead of it" (
   small: List<SmallTimer>,
   action: SmallAction,
 ) {
-  pending = small.map(timer => Pending { fd: 3, timer: timer.real(), uncertainty: 1 })
-  sample = Sample { processes: [ProcessSample { pid: 7, pending }], finished_at: 0 }
-  forecast = Forecast(sample, Change { action: action.real(), at: 0 })
+  forecast = small_forecast(small, action, 1)
   listing = forecast.order_with_change(Extent { within: 20, firings: 1000 })
   printed = firing_order("Order", listing, forecast, face()).rows
   for index, row in listing.rows {
@@ -138,7 +171,6 @@ test "a row notes any swap or halved gap with the place ahead of it" (
     ahead =
       listing.rows.filter(other => other.place == row.place - 1).map(other => other.event.firing)
     noted = printed[1 + index][4]
-    expect noted.contains("was ahead of") == ahead.any(other => other.last_due - own.due > 1)
     if ahead.any(other => 2 * (own.at - other.at) <= (own.due - other.last_due).abs()) {
       expect noted.contains("twice as close")
     }
