@@ -4,7 +4,7 @@
 
 - **What is "twice as close together"?** Taken to mean that the gap between two firings shrinks to
   half or less. It is reported both for two firings of one timer and for neighbors in the order. Two
-  firings with another place between them get no note, even if they swap or their gap is halved.
+  firings with another place between them get no such note, even if their gap is halved.
 - **What does "disturb the least" weigh?** From worst to mildest: an alarm that ends the sleep, a
   lost firing, a timer whose firings come twice as close, a timer that comes due during the change,
   and a timer that is only early or late. Any amount of a milder harm is preferred to one more of a
@@ -28,6 +28,7 @@
    least 30 seconds after the report's now.
 7. A timer that's spent at the proposed change, or by the end of the suggested window, is always
    reported as unknown there.
+8. A row says "was ahead of" if and only if it has swapped with a listed row of a lower number.
 
 ## Other rules
 
@@ -37,8 +38,9 @@
   after a sleep that an alarm may end, which one may if it's due less than the uncertainty after the
   sleep. A chain of close firings is one unordered group.
 - A row's neighbors are the row above and all that have the number before its own, unless their
-  timer fires again in between without being listed. "Was ahead of" and "twice as close to" each
-  name just one of them.
+  timer fires again in between without being listed. "Twice as close to" names just one of them.
+- A row has swapped with one of a lower number if its first deadline was before that row's last, by
+  more than the sampling uncertainty.
 - A firing within the uncertainty of the change is forecast as coming after it, and marked as one
   that may come before.
 - A repeating timer is taken to have last fired one interval before its next firing, and its program

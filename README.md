@@ -53,7 +53,8 @@ zone, and 3 if the clock jumped while it was reading or the output was lost.
       bash[1421]  no pending timer could be read; it may keep time in another way
 
 A timer is named `program[pid]:descriptor`. IN is time that really passes, and early and late are
-measured by it. Firings that share a number are unordered. Times are local.
+measured by it. Firings that share a number are unordered. Times are local. A row says "was ahead
+of" if it has swapped with any row of a lower number, and names the one that had been due last.
 
 The search for the quietest moment tries whole seconds from `--at` on. Without `--at` it begins 30s
 after the timers were read, to leave time to act, so now may be quieter than what it suggests. A
@@ -95,6 +96,8 @@ Proved, of the timers as they were sampled, for any run that doesn't panic:
   order wherever the real deadlines are within the uncertainty, even if an alarm ends the sleep. The
   proof leaves out a firing that was really over before the change. It says nothing of a sleep that
   has an alarm marked "may fire just before the change", which may not end the sleep at all.
+- **Every swap with a row of a lower number is found, and none is made up.** The row that is picked
+  to be named is the one that had been due last. Writing it as "was ahead of" is only tested.
 - **Every process that was asked for is in the report,** if the exit code is 0 or 1. Each pending
   timer that was found has a row under Timers. A process with none has a row under Unknown, and so
   has each descriptor that was found unread or unreadable.

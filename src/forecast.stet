@@ -108,8 +108,8 @@ pub data Listing {
   left_out: Map<Size, Nanos>,
 }
 
-// Returns, for each row, the events to compare it with: the row above if that shares its place, and
-// those that stand for the place before.
+// Returns, for each row, the events to measure its gap from: the row above if that shares its
+// place, and those that stand for the place before.
 pub fn Listing.events_ahead(self) -> List<List<Event>> {
   claim result.size == @rows.size
 

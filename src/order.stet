@@ -71,31 +71,72 @@ pub proof fn shown_order_is_real(
 
 pub fn is_twice_as_close(gap: Nanos, old_gap: Nanos) -> Bool { 2 * gap <= old_gap }
 
-// What a change did to a firing and the one that is now just ahead of it.
-pub data Neighbors { gap: Nanos, old_gap: Nanos, has_swapped: Bool, is_twice_as_close: Bool }
+// A swap is an order too, so it's only noted of firings that can be told apart before and after.
+// Their places show that for after the change, and `old_uncertainty` is that of the order before.
+pub spec fn Placed.was_ahead_of(self, other: Placed, old_uncertainty: Span) -> Bool {
+  other.place < @place and other.event.firing.last_due - @event.firing.due > old_uncertainty
+}
 
-// The uncertainties are those of the orders without the change and with it.
-pub fn compare(
-  first: Firing,
-  second: Firing,
-  old_uncertainty: Span,
-  uncertainty: Span,
-) -> Neighbors {
-  // A swap is an order too, so it's only noted of firings that can be told apart before and after.
-  claim result.has_swapped
-    == (first.last_due - second.due > old_uncertainty and second.at - first.at > uncertainty)
+// Returns, for each row, the event that had been due last of all those that have passed it.
+pub fn passed_by(rows: [Placed], old_uncertainty: Span) -> List<Event?> {
+  require every i in 1..rows.size { rows[i - 1].place <= rows[i].place }
 
+  claim result.size == rows.size
+  claim every index, row in rows { is_last_to_pass(result[index], row, rows, old_uncertainty) }
+
+  // These are the events that had been due last, of the rows above and of the lower places.
+  var last_above: Event? = none, last_ahead: Event? = none
+  var passers = List<Event?>()
+  for index, row in rows {
+    invariant is_last_due(last_above, rows[..index], none)
+    invariant index > 0 or last_ahead is none
+    invariant index == 0 or is_last_due(last_ahead, rows[..index], rows[index - 1].place)
+    invariant passers.size == index
+    invariant every i in 0..index { is_last_to_pass(passers[i], rows[i], rows, old_uncertainty) }
+
+    if rows.get(index - 1)?.place != row.place { last_ahead = last_above }
+    firing = row.event.firing
+    has_swapped = last_ahead is some(event) and event.firing.last_due - firing.due > old_uncertainty
+    passers.push(if has_swapped { last_ahead } else { none })
+    if last_above is some(event) and event.firing.last_due >= firing.last_due { continue }
+    last_above = row.event
+  }
+
+  passers
+}
+
+// `found` had been due last of the rows that aren't in the `skipped` place, if there are any.
+spec fn is_last_due(found: Event?, rows: [Placed], skipped: Int?) -> Bool {
+  (found is none or any row in rows { row.event == found and row.place != skipped })
+    and every row in rows {
+      if row.place != skipped {
+        found is some(event) and event.firing.last_due >= row.event.firing.last_due
+      }
+    }
+}
+
+spec fn is_last_to_pass(found: Event?, row: Placed, rows: [Placed], old_uncertainty: Span) -> Bool {
+  (found is none or any other in rows {
+    other.event == found and row.was_ahead_of(other, old_uncertainty)
+  })
+    and every other in rows {
+      if row.was_ahead_of(other, old_uncertainty) {
+        found is some(event) and event.firing.last_due >= other.event.firing.last_due
+      }
+    }
+}
+
+// What a change did to the gap between a firing and the one that is now just ahead of it.
+pub data Neighbors { gap: Nanos, old_gap: Nanos, is_twice_as_close: Bool }
+
+// The uncertainty is that of the order without the change.
+pub fn compare(first: Firing, second: Firing, old_uncertainty: Span) -> Neighbors {
   gap = second.at - first.at
   old_gap = (second.due - first.last_due).abs()
 
-  // Firings that were unordered had no order or gap to lose.
+  // Firings that were unordered had no gap to lose.
   were_ordered = old_gap > old_uncertainty
-  Neighbors {
-    gap,
-    old_gap,
-    has_swapped: were_ordered and gap > uncertainty and second.due < first.last_due,
-    is_twice_as_close: were_ordered and is_twice_as_close(gap, old_gap),
-  }
+  Neighbors { gap, old_gap, is_twice_as_close: were_ordered and is_twice_as_close(gap, old_gap) }
 }
 
 // The gap from some event of the group to a later firing is half what it was, or less.
@@ -110,11 +151,12 @@ spec fn has_halved_gap(group: [Event], later: Firing) -> Bool {
 pub fn extremes(group: [Event]) -> List<Event> {
   claim every event in result { group.has(event) }
 
-  // A later firing that has swapped with the group, or halved a gap to it, has with these too.
+  // The one that had been due last is among them, since a note names that one if it can.
   claim every event in group {
     any picked in result { picked.firing.last_due >= event.firing.last_due }
   }
 
+  // A later firing that has halved a gap to the group has halved one to these too.
   claim every later: Firing {
     if has_halved_gap(group, later) { has_halved_gap(result, later) }
   }

@@ -20,19 +20,24 @@ test "a chain of close firings is one group" {
 }
 
 test "neighbors are twice as close from half their old gap" {
-  expect compare(firing(100, 100), firing(140, 120), 1, 1).is_twice_as_close
-  expect not compare(firing(100, 100), firing(140, 121), 1, 1).is_twice_as_close
+  expect compare(firing(100, 100), firing(140, 120), 1).is_twice_as_close
+  expect not compare(firing(100, 100), firing(140, 121), 1).is_twice_as_close
+}
+
+fn have_swapped(first: Firing, second: Firing) -> Bool {
+  rows = arrange([Event { timer: 0, firing: first }, Event { timer: 1, firing: second }], 5)
+  passed_by(rows, 5)[1] is not none
 }
 
 test "a swap needs a known order both before and after" {
-  expect compare(firing(130, 70), firing(100, 100), 5, 5).has_swapped
-  expect not compare(firing(103, 70), firing(100, 100), 5, 5).has_swapped
-  expect not compare(firing(130, 97), firing(100, 100), 5, 5).has_swapped
-  expect not compare(firing(70, 70), firing(100, 100), 5, 5).has_swapped
+  expect have_swapped(firing(130, 70), firing(100, 100))
+  expect not have_swapped(firing(103, 70), firing(100, 100))
+  expect not have_swapped(firing(130, 97), firing(100, 100))
+  expect not have_swapped(firing(70, 70), firing(100, 100))
 }
 
 test "the old gap is counted from the last of the merged firings" {
   merged = Firing { due: 3, last_due: 23, at: 0, count: 3 }
-  expect compare(merged, firing(33, 8), 0, 0)
-    == Neighbors { gap: 8, old_gap: 10, has_swapped: false, is_twice_as_close: false }
+  expect compare(merged, firing(33, 8), 0)
+    == Neighbors { gap: 8, old_gap: 10, is_twice_as_close: false }
 }

@@ -137,6 +137,7 @@ pub fn firing_order(title: Str, listing: Listing, forecast: Forecast, face: Cloc
   }
 
   ahead = listing.events_ahead()
+  passed_by = order.passed_by(listing.rows, forecast.uncertainty)
   var rows: List<List<Text>> = [["#", "IN", "CLOCK READS", "TIMER", "NOTES"]]
   for index, row in listing.rows {
     at = row.event.firing.at
@@ -145,7 +146,7 @@ pub fn firing_order(title: Str, listing: Listing, forecast: Forecast, face: Cloc
       length(at - face.now),
       face.to_the_millisecond(listing.change.wall_clock_at(at)),
       forecast.labels[row.event.timer],
-      notes(listing, index, ahead[index], forecast),
+      notes(listing, index, ahead[index], passed_by[index], forecast),
     ])
   }
 
@@ -154,7 +155,13 @@ pub fn firing_order(title: Str, listing: Listing, forecast: Forecast, face: Cloc
   Section { title, rows, footnote }
 }
 
-fn notes(listing: Listing, index: Size, ahead: [Event], forecast: Forecast) -> Text {
+fn notes(
+  listing: Listing,
+  index: Size,
+  ahead: [Event],
+  passed_by: Event?,
+  forecast: Forecast,
+) -> Text {
   row = listing.rows[index]
   firing = row.event.firing
   var parts = List<Text>()
@@ -166,13 +173,10 @@ fn notes(listing: Listing, index: Size, ahead: [Event], forecast: Forecast) -> T
   if firing.at != firing.due { parts.push(shift(firing.at - firing.due)) }
   if firing.count > 1 { parts.push("{firing.count} firings in one") }
   if firing.due - forecast.uncertainty <= listing.change.at { parts.push("may have come already") }
+  if passed_by is some(event) { parts.push("was ahead of {forecast.labels[event.timer]}") }
   pairs = ahead.map(event => {
-    (event.timer, order.compare(event.firing, firing, forecast.uncertainty, listing.uncertainty))
+    (event.timer, order.compare(event.firing, firing, forecast.uncertainty))
   })
-
-  if pairs.first_where(((_, pair)) => pair.has_swapped) is some((timer, _)) {
-    parts.push("was ahead of {forecast.labels[timer]}")
-  }
 
   if pairs.first_where(((_, pair)) => pair.is_twice_as_close) is some((timer, pair)) {
     name = forecast.labels[timer]

@@ -108,10 +108,11 @@ test "the order shows ties, merges and firings that have come closer" {
     """
 }
 
-test "firings aren't compared across others that are left out" {
+test "a swap is noted across firings that are left out, but a halved gap isn't" {
   song = Timer { clock: :monotonic, due: 10 * second }
   ticker = Timer { clock: :wall, due: 301 * second, interval: second }
-  expect not order_after(:sleep(300 * second), [song, ticker]).contains("was ")
+  cut_short = order_after(:sleep(300 * second), [song, ticker])
+  expect cut_short.count("was ") == 1 and cut_short.contains("5m late; was ahead of radio[7]:4\n")
   expect order_after(:sleep(300 * second), [song, Timer { ..ticker, interval: 0 }])
     .contains("was ahead of radio[7]:4; twice as close to radio[7]:4: 9s, was 4m51s")
 }
