@@ -525,6 +525,15 @@ test "a report that nobody reads is lost output, with timers or without" with sc
   })
 }
 
+test "--help prints the usage" with scenarios {
+  at_the_station(() => {
+    run = run_command("--help")
+    expect run.exit_code == 0 and run.stderr == ""
+    expect run.stdout.starts_with("usage: clockchange [options] PID...\nWorks out what")
+    expect run.stdout.ends_with("\n  -h, --help\n")
+  })
+}
+
 table BadCommand  | arguments: Str                          | message: Str {
   no_change       | "7"                                     | "either --step or --sleep"
   two_changes     | "--step 1s --sleep 1s 7"                | "either --step or --sleep"

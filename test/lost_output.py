@@ -1,5 +1,5 @@
 #!/usr/bin/env python3
-"""Checks that the built program exits with 3 if its report can't be written."""
+"""Checks that the built program exits with 3 if its report or its help can't be written."""
 import os
 import subprocess
 import sys
@@ -12,7 +12,8 @@ full_disk = os.open("/dev/full", os.O_WRONLY)
 reader, closed_pipe = os.pipe()
 os.close(reader)
 
-for output in [full_disk, closed_pipe]:
-    command = [os.environ["PROGRAM"], "--step", "1s", str(os.getpid())]
-    run = subprocess.run(command, stdout=output, stderr=subprocess.PIPE, text=True)
-    assert run.returncode == 3 and "the output is incomplete" in run.stderr, run
+for arguments in [["--step", "1s", str(os.getpid())], ["--help"], ["-h"]]:
+    command = [os.environ["PROGRAM"], *arguments]
+    for output in [full_disk, closed_pipe]:
+        run = subprocess.run(command, stdout=output, stderr=subprocess.PIPE, text=True)
+        assert run.returncode == 3 and "the output is incomplete" in run.stderr, run
