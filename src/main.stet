@@ -133,6 +133,10 @@ fn main() -> u8
     }
   }
 
+  // Lost output is always exit code 3. Any other way to print would exit with a code of its own.
+  claim never uses Stdout except [io.write_stdout]
+  claim if io.write_stdout failed _ { result == 3 }
+
   options = cli.read<Options>("clockchange") catch e { return cli.report(e) }
   local = zone.local(system.time_zone()) catch e { return io.report(2, "clockchange: {e}") }
   found = sample.read_processes(Set.of(options.pids).keys()) catch _ {
