@@ -111,6 +111,7 @@ Proved, of the timers as they were sampled, for any run that doesn't panic:
   quieter. A change at any instant of the window does no more harm than "At worst then", wherever
   the real deadlines are within the uncertainty, even if an alarm ends the sleep. The same goes for
   "At worst as proposed".
+- **If writing the report or the help fails, the exit code is 3.**
 
 The proofs begin after /proc has been read. They end at the rows of the tables, and for the quietest
 moment at its times and counts. The rest is only tested:
@@ -124,7 +125,7 @@ moment at its times and counts. The rest is only tested:
 - Which kind of harm is worse than which. The proofs use the program's own ranking.
 - Reading the options and accepting a valid command, and putting the two orders and the quietest
   moment into the report. Its wording and layout, including the effects, the notes and the times.
-- The exit codes. A clock that jumps is simulated, and a full disk and a closed pipe are real.
+- The other exit codes. A clock that jumps is simulated, and a full disk and a closed pipe are real.
 
 Enforced by the limits in package.stet, and by the list of ports on `main`: the program can read
 only /proc and time zone files, which is also checked at run time. It can't write a file, or run or

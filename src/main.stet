@@ -117,12 +117,24 @@ fn write_report(options: Options, found: Sample, face: ClockFace) -> Report {
   Report { heading: report.heading(forecast, face), sections }
 }
 
+// Returns the exit code, which is 3 instead if the text is lost.
+fn print_output(text: Str, exit_code: u8) -> u8 {
+  io.write_stdout(text) catch e {
+    return io.report(3, "clockchange: the output is incomplete: {e}")
+  }
+
+  exit_code
+}
+
+spec fn is_help_asked_for() -> Bool {
+  any cli.parse<Options>(_, _) failed e { e.reason is :help }
+}
+
 // Nothing in this list can set a clock or disturb another program.
-fn main() -> u8
-    uses files.read, Process.read_clock, Clock, tasks, settings, Stdout, Console, Log, Exit.quit {
+fn main() -> u8 uses files.read, Process.read_clock, Clock, tasks, settings, Stdout, Log {
   // Every process that was asked for is in the report that is printed.
-  claim if result <= 1 {
-    any cli.read<Options>(_, _, _, _, _) returned options {
+  claim if result <= 1 and not is_help_asked_for() {
+    any cli.parse<Options>(_, _) returned options {
       any write_report(_, found, face) returned written {
         io.printed() == written.text() and every pid in options.pids {
           any process in found.processes {
@@ -137,7 +149,11 @@ fn main() -> u8
   claim never uses Stdout except [io.write_stdout]
   claim if io.write_stdout failed _ { result == 3 }
 
-  options = cli.read<Options>("clockchange") catch e { return cli.report(e) }
+  options = cli.parse<Options>("clockchange", Env.args().map(word => word[..])) catch e {
+    if e.reason is not :help { return io.report(2, "clockchange: {e} (see --help)") }
+    return print_output(e.help.map(line => "{line}\n").join(""), 0)
+  }
+
   local = zone.local(system.time_zone()) catch e { return io.report(2, "clockchange: {e}") }
   found = sample.read_processes(Set.of(options.pids).keys()) catch _ {
     return io.report(3, "clockchange: the clock jumped while the timers were read; try again")
@@ -148,9 +164,6 @@ fn main() -> u8
     return io.report(2, "clockchange: {e.message}")
   }
 
-  io.write_stdout(written.text()) catch e {
-    return io.report(3, "clockchange: the output is incomplete: {e}")
-  }
-
-  if found.processes.all(process => process.pending.is_empty()) { 1 } else { 0 }
+  has_timers = found.processes.any(process => not process.pending.is_empty())
+  print_output(written.text(), if has_timers { 0 } else { 1 })
 }

@@ -534,6 +534,13 @@ test "--help prints the usage" with scenarios {
   })
 }
 
+test "a mistyped option points to --help" with scenarios {
+  at_the_station(() => {
+    stderr = "clockchange: unknown option --version (see --help)\n"
+    expect run_command("--version") == CommandResult { exit_code: 2, stderr }
+  })
+}
+
 table BadCommand  | arguments: Str                          | message: Str {
   no_change       | "7"                                     | "either --step or --sleep"
   two_changes     | "--step 1s --sleep 1s 7"                | "either --step or --sleep"
