@@ -2,18 +2,9 @@
 
 ## Open questions about the spec
 
-- **What is "twice as close together"?** Taken to mean that the gap between two firings shrinks to
-  half or less. It is reported both for two firings of one timer and for neighbors in the order. Two
-  firings with another place between them get no such note, even if their gap is halved.
-- **What does "disturb the least" weigh?** From worst to mildest: an alarm that ends the sleep, a
-  lost firing, a timer whose firings come twice as close, a timer that comes due during the change,
-  and a timer that is only early or late. Any amount of a milder harm is preferred to one more of a
-  worse. Every timer counts the same, and the order of different timers isn't weighed.
-- **Early or late by which clock?** By the time that really passes. After a step of +30s, a timer
-  set for 06:00 still fires when the clock reads 06:00, and is reported as 30s early.
-- **Should an alarm be trusted to end a sleep?** /proc can't tell a stopped alarm from a set one, and
-  one that is due at the very start may be over by then. It's trusted, with a warning. The other
-  timers' effects also say what the whole sleep would do, but the order for that isn't shown.
+- **Should the 30 seconds to act count from when the report is printed?** They count from the
+  report's now, which is when the timers were read. A search of weeks can take longer than that, and
+  its `--at` may then be past.
 
 ## Rules that must always hold
 
@@ -32,6 +23,17 @@
 
 ## Other rules
 
+- "Twice as close" is a gap that's halved or less, within one timer or between neighbors only.
+- Early and late go by the time that really passes. After a step of +30s, a timer set for 06:00 still
+  fires when the clock reads 06:00, and is reported as 30s early.
+- The harms rank, from worst to mildest: an alarm that ends the sleep, a lost firing, a timer whose
+  firings come twice as close, a timer that comes due during the change, and a timer that is only
+  early or late. Any amount of a milder harm is preferred to one more of a worse. Every timer counts
+  the same, and the order of different timers isn't weighed.
+- An alarm is trusted to end a sleep, with a warning, though it may have been stopped or be over by
+  then. The other timers' effects also say what the whole sleep would do, but there's no third order.
+- A process whose first thread has exited is unknown.
+- Under Unknown, each process's spent timers come before its unread and unreadable descriptors.
 - A relative `CLOCK_REALTIME` timer is shown as monotonic, since Linux counts it on that clock. A
   relative `CLOCK_REALTIME_ALARM` timer does follow the wall clock.
 - The sampling uncertainty is the longest that one timer's reading took. It's doubled for the order

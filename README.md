@@ -19,7 +19,8 @@ Build it with `stet release -o out/clockchange`. Run it as the programs' user, o
 | `--leeway LENGTH` | How long the quietest moment has to last. The default, and the least, is 1s. |
 
 It exits with 0 after a forecast, 1 if it found no pending timer at all, 2 for a bad command or time
-zone, and 3 if the clock jumped while it was reading or the output was lost.
+zone, and 3 if the clock jumped while it was reading or the output was lost. Time zones under
+right/, which count leap seconds, are refused.
 
 ## Reading the report
 
@@ -55,6 +56,9 @@ zone, and 3 if the clock jumped while it was reading or the output was lost.
 A timer is named `program[pid]:descriptor`. IN is time that really passes, and early and late are
 measured by it. Firings that share a number are unordered. Times are local. A row says "was ahead
 of" if it has swapped with any row of a lower number, and names the one that had been due last.
+
+"Twice as close" is a gap that is halved or less. It's only noted within one timer, or between
+neighbors in the order, so two firings with another number between them get no such note.
 
 The search for the quietest moment tries whole seconds from `--at` on. Without `--at` it begins 30s
 after the timers were read, to leave time to act, so now may be quieter than what it suggests. A
