@@ -1,5 +1,6 @@
 #!/usr/bin/env python3
 """Runs the built program on many timers, among them the fastest and slowest that Linux allows."""
+import os
 import resource
 import sys
 import time
@@ -19,3 +20,12 @@ for change in [["--step", "100y"], ["--step", "-50y"], ["--sleep", "100y"], ["--
     report = forecast(*change)
     assert [fd_of(row[0]) for row in rows(report, "Timers")[1:]] == fds, change
     assert rows(report, "Quietest moment")[0][0] == "From", change
+
+# Each of these songs is passed by the wall timers, and is spent by the end of the window.
+for fd in fds[len(fds) // 2 :]:
+    os.close(fd)
+
+songs = [make_timer(MONOTONIC, 500 * SECOND + i * 10**7) for i in range(len(fds) // 2)]
+report = forecast("--step", "5m", "--leeway", "10m")
+assert report.count("was ahead of") == len(songs)
+assert rows(report, "Quietest moment")[2][1].endswith(f" and {len(songs) - 5} more")
