@@ -89,7 +89,6 @@ pub fn passed_by(rows: [Placed], old_uncertainty: Span) -> List<Event?> {
   var passers = List<Event?>()
   for index, row in rows {
     invariant is_last_due(last_above, rows[..index], none)
-    invariant index > 0 or last_ahead is none
     invariant index == 0 or is_last_due(last_ahead, rows[..index], rows[index - 1].place)
     invariant passers.size == index
     invariant every i in 0..index { is_last_to_pass(passers[i], rows[i], rows, old_uncertainty) }
