@@ -18,9 +18,9 @@ Build it with `stet release -o out/clockchange`. Run it as the programs' user, o
 | `--firings N` | How many firings of each timer to list. The default is 5. |
 | `--leeway LENGTH` | How long the quietest moment has to last. The default, and the least, is 1s. |
 
-It exits with 0 after a forecast, 1 if it found no pending timer at all, 2 for a bad command or time
-zone, and 3 if the clock jumped while it was reading or the output was lost. Time zones under
-right/, which count leap seconds, are refused.
+It exits with 0 after a forecast or `--help`, 1 if it found no pending timer at all, 2 for a bad
+command or time zone, and 3 if the clock jumped while it was reading or the output was lost. Time
+zones under right/, which count leap seconds, are refused.
 
 ## Reading the report
 
@@ -101,10 +101,11 @@ Proved, of the timers as they were sampled, for any run that doesn't panic:
   proof leaves out a firing that was really over before the change. It says nothing of a sleep that
   has an alarm marked "may fire just before the change", which may not end the sleep at all.
 - **Every swap with a row of a lower number is found, and none is made up.** The row that is picked
-  to be named is the one that had been due last. Writing it as "was ahead of" is only tested.
-- **Every process that was asked for is in the report,** if the exit code is 0 or 1. Each pending
-  timer that was found has a row under Timers. A process with none has a row under Unknown, and so
-  has each descriptor that was found unread or unreadable.
+  to be named is the one that had been due last. That it's judged by the right uncertainty, and
+  written as "was ahead of", is only tested.
+- **Every process that was asked for is in the report,** if the exit code is 0 or 1, `--help`
+  aside. Each pending timer that was found has a row under Timers. A process with none has a row
+  under Unknown, and so has each descriptor that was found unread or unreadable.
 - **A timer that is spent at the change has a row under Unknown.** The quietest moment has the row
   "Unknown by then" exactly when a timer is spent by its end. The names in that row are only tested.
 - **Without `--at`, the quietest moment is at least 30s after the report's now.** The search begins
