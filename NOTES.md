@@ -2,9 +2,7 @@
 
 ## Open questions about the spec
 
-- **Should the 30 seconds to act count from when the report is printed?** They count from the
-  report's now, which is when the timers were read. A search of weeks can take longer than that, and
-  its `--at` may then be past.
+None.
 
 ## Rules that must always hold
 
@@ -14,12 +12,17 @@
 4. The real clock is never changed, and the programs that are looked at aren't disturbed.
 5. No firing goes missing on paper: each one is delivered, alone or merged, and never before the
    change that moved it.
-6. The suggested moment is the earliest of the least disturbing whole seconds that were searched,
-   and making the change anywhere in it is no worse than the report says. Without `--at`, it's at
-   least 30 seconds after the report's now.
+6. The suggested moment is the earliest of the best whole seconds that were searched, and making the
+   change anywhere in it is no worse than the report says. Without `--at`, it's at least 30 seconds
+   after the report's now, however long the search takes.
 7. A timer that's spent at the proposed change, or by the end of the suggested window, is always
    reported as unknown there.
 8. A row says "was ahead of" if and only if it has swapped with a listed row of a lower number.
+9. If the verdict is "safe", then at no instant of that leeway or window would the change do a
+   protected timer harm that isn't allowed, or cost two their order, and nothing protected is
+   unknown.
+10. If any second that was searched is safe, so is the suggested moment. No amount of harm to other
+    timers outweighs a protected one.
 
 ## Other rules
 
@@ -28,8 +31,8 @@
   fires when the clock reads 06:00, and is reported as 30s early.
 - The harms rank, from worst to mildest: an alarm that ends the sleep, a lost firing, a timer whose
   firings come twice as close, a timer that comes due during the change, and a timer that is only
-  early or late. Any amount of a milder harm is preferred to one more of a worse. Every timer counts
-  the same, and the order of different timers isn't weighed.
+  early or late. Any amount of a milder harm is preferred to one more of a worse. Within a total,
+  every timer counts the same. Order is only weighed between protected timers, in the verdict.
 - An alarm is trusted to end a sleep, with a warning, though it may have been stopped or be over by
   then. The other timers' effects also say what the whole sleep would do, but there's no third order.
 - A process whose first thread has exited is unknown.
@@ -63,3 +66,13 @@
 - Both orders begin at the change, since all that comes before it is the same. If the change puts a
   firing off until after `--within`, the order with the change runs on to it, for every timer.
 - A change is refused if it, or the search, would take the clock outside 1970 to 2262.
+- A name in `--protect` is compared with the one that the report prints, so a control character in
+  it is written as U+FFFD. A process whose name is empty, unreadable or all digits needs its id.
+- A number that's too large for 64 bits is no id or descriptor, so its `--protect` is refused. Of
+  several that match nothing, the first is named.
+- `--protect news:3` doesn't protect the process, so the process's own row under Unknown isn't named
+  in a verdict. Descriptors that are "protected, but not a pending timer" are listed by number.
+- A protected timer may fire during a leeway if it has a sampled deadline after the leeway begins,
+  and at most the uncertainty after it ends.
+- A protected timer that a step only makes early or late is safe, but still counts as harm to
+  protected timers in the search.
