@@ -27,7 +27,8 @@ pub fn Forecast.new(sample: Sample, proposed: Change) -> Forecast {
   claim every process in sample.processes {
     every pending in process.pending {
       any i, timer in result.timers {
-        timer == pending.timer and result.labels[i].bytes == process.shown_fd(pending.fd)
+        timer == Timer { ..pending.timer, is_protected: process.protects(pending.fd) }
+          and result.labels[i].bytes == process.shown_fd(pending.fd)
       }
     }
   }
@@ -35,7 +36,7 @@ pub fn Forecast.new(sample: Sample, proposed: Change) -> Forecast {
   var timers = List<Timer>(), labels = List<Text>()
   for process in sample.processes {
     for pending in process.pending {
-      timers.push(pending.timer)
+      timers.push(Timer { ..pending.timer, is_protected: process.protects(pending.fd) })
       labels.push("{label(process)}:{pending.fd}")
     }
   }

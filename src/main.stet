@@ -8,6 +8,7 @@ import zone
 import ./change { Action, Change }
 import ./forecast { Extent, Forecast }
 import ./nanos { Nanos }
+import ./protect
 import ./report { Report, Section }
 import ./sample { Pid, Sample }
 import ./show { ClockFace }
@@ -22,6 +23,8 @@ data Options {
   within: Duration = 1h,  // how far past the change to look
   firings: Count = 5,     // how many firings of each timer to list
   leeway: Leeway = 1s,    // how long the quietest moment has to last
+  // protect a program's timers, by its name or id, or just one, as in news:3
+  protect: List<Text> = [],
 } where (step is none) != (sleep is none), "give either --step or --sleep"
 
 Options is cli.Cli {
@@ -29,7 +32,8 @@ Options is cli.Cli {
   step as "--step LENGTH",
   sleep as "--sleep LENGTH",
   within as "--within LENGTH",
-  leeway as "--leeway LENGTH"
+  leeway as "--leeway LENGTH",
+  protect as "--protect WHAT"
 }
 
 type Count = Int where it >= 1
@@ -155,8 +159,12 @@ fn main() -> u8 uses files.read, Process.read_clock, Clock, tasks, settings, Std
   }
 
   local = zone.local(system.time_zone()) catch e { return io.report(2, "clockchange: {e}") }
-  found = sample.read_processes(Set.of(options.pids).keys()) catch _ {
+  sampled = sample.read_processes(Set.of(options.pids).keys()) catch _ {
     return io.report(3, "clockchange: the clock jumped while the timers were read; try again")
+  }
+
+  found = protect.mark(sampled, options.protect) catch e {
+    return io.report(2, "clockchange: --protect {e.what} matches no given process")
   }
 
   face = ClockFace { zone: local, now: found.finished_at }

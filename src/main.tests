@@ -261,6 +261,45 @@ test "a song names the one that was due last of those that jump it" with scenari
   })
 }
 
+// The ticket's programs. Their timers become descriptors 3, 4 and so on, and T is 09:05:00.
+fn on_air(news: [Text], music: [Text], chores: [Text], scene: fn()) {
+  at_the_station(() => {
+    for (pid, name, timers) in [(31, "news", news), (32, "music", music), (33, "chores", chores)] {
+      write_file("/proc/{pid}/comm", "{name}\n")
+      write_file("/proc/{pid}/fdinfo/0", plain_file)
+      for index, file in timers { write_file("/proc/{pid}/fdinfo/{3 + index}", file) }
+    }
+
+    scene()
+  })
+}
+
+fn hourly(due: Duration) -> Text { hourly_news(5m + due) }
+fn every_3m(due: Duration) -> Text { timer_file(1, "00", timespec(5m + due), "180, 0") }
+
+fn run_at_t(options: Str) -> CommandResult {
+  run_command("{options} --at 2027-03-01T09:05:00Z 31 32 33")
+}
+
+fn effects(report: Str) -> List<Text> { printed_rows(report, "Timers")[1..].map(row => row[4]) }
+
+test "only a protected timer's effect has the mark" with scenarios {
+  on_air([hourly(120.5s)], [every_3m(100.5s), steady_timer(-1s)], [], () => {
+    expect effects(run_at_t("--step 45s --protect news").stdout)
+      == ["45s early; protected", "on time", "fires before the change"]
+    expect effects(run_at_t("--step 45s --protect 32:4").stdout)
+      == ["45s early", "on time", "fires before the change; protected"]
+  })
+}
+
+test "a --protect that is empty or matches no given process is refused" with scenarios {
+  (what, shown) = each(("new", "new"), ("", `""`), ("7", "7"))
+  on_air([hourly(1000.5s)], [], [], () => {
+    stderr = "clockchange: --protect {shown} matches no given process\n"
+    expect run_at_t("--step 5s --protect={what}") == CommandResult { exit_code: 2, stderr }
+  })
+}
+
 // A tick of the model machine is a second here.
 fn file_for(timer: SmallTimer) -> Text {
   clock_id = match timer.clock {

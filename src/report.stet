@@ -70,7 +70,7 @@ pub fn timers(forecast: Forecast, face: ClockFace) -> Section {
       timer.clock.label,
       face.to_the_millisecond(timer.next_after(forecast.actual.at) else timer.due),
       if timer.interval == 0 { "once" } else { length(timer.interval) },
-      effect(forecast, timer),
+      effect(forecast, timer) + if timer.is_protected { "; protected" } else { "" },
     ])
   }
 

@@ -18,9 +18,13 @@ pub data ProcessSample {
   name: Text? = none,
   failure: FsError? = none,  // Why its descriptors couldn't be listed.
   pending: List<Pending> = [],
-  unread: List<Int> = [],      // Repeating timers that have no next time.
+  unread: List<Int> = [],  // Repeating timers that have no next time.
   unreadable: List<Int> = [],  // Descriptors that may be timers, and couldn't be read or parsed.
+  is_protected: Bool = false,  // With all of its descriptors.
+  protected_fds: Set<Int> = Set(),  // Those that are protected by their numbers.
 }
+
+pub fn ProcessSample.protects(self, fd: Int) -> Bool { @is_protected or @protected_fds.has(fd) }
 
 pub spec fn ProcessSample.has_unknowns(self, change_at: Nanos) -> Bool {
   @pending.is_empty()
