@@ -258,6 +258,10 @@ fn unknown_rows(process: ProcessSample, change_at: Nanos) -> List<List<Text>> {
     rows.push(["{name}:{fd}", "couldn't be read, and may be a timer"])
   }
 
+  for fd in process.absent_fds() {
+    rows.push(["{name}:{fd}", "protected, but not a pending timer"])
+  }
+
   rows
 }
 

@@ -217,6 +217,11 @@ test "a process is listed as unknown exactly when it has no pending timer" (
   expect text.contains("[{process.pid}] ") or not process.pending.is_empty()
   listed = process.unread.size
     + process.unreadable.size
+    + process.protected_fds.count(fd => {
+      not process.unread.has(fd)
+        and not process.unreadable.has(fd)
+        and process.pending.all(pending => pending.fd != fd)
+    })
     + process.pending.count(pending => pending.timer.interval == 0 and pending.timer.due <= at)
     + if process.pending.is_empty() { 1 } else { 0 }
   expect text.count("\n") == if listed == 0 { 0 } else { 1 + listed }
@@ -236,6 +241,27 @@ test "each kind of unknown has its reason, and a name can't control the terminal
       a�b[3]    no pending timer could be read; it may keep time in another way
       a�b[3]:4  has no next time: it's waiting to be read, or was stopped
       a�b[3]:5  couldn't be read, and may be a timer
+
+    """
+}
+
+test "a protected descriptor that has no other row comes last of its process's" {
+  spent = Pending { fd: 6, timer: Timer { clock: :wall, due: 0 }, uncertainty: 0 }
+  protected_fds = Set.of([9, 6, 5, 4, 0])
+  processes: List<ProcessSample> = [
+    ProcessSample { pid: 1, pending: [spent], unread: [4], unreadable: [5], protected_fds },
+    ProcessSample { pid: 2, failure: :denied, protected_fds: Set.of([3]) },
+  ]
+
+  expect unknown(Sample { processes, finished_at: 0 }, 0)?.text() == """
+    Unknown
+      [1]:6  fires before the change; its program may set it again
+      [1]:4  has no next time: it's waiting to be read, or was stopped
+      [1]:5  couldn't be read, and may be a timer
+      [1]:0  protected, but not a pending timer
+      [1]:9  protected, but not a pending timer
+      [2]    not allowed to read its descriptors
+      [2]:3  protected, but not a pending timer
 
     """
 }

@@ -26,6 +26,13 @@ pub data ProcessSample {
 
 pub fn ProcessSample.protects(self, fd: Int) -> Bool { @is_protected or @protected_fds.has(fd) }
 
+// Returns the descriptors that are protected by their numbers, and weren't found as possible
+// timers.
+pub fn ProcessSample.absent_fds(self) -> List<Int> {
+  found = Set.of(@pending.map(pending => pending.fd) + @unread + @unreadable)
+  @protected_fds.keys().filter(fd => not found.has(fd)).sorted()
+}
+
 pub spec fn ProcessSample.has_unknowns(self, change_at: Nanos) -> Bool {
   @pending.is_empty()
     or not @unread.is_empty()
