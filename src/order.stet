@@ -125,6 +125,35 @@ spec fn is_last_to_pass(found: Event?, row: Placed, rows: [Placed], old_uncertai
     }
 }
 
+// When a timer's next firing was due, and when a change makes it come.
+pub data Move { timer: Size, due: Nanos, at: Nanos }
+
+// Returns the timers that lose their order with any other.
+pub fn out_of_order(moves: [Move], uncertainty: Span) -> Set<Size> {
+  // With time reversed, the earlier of a pair is the later.
+  reversed = moves.map(move => Move { ..move, due: -move.due, at: -move.at })
+  Set.of(no_longer_behind(moves, uncertainty) + no_longer_behind(reversed, uncertainty))
+}
+
+// Returns the timer that was due later, of each pair that loses its order.
+pub fn no_longer_behind(moves: [Move], uncertainty: Span) -> List<Size> {
+  sorted = moves.sorted_by(move => move.due)
+
+  // This many were due clearly before the move, and the last of them now comes at `last_at`.
+  var ahead = 0, last_at: Nanos? = none
+  var timers = List<Size>()
+  for move in sorted {
+    while move.due - sorted[ahead].due > uncertainty {
+      last_at = max(last_at else sorted[ahead].at, sorted[ahead].at)
+      ahead += 1
+    }
+
+    if last_at is some(at) and move.at - at <= uncertainty { timers.push(move.timer) }
+  }
+
+  timers
+}
+
 // What a change did to the gap between a firing and the one that is now just ahead of it.
 pub data Neighbors { gap: Nanos, old_gap: Nanos, is_twice_as_close: Bool }
 

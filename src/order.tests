@@ -1,3 +1,5 @@
+import ./machine { Tick }
+
 fn firing(due: Nanos, at: Nanos) -> Firing { Firing { due, last_due: due, at } }
 
 // Returns each event's timer and place.
@@ -40,4 +42,44 @@ test "the old gap is counted from the last of the merged firings" {
   merged = Firing { due: 3, last_due: 23, at: 0, count: 3 }
   expect compare(merged, firing(33, 8), 0)
     == Neighbors { gap: 8, old_gap: 10, is_twice_as_close: false }
+}
+
+// Each timer is given as when it was due, and when it comes.
+fn losers(times: [(Int, Int)], uncertainty: Span) -> List<Size> {
+  moves =
+    List.filled_by(times.size, timer => Move { timer, due: times[timer].0, at: times[timer].1 })
+  out_of_order(moves, uncertainty).keys().sorted()
+}
+
+test "two timers lose their order if they swap or become unordered" {
+  expect losers([(100, 100), (106, 70)], 5) == [0, 1]
+  expect losers([(100, 100), (130, 105)], 5) == [0, 1]
+  expect losers([(100, 100), (130, 106)], 5).is_empty()
+}
+
+test "timers that were unordered have no order to lose" {
+  expect losers([], 5).is_empty()
+  expect losers([(100, 100), (105, 70)], 5).is_empty()
+}
+
+test "the ends of a chain of close firings can lose their order" {
+  expect losers([(100, 100), (104, 104), (108, 78)], 5) == [0, 2]
+}
+
+test "the timers that lose their order are those that trying each pair finds" (
+  drawn: List<(Tick, Tick)>,
+  slack: Tick,
+) {
+  uncertainty = slack % 4
+  var expected = Set<Size>()
+  for a, first in drawn {
+    for b, later in drawn {
+      if later.0 > first.0 + uncertainty and not (later.1 > first.1 + uncertainty) {
+        expected.extend([a, b])
+      }
+    }
+  }
+
+  expect losers(drawn.map(((due, at)) => (Int(due), Int(at))), uncertainty)
+    == expected.keys().sorted()
 }
