@@ -1,0 +1,88 @@
+// Says whether a change is safe for the protected timers, and how it ranks against another moment.
+import ./change { Action, Change }
+import ./harm { Harm, worst_harm_to }
+import ./nanos { Nanos, Span }
+import ./order { Move }
+import ./timer { Timer }
+
+// From the best to the worst.
+pub type Verdict = safe | unknown | unsafe
+
+pub data Rating { verdict: Verdict, protected_harm: Harm, harm: Harm }
+
+// The first part that differs decides.
+pub fn Rating.is_worse_than(self, other: Rating) -> Bool {
+  if @verdict != other.verdict { return Int(@verdict) > Int(other.verdict) }
+  if @protected_harm != other.protected_harm {
+    return @protected_harm.is_worse_than(other.protected_harm)
+  }
+
+  @harm.is_worse_than(other.harm)
+}
+
+// A change that is made at some instant of the leeway after `start`.
+pub data Slot { action: Action, start: Nanos, leeway: Span, uncertainty: Span }
+
+// A deadline that is really earlier than it was sampled has the effect of a later change.
+fn Slot.last(self) -> Nanos { @start + @leeway + @uncertainty }
+
+fn Slot.harm_to(self, timer: Timer) -> Harm { worst_harm_to(timer, @action, @start, @last()) }
+
+// After a step, a timer that is only early or late still fires at the reading that it was set for.
+fn Slot.allows(self, harm: Harm) -> Bool {
+  harm == Harm {} or (@action is :step(_) and harm == Harm { moved: 1 })
+}
+
+// True if the timer is spent, or may fire during the leeway.
+fn Slot.is_unsure_of(self, timer: Timer) -> Bool {
+  due = timer.next_after(@start) else return true
+  due <= @last()
+}
+
+// What a change at the start does to the next firing of each protected timer.
+fn Slot.moves(self, timers: [Timer]) -> List<Move> {
+  change = Change { action: @action, at: @start }
+  var moves = List<Move>()
+  for index, timer in timers {
+    if timer.is_protected and timer.next_after(@start) is some(due) {
+      moves.push(Move { timer: index, due, at: change.fires_at(timer.clock, due) })
+    }
+  }
+
+  moves
+}
+
+// `has_unknowns` is true if something that is protected isn't among the timers.
+pub fn Slot.rate(self, timers: [Timer], has_unknowns: Bool) -> Rating {
+  var harm = Harm {}, protected_harm = Harm {}, is_harmed = false, is_unsure = has_unknowns
+  for timer in timers {
+    worst = @harm_to(timer)
+    harm = harm.plus(worst)
+    if timer.is_protected {
+      protected_harm = protected_harm.plus(worst)
+      is_harmed = is_harmed or not @allows(worst)
+      is_unsure = is_unsure or @is_unsure_of(timer)
+    }
+  }
+
+  is_unsafe = is_harmed or not order.no_longer_behind(@moves(timers), @uncertainty).is_empty()
+  verdict: Verdict = if is_unsafe { :unsafe } else if is_unsure { :unknown } else { :safe }
+  Rating { verdict, protected_harm, harm }
+}
+
+// Returns the positions of the timers that caused the slot's verdict, in order.
+pub fn Slot.causes(self, verdict: Verdict, timers: [Timer]) -> List<Size> {
+  out_of_order = order.out_of_order(@moves(timers), @uncertainty)
+  var causes = List<Size>()
+  for index, timer in timers {
+    is_cause = timer.is_protected and match verdict {
+      :unsafe => not @allows(@harm_to(timer)) or out_of_order.has(index)
+      :unknown => @is_unsure_of(timer)
+      :safe => false
+    }
+
+    if is_cause { causes.push(index) }
+  }
+
+  causes
+}
