@@ -8,6 +8,7 @@ import ./order { Event, Placed }
 import ./quiet { Search }
 import ./sample { ProcessSample, Sample }
 import ./timer { Timer }
+import ./verdict { Rating }
 
 pub type Forecast {
   pub readonly proposed: Change,
@@ -15,6 +16,8 @@ pub type Forecast {
   pub readonly timers: List<Timer>,
   pub readonly labels: List<Text>,  // One for each timer.
   pub readonly uncertainty: Span,
+  // All that is protected, and isn't among the timers.
+  pub readonly protected_unknowns: List<Text>,
 }
   claim @labels.size == @timers.size
   claim @proposed.goes_as(@actual, @timers)
@@ -42,7 +45,26 @@ pub fn Forecast.new(sample: Sample, proposed: Change) -> Forecast {
   }
 
   actual = proposed.cut_short_by(timers)
-  Forecast { proposed, actual, timers, labels, uncertainty: sample.uncertainty() }
+  protected_unknowns = sample.processes.flat_map(protected_unknowns_of)
+  Forecast {
+    proposed,
+    actual,
+    timers,
+    labels,
+    uncertainty: sample.uncertainty(),
+    protected_unknowns,
+  }
+}
+
+// These are in the order that the report has them under Unknown.
+fn protected_unknowns_of(process: ProcessSample) -> List<Text> {
+  var names = List<Text>()
+  if process.is_protected and process.pending.is_empty() { names.push(label(process)) }
+  for fd in process.unread + process.unreadable + process.absent_fds() {
+    if process.protects(fd) { names.push("{label(process)}:{fd}") }
+  }
+
+  names
 }
 
 pub fn label(process: ProcessSample) -> Text { "{process.name else ""}[{process.pid}]" }
@@ -258,13 +280,13 @@ pub data Advice {
   start: Nanos,
   end: Nanos,
   may_last_longer: Bool,  // The search stopped before the window did.
-  harm: Harm,
-  proposed_harm: Harm,  // With the same leeway, so that the two can be compared.
+  rating: Rating,
+  proposed_rating: Rating,  // With the same leeway, so that the two can be compared.
 }
 
-// The harm that is counted for making the change in the leeway after `start`.
-pub spec fn Forecast.is_harm_from(self, total: Harm, start: Int, leeway: Span) -> Bool {
-  total.is_total_of(
+// The rating of making the change in the leeway after `start`.
+pub spec fn Forecast.is_rating_from(self, rating: Rating, start: Int, leeway: Span) -> Bool {
+  rating.harm.is_total_of(
     @timers.map(
       timer => worst_between(timer, @proposed.action, start, start + leeway + @uncertainty)
     )
@@ -275,29 +297,29 @@ pub spec fn Forecast.is_harm_from(self, total: Harm, start: Int, leeway: Span) -
 pub fn Forecast.advice(self, earliest: Nanos, within: Span, leeway: Span) -> Advice {
   require leeway >= second
 
-  claim @is_harm_from(result.proposed_harm, @proposed.at, leeway)
+  claim @is_rating_from(result.proposed_rating, @proposed.at, leeway)
   claim earliest <= result.start <= result.end - leeway < earliest + within + second
   claim result.start % second == 0 and (result.end - leeway) % second == 0
 
-  // Each whole second of the window that leaves the leeway has the harm that is reported.
+  // Each whole second of the window that leaves the leeway has the rating that is reported.
   claim every start in result.start..=result.end - leeway {
-    if start % second == 0 { @is_harm_from(result.harm, start, leeway) }
+    if start % second == 0 { @is_rating_from(result.rating, start, leeway) }
   }
 
-  // The window ends where the search did, or else where the harm grows.
+  // The window ends where the search did, or else where the rating changes.
   spec next = result.end - leeway + second
   claim if result.may_last_longer {
     next > earliest + within
   } else {
-    not @is_harm_from(result.harm, next, leeway)
+    not @is_rating_from(result.rating, next, leeway)
   }
 
   // No whole second within reach is quieter, and every earlier one is worse.
   claim every start in earliest..=earliest + within {
-    every other: Harm {
-      if start % second == 0 and @is_harm_from(other, start, leeway) {
-        not result.harm.is_worse_than(other)
-          and (start >= result.start or other.is_worse_than(result.harm))
+    every other: Rating {
+      if start % second == 0 and @is_rating_from(other, start, leeway) {
+        not result.rating.is_worse_than(other)
+          and (start >= result.start or other.is_worse_than(result.rating))
       }
     }
   }
@@ -309,6 +331,7 @@ pub fn Forecast.advice(self, earliest: Nanos, within: Span, leeway: Span) -> Adv
     slots: Int(within / second) + 1,
     leeway,
     uncertainty: @uncertainty,
+    has_unknowns: not @protected_unknowns.is_empty(),
   }
 
   window = search.quietest(@timers)
@@ -317,7 +340,7 @@ pub fn Forecast.advice(self, earliest: Nanos, within: Span, leeway: Span) -> Adv
     if start % second == 0 {
       0 <= slot < search.slots
         and start == search.start + slot * second
-        and @is_harm_from(search.harm_in(slot, @timers), start, leeway)
+        and @is_rating_from(search.rate(slot, @timers), start, leeway)
     }
   }
 
@@ -325,7 +348,7 @@ pub fn Forecast.advice(self, earliest: Nanos, within: Span, leeway: Span) -> Adv
     start: search.start_of(window.first_slot),
     end: search.end_of(window.last_slot),
     may_last_longer: window.last_slot == search.slots - 1,
-    harm: window.harm,
-    proposed_harm: Search { ..search, start: @proposed.at }.harm_in(0, @timers),
+    rating: window.rating,
+    proposed_rating: Search { ..search, start: @proposed.at }.rate(0, @timers),
   }
 }

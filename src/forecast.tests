@@ -5,7 +5,8 @@ import ./sample { Pending }
 
 fn forecast_for(timers: [Timer], action: Action, at: Nanos, uncertainty: Span) -> Forecast {
   pending = List.filled_by(timers.size, fd => Pending { fd, timer: timers[fd], uncertainty })
-  processes: List<ProcessSample> = [ProcessSample { pid: 7, pending }]
+  protected_fds = Set.of(pending.map(found => found.fd).filter(fd => timers[fd].is_protected))
+  processes: List<ProcessSample> = [ProcessSample { pid: 7, pending, protected_fds }]
   Forecast(Sample { processes, finished_at: 0 }, Change { action, at })
 }
 
@@ -119,11 +120,11 @@ test "no instant of the advice is worse than it says, even if an alarm ends the 
     .advice(at * tick, within * tick, leeway * tick)
   expect advice.start >= at * tick and advice.end - advice.start >= leeway * tick
   for moment in Int(advice.start)..=Int(advice.end) by tick / 2 {
-    expect not harm_done(real, action, moment).is_worse_than(advice.harm)
+    expect not harm_done(real, action, moment).is_worse_than(advice.rating.harm)
   }
 
   for moment in at * tick..=(at + leeway) * tick by tick / 2 {
-    expect not harm_done(real, action, moment).is_worse_than(advice.proposed_harm)
+    expect not harm_done(real, action, moment).is_worse_than(advice.proposed_rating.harm)
   }
 }
 
@@ -138,7 +139,68 @@ test "if an alarm ends every sleep, the other timers are still judged by all of 
     start: 30 * second,
     end: 102 * second,
     may_last_longer: true,
-    harm: Harm { alarms: 1 },
-    proposed_harm: Harm { alarms: 1, overtaken: 1 },
+    rating: Rating { verdict: :safe, protected_harm: Harm {}, harm: Harm { alarms: 1 } },
+    proposed_rating: Rating {
+      verdict: :safe,
+      protected_harm: Harm {},
+      harm: Harm { alarms: 1, overtaken: 1 },
+    },
+  }
+}
+
+// Nothing is done to the protected timers at this moment that "safe" rules out. The `sampled` ones
+// say which of them are known to be in an order.
+fn expect_safe_at(moment: Nanos, action: Action, real: [Timer], sampled: [Timer]) {
+  change = Change { action, at: moment }.cut_short_by(real)
+  for a, timer in real {
+    if not timer.is_protected { continue }
+    allowed = Harm { moved: if action is :step(_) { 1 } else { 0 } }
+    expect Change { action, at: moment }.wakes_at(timer) is none
+    expect not harm_to(timer, change).is_worse_than(allowed)
+    due = timer.next_after(moment) else panic("a spent timer was called safe")
+    for b, other in real {
+      other_due = other.next_after(moment) else continue
+      errors = (sampled[b].due - other.due) - (sampled[a].due - timer.due)
+      if other.is_protected and other_due - due + errors > sampling_error * tick {
+        expect change.fires_at(timer.clock, due) < change.fires_at(other.clock, other_due)
+      }
+    }
+  }
+}
+
+test "no instant that is called safe harms a protected timer, whatever the real deadlines" (
+  timers: List<(SmallTimer, SamplingError, Bool)>,
+  small: SmallAction,
+  at: Tick,
+  within: Tick,
+  leeway: LeewayTicks,
+) {
+  action: Action = match small {
+    :step(amount) => :step(amount * tick)
+    :sleep(length) => :sleep(length * tick)
+  }
+
+  // They are spread out, or few moments would be safe.
+  real = timers.map(((timer, _, is_protected)) => {
+    Timer {
+      clock: timer.clock,
+      due: 5 * timer.due * tick,
+      interval: 5 * timer.interval * tick,
+      is_protected,
+    }
+  })
+
+  sampled =
+    List.filled_by(real.size, i => Timer { ..real[i], due: real[i].due + timers[i].1 * tick })
+  advice = forecast_for(sampled, action, at * tick, sampling_error * tick)
+    .advice(at * tick, within * tick, leeway * tick)
+  if advice.rating.verdict is :safe {
+    for moment in Int(advice.start)..=Int(advice.end) by tick {
+      expect_safe_at(moment, action, real, sampled)
+    }
+  }
+
+  if advice.proposed_rating.verdict is :safe {
+    for moment in at..=at + leeway { expect_safe_at(moment * tick, action, real, sampled) }
   }
 }

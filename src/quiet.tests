@@ -1,12 +1,12 @@
 import ./change { Change }
-import ./harm { harm_to }
+import ./harm { Harm, harm_to }
 import ./machine { SmallAction, SmallTimer, Tick }
 
 // Returns when the quietest window begins and ends, and its harm.
 fn quietest(timers: [Timer], action: Action, leeway: Span = 10) -> (Nanos, Nanos, Harm) {
   search = Search { action, start: 0, stride: 10, slots: 100, leeway, uncertainty: 1 }
   window = search.quietest(timers)
-  (search.start_of(window.first_slot), search.end_of(window.last_slot), window.harm)
+  (search.start_of(window.first_slot), search.end_of(window.last_slot), window.rating.harm)
 }
 
 test "with nothing to disturb, the time is now" {
@@ -55,6 +55,18 @@ test "no instant in the window is worse than reported, whatever the real deadlin
       total = total.plus(harm_to(real, Change { action: search.action, at }))
     }
 
-    expect not total.is_worse_than(window.harm)
+    expect not total.is_worse_than(window.rating.harm)
   }
+}
+
+test "one protected timer outweighs any number of others" {
+  news = Timer { clock: :wall, due: 125, interval: 100, is_protected: true }
+  chores = List.filled(50, Timer { clock: :boot_alarm, due: 45 })
+  expect quietest([Timer { ..news, is_protected: false }] + chores, :sleep(90)).0 == 50
+  expect quietest([news] + chores, :sleep(90)) == (0, 30, Harm { alarms: 50 })
+}
+
+test "the window ends when the verdict changes, though the harm doesn't" {
+  song = Timer { clock: :monotonic, due: 55, interval: 200, is_protected: true }
+  expect quietest([song], :step(300)) == (0, 50, Harm {})
 }

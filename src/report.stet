@@ -194,12 +194,12 @@ pub fn quietest_moment(advice: Advice, forecast: Forecast, face: ClockFace) -> S
   span = "{face.to_the_second(advice.start)} {until} {face.to_the_second(advice.end)}"
   var rows: List<List<Text>> = [
     ["From", "{span}, in {length(advice.start - face.now)}"],
-    ["At worst then", summary(advice.harm)],
+    ["At worst then", summary(advice.rating.harm)],
   ]
 
   spent = forecast.spent_at(advice.end)
   if not spent.is_empty() { rows.push(["Unknown by then", short_list(spent)]) }
-  rows.push(["At worst as proposed", summary(advice.proposed_harm)])
+  rows.push(["At worst as proposed", summary(advice.proposed_rating.harm)])
   rows.push(["To see it, add", "--at {face.timestamp(advice.start)}"])
   Section { title: "Quietest moment, for the timers above", rows }
 }

@@ -1,6 +1,6 @@
 // Says whether a change is safe for the protected timers, and how it ranks against another moment.
 import ./change { Action, Change }
-import ./harm { Harm, worst_harm_to }
+import ./harm { Harm, worst_between, worst_harm_to }
 import ./nanos { Nanos, Span }
 import ./order { Move }
 import ./timer { Timer }
@@ -54,6 +54,11 @@ fn Slot.moves(self, timers: [Timer]) -> List<Move> {
 
 // `has_unknowns` is true if something that is protected isn't among the timers.
 pub fn Slot.rate(self, timers: [Timer], has_unknowns: Bool) -> Rating {
+  // Every timer counts once, by its worst instant.
+  claim result.harm.is_total_of(
+    timers.map(timer => worst_between(timer, @action, @start, @start + @leeway + @uncertainty))
+  )
+
   var harm = Harm {}, protected_harm = Harm {}, is_harmed = false, is_unsure = has_unknowns
   for timer in timers {
     worst = @harm_to(timer)

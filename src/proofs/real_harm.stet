@@ -28,24 +28,24 @@ pub proof fn advice_is_safe(
   require total.is_total_of(real.map(timer => real_harm(timer, made, real_change)))
 
   claim if forecast.advice(earliest, within, leeway) returns advice {
-    if advice.start <= made.at <= advice.end { not total.is_worse_than(advice.harm) }
+    if advice.start <= made.at <= advice.end { not total.is_worse_than(advice.rating.harm) }
   }
 
   claim if forecast.advice(earliest, within, leeway) returns advice {
     if 0 <= made.at - forecast.proposed.at <= leeway {
-      not total.is_worse_than(advice.proposed_harm)
+      not total.is_worse_than(advice.proposed_rating.harm)
     }
   }
 
   if forecast.advice(earliest, within, leeway) returns advice {
     if advice.start <= made.at <= advice.end {
       start = min(made.at - (made.at - advice.start) % second, advice.end - leeway)
-      slot_is_safe(forecast, start, leeway, advice.harm, real, made, real_change, total)
+      slot_is_safe(forecast, start, leeway, advice.rating, real, made, real_change, total)
     }
 
     if 0 <= made.at - forecast.proposed.at <= leeway {
       start = forecast.proposed.at
-      slot_is_safe(forecast, start, leeway, advice.proposed_harm, real, made, real_change, total)
+      slot_is_safe(forecast, start, leeway, advice.proposed_rating, real, made, real_change, total)
     }
   }
 }
@@ -54,18 +54,18 @@ proof fn slot_is_safe(
   forecast: Forecast,
   start: Int,
   leeway: Span,
-  counted: Harm,
+  counted: Rating,
   real: [Timer],
   made: Change,
   real_change: Change,
   total: Harm,
 ) {
-  require forecast.is_harm_from(counted, start, leeway) and start <= made.at <= start + leeway
+  require forecast.is_rating_from(counted, start, leeway) and start <= made.at <= start + leeway
   require forecast.is_sample_of(real)
   require made.action == forecast.proposed.action and made.goes_as(real_change, real)
   require total.is_total_of(real.map(timer => real_harm(timer, made, real_change)))
 
-  claim not total.is_worse_than(counted)
+  claim not total.is_worse_than(counted.harm)
 
   last = start + leeway + forecast.uncertainty
   harms = real.map(timer => real_harm(timer, made, real_change))
