@@ -8,7 +8,7 @@ import ./order { Event, Placed }
 import ./quiet { Search }
 import ./sample { ProcessSample, Sample }
 import ./timer { Timer }
-import ./verdict { Rating }
+import ./verdict { Rating, Slot, Verdict }
 
 pub type Forecast {
   pub readonly proposed: Change,
@@ -276,9 +276,21 @@ fn Forecast.order(self, change: Change, uncertainty: Span, extent: Extent) -> Li
   Listing { change, rows: order.arrange(events, uncertainty), end, uncertainty, left_out }
 }
 
+pub fn Forecast.protects_anything(self) -> Bool {
+  @timers.any(timer => timer.is_protected) or not @protected_unknowns.is_empty()
+}
+
+// Names all that caused the verdict on the leeway after `start`, with the timers first.
+pub fn Forecast.causes(self, verdict: Verdict, start: Nanos, leeway: Span) -> List<Text> {
+  slot = Slot { action: @proposed.action, start, leeway, uncertainty: @uncertainty }
+  timers = slot.causes(verdict, @timers).map(index => @labels[index])
+  if verdict is :unknown { timers + @protected_unknowns } else { timers }
+}
+
 pub data Advice {
   start: Nanos,
   end: Nanos,
+  leeway: Span,
   may_last_longer: Bool,  // The search stopped before the window did.
   rating: Rating,
   proposed_rating: Rating,  // With the same leeway, so that the two can be compared.
@@ -347,6 +359,7 @@ pub fn Forecast.advice(self, earliest: Nanos, within: Span, leeway: Span) -> Adv
   Advice {
     start: search.start_of(window.first_slot),
     end: search.end_of(window.last_slot),
+    leeway,
     may_last_longer: window.last_slot == search.slots - 1,
     rating: window.rating,
     proposed_rating: Search { ..search, start: @proposed.at }.rate(0, @timers),

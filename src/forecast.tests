@@ -138,6 +138,7 @@ test "if an alarm ends every sleep, the other timers are still judged by all of 
   expect forecast_for(timers, :sleep(60 * second), 1, 0).advice(1, 100 * second, second) == Advice {
     start: 30 * second,
     end: 102 * second,
+    leeway: second,
     may_last_longer: true,
     rating: Rating { verdict: :safe, protected_harm: Harm {}, harm: Harm { alarms: 1 } },
     proposed_rating: Rating {

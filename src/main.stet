@@ -12,6 +12,7 @@ import ./protect
 import ./report { Report, Section }
 import ./sample { Pid, Sample }
 import ./show { ClockFace }
+import ./verdict { Verdict }
 
 // Works out what a clock step or a sleep would do to the timers of running programs. It never
 // changes the clock.
@@ -104,7 +105,7 @@ fn write_report(options: Options, found: Sample, face: ClockFace) -> Report {
   }
 
   forecast = Forecast(found, options.change(face.now))
-  var sections = List<Section>()
+  var sections = List<Section>(), verdict: Verdict? = none
   if not forecast.timers.is_empty() {
     extent = Extent { within: nanos.of_duration(options.within), firings: options.firings }
     before = forecast.order_without_change(extent)
@@ -115,10 +116,11 @@ fn write_report(options: Options, found: Sample, face: ClockFace) -> Report {
     leeway = nanos.of_duration(options.leeway)
     advice = forecast.advice(options.search_from(face.now), extent.within, leeway)
     sections.push(report.quietest_moment(advice, forecast, face))
+    verdict = advice.proposed_rating.verdict
   }
 
   if report.unknown(found, forecast.proposed.at) is some(unknown) { sections.push(unknown) }
-  Report { heading: report.heading(forecast, face), sections }
+  Report { heading: report.heading(forecast, face), sections, verdict }
 }
 
 // Returns the exit code, which is 3 instead if the text is lost.
@@ -137,7 +139,7 @@ spec fn is_help_asked_for() -> Bool {
 // Nothing in this list can set a clock or disturb another program.
 fn main() -> u8 uses files.read, Process.read_clock, Clock, tasks, settings, Stdout, Log {
   // Every process that was asked for is in the report that is printed.
-  claim if result <= 1 and not is_help_asked_for() {
+  claim if result is not 2 | 3 and not is_help_asked_for() {
     any cli.parse<Options>(_, _) returned options {
       any write_report(_, found, face) returned written {
         io.printed() == written.text() and every pid in options.pids {
@@ -172,6 +174,5 @@ fn main() -> u8 uses files.read, Process.read_clock, Clock, tasks, settings, Std
     return io.report(2, "clockchange: {e.message}")
   }
 
-  has_timers = found.processes.any(process => not process.pending.is_empty())
-  print_output(written.text(), if has_timers { 0 } else { 1 })
+  print_output(written.text(), written.verdict?.exit_code else 1)
 }

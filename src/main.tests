@@ -300,6 +300,135 @@ test "a --protect that is empty or matches no given process is refused" with sce
   })
 }
 
+// The window is in seconds after T.
+data Judged { window: (Int, Int), then: Text, proposed: Text, exit_code: Int }
+
+fn judged(options: Str) -> Judged {
+  run = run_at_t(options)
+  rows = printed_rows(run.stdout, quietest_title)
+  last = rows.last_items(3)
+  expect last.map(row => row[0]) == ["Protected then", "Protected as proposed", "To see it, add"]
+  times = printed_window(run.stdout).map(time => time - (9h + 5m).seconds())
+  Judged {
+    window: (times[0], times[1]),
+    then: last[0][1],
+    proposed: last[1][1],
+    exit_code: run.exit_code,
+  }
+}
+
+const both = "--protect news --protect music"
+const out_of_turn = "unsafe: news[31]:3, music[32]:3"
+
+test "the news isn't started ahead of the last song" with scenarios {
+  on_air([hourly(120.5s)], [every_3m(100.5s)], [], () => {
+    expect judged("--step 45s {both}")
+      == Judged { window: (121, 280), then: "safe", proposed: out_of_turn, exit_code: 4 }
+    expect judged("--step 45s --protect news")
+      == Judged { window: (0, 75), then: "safe", proposed: "safe", exit_code: 0 }
+  })
+}
+
+test "the news isn't slept through to spare two chores" with scenarios {
+  on_air([hourly(70.5s)], [], [wall_timer(10.5s), wall_timer(20.5s)], () => {
+    plain = run_at_t("--sleep 1m --within 1m").stdout
+    expect printed_rows(plain, quietest_title)[0][1].starts_with("09:05:21 until")
+    expect not plain.lower_ascii().contains("protected")
+
+    run = run_at_t("--sleep 1m --within 1m --protect news")
+    expect run.exit_code == 0 and run.stdout.contains("""
+      Quietest moment, for the timers above
+        From                   09:05:00 until 09:05:10, in 4m59.998s
+        At worst then          2 timers come due in the change
+        At worst as proposed   2 timers come due in the change
+        Protected then         safe
+        Protected as proposed  safe
+        To see it, add         --at 2027-03-01T09:05:00+00:00
+
+      """)
+  })
+}
+
+test "a safe moment is preferred to one when the news is spent" with scenarios {
+  on_air([wall_timer(100.5s)], [], [], () => {
+    expect printed_rows(run_at_t("--step 5s").stdout, quietest_title)[0][1]
+      .starts_with("09:06:41 until")
+    expect judged("--step 5s --protect news")
+      == Judged { window: (0, 95), then: "safe", proposed: "safe", exit_code: 0 }
+
+    later = run_command("--step 5s --protect news --at 2027-03-01T09:06:41Z 31 32 33")
+    expect later.exit_code == 5
+    expect printed_rows(later.stdout, quietest_title)[4..6] == [
+      ["Protected then", "unknown: news[31]:3"],
+      ["Protected as proposed", "unknown: news[31]:3"],
+    ]
+  })
+}
+
+test "an unknown moment is preferred to one that makes the song late" with scenarios {
+  on_air([hourly(1000.5s)], [steady_timer(200.5s)], [], () => {
+    expect judged("--sleep 10m {both}") == Judged {
+      window: (201, 400),
+      then: "unknown: music[32]:3",
+      proposed: "unsafe: music[32]:3",
+      exit_code: 4,
+    }
+  })
+}
+
+test "a song that may start during the leeway is unknown" with scenarios {
+  on_air([hourly(1000.5s)], [every_3m(10.5s)], [], () => {
+    expect judged("--step 5s --leeway 30s {both}")
+      == Judged { window: (11, 190), then: "safe", proposed: "unknown: music[32]:3", exit_code: 5 }
+  })
+}
+
+test "a step back may not put the news after the song, or level with it" with scenarios {
+  on_air([hourly(100.5s)], [every_3m(110.5s)], [], () => {
+    for step in ["-30s", "-10s"] {
+      expect judged("--step {step} {both}")
+        == Judged { window: (101, 110), then: "safe", proposed: out_of_turn, exit_code: 4 }
+    }
+
+    expect judged("--step -5s {both}")
+      == Judged { window: (0, 100), then: "safe", proposed: "safe", exit_code: 0 }
+  })
+}
+
+test "a protected process or descriptor with no pending timer is unknown" with scenarios {
+  (what, verdict, exit_code) = each(
+    ("news:3", "safe", 0),
+    ("31:3", "safe", 0),
+    ("chores", "unknown: chores[33]", 5),
+    ("chores:0", "unknown: chores[33]:0", 5),
+    ("news:9", "unknown: news[31]:9", 5),
+  )
+
+  on_air([hourly(1000.5s)], [], [], () => {
+    found = judged("--step 5s --protect {what}")
+    expect (found.then, found.proposed, found.exit_code) == (verdict, verdict, exit_code)
+    expect printed_rows(run_at_t("--step 5s --protect {what}").stdout, "Unknown")
+        .has(["news[31]:9", "protected, but not a pending timer"])
+      == (what == "news:9")
+  })
+}
+
+test "with no pending timer at all, there's no verdict" with scenarios {
+  on_air([hourly(1000.5s)], [], [], () => {
+    run = run_command("--step 5s --protect chores 33")
+    expect run.exit_code == 1 and not run.stdout.contains("Protected")
+    expect run_command("--step 5s --protect news 33").exit_code == 2
+  })
+}
+
+test "a verdict names timers first, each once, and five at most" with scenarios {
+  on_air([], [steady_timer(-1s), steady_timer(0.5s), steady_timer(9s)], [], () => {
+    expect judged(
+      "--step 5s {both} --protect 32:3 --protect 32:8 --protect 32:7 --protect chores"
+    ).proposed == "unknown: music[32]:3, music[32]:4, news[31], music[32]:7, music[32]:8 and 1 more"
+  })
+}
+
 // A tick of the model machine is a second here.
 fn file_for(timer: SmallTimer) -> Text {
   clock_id = match timer.clock {
@@ -522,6 +651,40 @@ test "each process is printed under Timers or Unknown, and nothing else is" (
     expect printed_rows(run.stdout, "Unknown").map(row => row[0]).sorted() == unknown.sorted()
     expect printed_rows(run.stdout, "Timers").map(row => row[0]).filter(name => name != "TIMER")
       == timers
+  })
+}
+
+type SmallFd = Int where 0 <= it <= 5
+
+test "a verdict names just the protected rows of Unknown, in their order" (
+  processes: List<(List<Holding>, Bool, List<SmallFd>)>,
+) with scenarios {
+  with_even_clock(() => {
+    write_file("/proc/7/fdinfo/3", file_of(:timer))
+    var command = "--step 1s --within 0s --protect 7 7", asked_for = List<Text>()
+    for index, (holdings, is_whole, fds) in processes {
+      pid = 1000 + index
+      command.add(" {pid}")
+      for fd, holding in holdings { write_file("/proc/{pid}/fdinfo/{fd}", file_of(holding)) }
+      if is_whole { asked_for.push("{pid}") }
+      for fd in fds { asked_for.push("{pid}:{fd}") }
+    }
+
+    run = run_command(command + asked_for.map(what => " --protect {what}").join(""))
+    names = printed_rows(run.stdout, "Unknown").map(row => row[0]).filter(name => {
+      what = name.replace("[", "").replace("]", "")
+      asked_for.has(what) or asked_for.has(what.cut(':').0)
+    })
+
+    more = if names.size > 5 { " and {names.size - 5} more" } else { "" }
+    verdict = if names.is_empty() {
+      "safe"
+    } else {
+      "unknown: {names.first_items(5).join(", ")}{more}"
+    }
+
+    expect printed_rows(run.stdout, quietest_title).has(["Protected as proposed", verdict])
+    expect run.exit_code == if names.is_empty() { 0 } else { 5 }
   })
 }
 

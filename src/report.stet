@@ -8,9 +8,12 @@ import ./order { Event }
 import ./sample { ProcessSample, Sample }
 import ./show { ClockFace, length }
 import ./timer { Timer }
+import ./verdict { Verdict }
 
 pub data Section { title: Text, rows: List<List<Text>>, footnote: Text? = none }
-pub data Report { heading: Text, sections: List<Section> }
+
+// The verdict is on the change as proposed. There's none if there's no pending timer.
+pub data Report { heading: Text, sections: List<Section>, verdict: Verdict? }
 
 // The section has a row that begins with this name.
 pub spec fn Section.names(self, name: [u8]) -> Bool {
@@ -200,8 +203,21 @@ pub fn quietest_moment(advice: Advice, forecast: Forecast, face: ClockFace) -> S
   spent = forecast.spent_at(advice.end)
   if not spent.is_empty() { rows.push(["Unknown by then", short_list(spent)]) }
   rows.push(["At worst as proposed", summary(advice.proposed_rating.harm)])
+  if forecast.protects_anything() {
+    for (title, verdict, start) in [
+      ("Protected then", advice.rating.verdict, advice.start),
+      ("Protected as proposed", advice.proposed_rating.verdict, forecast.proposed.at),
+    ] {
+      rows.push([title, explain(verdict, forecast.causes(verdict, start, advice.leeway))])
+    }
+  }
+
   rows.push(["To see it, add", "--at {face.timestamp(advice.start)}"])
   Section { title: "Quietest moment, for the timers above", rows }
+}
+
+fn explain(verdict: Verdict, causes: [Text]) -> Text {
+  if verdict is :safe { "safe" } else { "{verdict.name}: {short_list(causes)}" }
 }
 
 const max_names = 5

@@ -6,7 +6,11 @@ import ./order { Move }
 import ./timer { Timer }
 
 // From the best to the worst.
-pub type Verdict = safe | unknown | unsafe
+pub table Verdict | exit_code: u8 {
+  safe            | 0
+  unknown         | 5
+  unsafe          | 4
+}
 
 pub data Rating { verdict: Verdict, protected_harm: Harm, harm: Harm }
 
