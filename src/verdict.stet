@@ -56,6 +56,10 @@ fn Slot.moves(self, timers: [Timer]) -> List<Move> {
   moves
 }
 
+fn Slot.upsets_order(self, timers: [Timer]) -> Bool {
+  not order.no_longer_behind(@moves(timers), @uncertainty).is_empty()
+}
+
 // `has_unknowns` is true if something that is protected isn't among the timers.
 pub fn Slot.rate(self, timers: [Timer], has_unknowns: Bool) -> Rating {
   // Every timer counts once, by its worst instant.
@@ -63,18 +67,20 @@ pub fn Slot.rate(self, timers: [Timer], has_unknowns: Bool) -> Rating {
     timers.map(timer => worst_between(timer, @action, @start, @start + @leeway + @uncertainty))
   )
 
-  var harm = Harm {}, protected_harm = Harm {}, is_harmed = false, is_unsure = has_unknowns
+  var harm = Harm {}, protected_harm = Harm {}
+  var protects_any = false, is_harmed = false, is_unsure = has_unknowns
   for timer in timers {
     worst = @harm_to(timer)
     harm = harm.plus(worst)
     if timer.is_protected {
+      protects_any = true
       protected_harm = protected_harm.plus(worst)
       is_harmed = is_harmed or not @allows(worst)
       is_unsure = is_unsure or @is_unsure_of(timer)
     }
   }
 
-  is_unsafe = is_harmed or not order.no_longer_behind(@moves(timers), @uncertainty).is_empty()
+  is_unsafe = is_harmed or (protects_any and @upsets_order(timers))
   verdict: Verdict = if is_unsafe { :unsafe } else if is_unsure { :unknown } else { :safe }
   Rating { verdict, protected_harm, harm }
 }
