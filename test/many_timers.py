@@ -1,6 +1,7 @@
 #!/usr/bin/env python3
 """Runs the built program on many timers, among them the fastest and slowest that Linux allows."""
 import os
+import random
 import resource
 import sys
 import time
@@ -21,6 +22,11 @@ for change in [["--step", "100y"], ["--step", "-50y"], ["--sleep", "100y"], ["--
     assert [fd_of(row[0]) for row in rows(report, "Timers")[1:]] == fds, change
     assert rows(report, "Quietest moment")[0][0] == "From", change
 
+    # No timer is due for ten minutes, so the other two steps only make them late or early.
+    exit_code = 4 if "100y" in change else 0
+    report = forecast(*change, "--protect", str(os.getpid()), exit_code=exit_code)
+    assert all(row[4].endswith("; protected") for row in rows(report, "Timers")[1:]), change
+
 # Each of these songs is passed by the wall timers, and is spent by the end of the window.
 for fd in fds[len(fds) // 2 :]:
     os.close(fd)
@@ -29,3 +35,15 @@ songs = [make_timer(MONOTONIC, 500 * SECOND + i * 10**7) for i in range(len(fds)
 report = forecast("--step", "5m", "--leeway", "10m")
 assert report.count("was ahead of") == len(songs)
 assert rows(report, "Quietest moment")[2][1].endswith(f" and {len(songs) - 5} more")
+
+# No timer is harmed here, so the order of them all is weighed for every second of the search.
+for fd in fds[: len(fds) // 2] + songs:
+    os.close(fd)
+
+dues = [due * SECOND for due in random.Random(1).sample(range(10_000, 15_000), len(songs))]
+fds = [make_timer(MONOTONIC, due + 10_000 * SECOND) for due in dues]
+fds += [make_timer(REALTIME, start + due, flags=ABSOLUTE) for due in dues]
+each_by_number = [f"--protect={os.getpid()}:{fd}" for fd in fds]
+for step, exit_code, ending in [("5s", 0, "safe"), ("-1d", 4, f" and {len(fds) - 5} more")]:
+    report = forecast("--step", step, *each_by_number, exit_code=exit_code)
+    assert dict(rows(report, "Quietest moment"))["Protected then"].endswith(ending), step

@@ -26,9 +26,12 @@ def stop_timer(fd):
         raise OSError(ctypes.get_errno(), "couldn't stop a timer")
 
 
-def forecast(*arguments):
+def forecast(*arguments, exit_code=0):
     command = [os.environ["PROGRAM"], *arguments, str(os.getpid())]
-    return subprocess.check_output(command, text=True, env={**os.environ, "TZ": "UTC"})
+    env = {**os.environ, "TZ": "UTC"}
+    run = subprocess.run(command, stdout=subprocess.PIPE, text=True, env=env)
+    assert run.returncode == exit_code, (run.returncode, arguments[:6])
+    return run.stdout
 
 
 def rows(report, title):
