@@ -8,7 +8,7 @@ import ./order { Event, Placed }
 import ./quiet { Search }
 import ./sample { ProcessSample, Sample }
 import ./timer { Timer }
-import ./verdict { Rating, Slot, Verdict }
+import ./verdict { ExactSlot, Rating, Slot, Verdict }
 
 pub type Forecast {
   pub readonly proposed: Change,
@@ -296,13 +296,13 @@ pub data Advice {
   proposed_rating: Rating,  // With the same leeway, so that the two can be compared.
 }
 
+pub spec fn Forecast.slot_from(self, start: Int, leeway: Span) -> ExactSlot {
+  ExactSlot { action: @proposed.action, start, leeway, uncertainty: @uncertainty }
+}
+
 // The rating of making the change in the leeway after `start`.
 pub spec fn Forecast.is_rating_from(self, rating: Rating, start: Int, leeway: Span) -> Bool {
-  rating.harm.is_total_of(
-    @timers.map(
-      timer => worst_between(timer, @proposed.action, start, start + leeway + @uncertainty)
-    )
-  )
+  @slot_from(start, leeway).is_rated(rating, @timers, @protected_unknowns.size > 0)
 }
 
 // Tries each whole second of the wall clock, from the `earliest` moment on.
@@ -350,9 +350,9 @@ pub fn Forecast.advice(self, earliest: Nanos, within: Span, leeway: Span) -> Adv
   prove every start in earliest..=earliest + within {
     slot = (start - search.start) / second
     if start % second == 0 {
-      0 <= slot < search.slots
-        and start == search.start + slot * second
-        and @is_rating_from(search.rate(slot, @timers), start, leeway)
+      0 <= slot < search.slots and start == search.start + slot * second and every rating: Rating {
+        @is_rating_from(rating, start, leeway) == search.is_rated(slot, rating, @timers)
+      }
     }
   }
 

@@ -128,6 +128,12 @@ spec fn is_last_to_pass(found: Event?, row: Placed, rows: [Placed], old_uncertai
 // When a timer's next firing was due, and when a change makes it come.
 pub data Move { timer: Size, due: Nanos, at: Nanos }
 
+// It was due more than the uncertainty after the other, and no longer comes more than that after
+// it.
+pub spec fn Move.is_no_longer_behind(self, other: Move, uncertainty: Span) -> Bool {
+  @due - other.due > uncertainty and @at - other.at <= uncertainty
+}
+
 // Returns the timers that lose their order with any other.
 pub fn out_of_order(moves: [Move], uncertainty: Span) -> Set<Size> {
   // With time reversed, the earlier of a pair is the later.
@@ -137,13 +143,26 @@ pub fn out_of_order(moves: [Move], uncertainty: Span) -> Set<Size> {
 
 // Returns the timer that was due later, of each pair that loses its order.
 pub fn no_longer_behind(moves: [Move], uncertainty: Span) -> List<Size> {
+  claim result.is_empty() == every move in moves {
+    every other in moves { not move.is_no_longer_behind(other, uncertainty) }
+  }
+
   sorted = moves.sorted_by(move => move.due)
 
   // This many were due clearly before the move, and the last of them now comes at `last_at`.
   var ahead = 0, last_at: Nanos? = none
   var timers = List<Size>()
-  for move in sorted {
+  for index, move in sorted {
+    invariant 0 <= ahead <= index and is_last_to_come(last_at, sorted[..ahead])
+    invariant every i in 0..ahead { sorted[index - 1].due - sorted[i].due > uncertainty }
+    invariant timers.is_empty() == every i in 0..index {
+      every other in sorted { not sorted[i].is_no_longer_behind(other, uncertainty) }
+    }
+
     while move.due - sorted[ahead].due > uncertainty {
+      invariant 0 <= ahead <= index and is_last_to_come(last_at, sorted[..ahead])
+      invariant every i in 0..ahead { move.due - sorted[i].due > uncertainty }
+
       last_at = max(last_at else sorted[ahead].at, sorted[ahead].at)
       ahead += 1
     }
@@ -152,6 +171,11 @@ pub fn no_longer_behind(moves: [Move], uncertainty: Span) -> List<Size> {
   }
 
   timers
+}
+
+spec fn is_last_to_come(found: Nanos?, moves: [Move]) -> Bool {
+  at = found else return moves.size == 0
+  (any move in moves { move.at == at }) and every move in moves { move.at <= at }
 }
 
 // What a change did to the gap between a firing and the one that is now just ahead of it.

@@ -34,6 +34,11 @@ fn shown_name(process: ProcessSample) -> Text {
 
 // Returns the sample with all that is asked for marked as protected.
 pub fn mark(take sample: Sample, asked_for: [Text]) -> Sample {
+  claim if succeeds {
+    result.processes.size == sample.processes.size
+      and every i, process in sample.processes { result.processes[i].pid == process.pid }
+  }
+
   names = sample.processes.map(shown_name)
   for what in asked_for {
     target = parse(what) else fail NoMatch { what }

@@ -5,7 +5,7 @@
 import ./change { Action }
 import ./nanos { Nanos, Span }
 import ./timer { Timer }
-import ./verdict { Rating, Slot }
+import ./verdict { ExactSlot, Rating, Slot }
 
 // Slots touch or overlap, so that a run of them has no gaps.
 pub data Search {
@@ -21,30 +21,54 @@ pub data Search {
 pub fn Search.start_of(self, slot: Int) -> Nanos { @start + slot * @stride }
 pub fn Search.end_of(self, slot: Int) -> Nanos { @start_of(slot) + @leeway }
 
-pub fn Search.slot(self, slot: Int) -> Slot {
-  Slot { action: @action, start: @start_of(slot), leeway: @leeway, uncertainty: @uncertainty }
+pub spec fn Search.is_rated(self, slot: Int, rating: Rating, timers: [Timer]) -> Bool {
+  start = @start + slot * @stride
+  ExactSlot { action: @action, start, leeway: @leeway, uncertainty: @uncertainty }.is_rated(
+    rating, timers, @has_unknowns,
+  )
 }
 
 pub fn Search.rate(self, slot: Int, timers: [Timer]) -> Rating {
-  @slot(slot).rate(timers, @has_unknowns)
+  claim every rating: Rating { @is_rated(slot, rating, timers) == (rating == result) }
+
+  Slot { action: @action, start: @start_of(slot), leeway: @leeway, uncertainty: @uncertainty }.rate(
+    timers, @has_unknowns,
+  )
 }
 
 // A run of slots that are all equally quiet.
 pub data Window { first_slot: Int, last_slot: Int, rating: Rating }
 
+// The window is the first of the quietest, among this many slots.
+spec fn Search.is_quietest(self, window: Window, slots: Int, timers: [Timer]) -> Bool {
+  every slot in 0..slots {
+    every other: Rating {
+      if @is_rated(slot, other, timers) {
+        not window.rating.is_worse_than(other)
+          and (slot >= window.first_slot or other.is_worse_than(window.rating))
+      }
+    }
+  }
+}
+
 pub fn Search.quietest(self, timers: [Timer]) -> Window {
   claim 0 <= result.first_slot <= result.last_slot < @slots
-  claim every slot in result.first_slot..=result.last_slot { @rate(slot, timers) == result.rating }
+  claim every slot in result.first_slot..=result.last_slot {
+    @is_rated(slot, result.rating, timers)
+  }
 
   // No slot is quieter, and every earlier one is worse.
-  claim every slot in 0..@slots { not result.rating.is_worse_than(@rate(slot, timers)) }
-  claim every slot in 0..result.first_slot { @rate(slot, timers).is_worse_than(result.rating) }
+  claim @is_quietest(result, @slots, timers)
 
   // The window goes on for as long as it's that quiet.
-  claim result.last_slot == @slots - 1 or @rate(result.last_slot + 1, timers) != result.rating
+  claim result.last_slot == @slots - 1 or not @is_rated(result.last_slot + 1, result.rating, timers)
 
   var best = Window { first_slot: 0, last_slot: 0, rating: @rate(0, timers) }
   for slot in 1..@slots {
+    invariant 0 <= best.first_slot <= best.last_slot < slot and @is_quietest(best, slot, timers)
+    invariant every i in best.first_slot..=best.last_slot { @is_rated(i, best.rating, timers) }
+    invariant best.last_slot == slot - 1 or not @is_rated(best.last_slot + 1, best.rating, timers)
+
     rating = @rate(slot, timers)
     if best.rating.is_worse_than(rating) {
       best = Window { first_slot: slot, last_slot: slot, rating }

@@ -1,6 +1,8 @@
 // Says whether a change is safe for the protected timers, and how it ranks against another moment.
+part proofs/verdict_rules
+
 import ./change { Action, Change }
-import ./harm { Harm, worst_between, worst_harm_to }
+import ./harm { Harm, harm_at, worst_between, worst_harm_to }
 import ./nanos { Nanos, Span }
 import ./order { Move }
 import ./timer { Timer }
@@ -30,7 +32,12 @@ pub data Slot { action: Action, start: Nanos, leeway: Span, uncertainty: Span }
 // A deadline that is really earlier than it was sampled has the effect of a later change.
 fn Slot.last(self) -> Nanos { @start + @leeway + @uncertainty }
 
-fn Slot.harm_to(self, timer: Timer) -> Harm { worst_harm_to(timer, @action, @start, @last()) }
+fn Slot.harm_to(self, timer: Timer) -> Harm {
+  claim result == @exact().worst_for(timer)
+  claim @allows(result) == not @exact().harms(timer)
+
+  worst_harm_to(timer, @action, @start, @last())
+}
 
 // After a step, a timer that is only early or late still fires at the reading that it was set for.
 fn Slot.allows(self, harm: Harm) -> Bool {
@@ -39,12 +46,26 @@ fn Slot.allows(self, harm: Harm) -> Bool {
 
 // True if the timer is spent, or may fire during the leeway.
 fn Slot.is_unsure_of(self, timer: Timer) -> Bool {
+  claim result == @exact().leaves_unknown(timer)
+
   due = timer.next_after(@start) else return true
   due <= @last()
 }
 
 // What a change at the start does to the next firing of each protected timer.
 fn Slot.moves(self, timers: [Timer]) -> List<Move> {
+  claim every move in result {
+    move.timer < timers.size
+      and timers[move.timer].is_protected
+      and @exact().moves_as(timers[move.timer], move)
+  }
+
+  claim every index, timer in timers {
+    if timer.is_protected and not timer.is_over_at(@start) {
+      any move in result { move.timer == index }
+    }
+  }
+
   change = Change { action: @action, at: @start }
   var moves = List<Move>()
   for index, timer in timers {
@@ -57,19 +78,26 @@ fn Slot.moves(self, timers: [Timer]) -> List<Move> {
 }
 
 fn Slot.upsets_order(self, timers: [Timer]) -> Bool {
+  claim result == @exact().costs_order(timers)
+
   not order.no_longer_behind(@moves(timers), @uncertainty).is_empty()
 }
 
 // `has_unknowns` is true if something that is protected isn't among the timers.
 pub fn Slot.rate(self, timers: [Timer], has_unknowns: Bool) -> Rating {
-  // Every timer counts once, by its worst instant.
-  claim result.harm.is_total_of(
-    timers.map(timer => worst_between(timer, @action, @start, @start + @leeway + @uncertainty))
-  )
+  claim @exact().is_rated(result, timers, has_unknowns)
 
   var harm = Harm {}, protected_harm = Harm {}
   var protects_any = false, is_harmed = false, is_unsure = has_unknowns
-  for timer in timers {
+  for index, timer in timers {
+    invariant is_unsure
+      == (has_unknowns
+        or any done in timers[..index] { done.is_protected and @exact().leaves_unknown(done) })
+
+    invariant is_harmed
+      == any done in timers[..index] { done.is_protected and @exact().harms(done) }
+    invariant protects_any == any done in timers[..index] { done.is_protected }
+
     worst = @harm_to(timer)
     harm = harm.plus(worst)
     if timer.is_protected {
