@@ -1,5 +1,5 @@
 // Applies a proposed change to a sample, on paper.
-part proofs/real_harm, proofs/real_order
+part proofs/real_harm, proofs/real_order, proofs/real_safety
 
 import ./change { Change }
 import ./harm { Harm, harm_at, worst_between }
@@ -8,7 +8,7 @@ import ./order { Event, Placed }
 import ./quiet { Search }
 import ./sample { ProcessSample, Sample }
 import ./timer { Timer }
-import ./verdict { ExactSlot, Rating, Slot, Verdict }
+import ./verdict { ExactSlot, Rating, Slot, Verdict, is_allowed }
 
 pub type Forecast {
   pub readonly proposed: Change,
@@ -298,6 +298,10 @@ pub data Advice {
 
 pub spec fn Forecast.slot_from(self, start: Int, leeway: Span) -> ExactSlot {
   ExactSlot { action: @proposed.action, start, leeway, uncertainty: @uncertainty }
+}
+
+pub spec fn Forecast.verdict_from(self, start: Int, leeway: Span) -> Verdict {
+  @slot_from(start, leeway).verdict(@timers, @protected_unknowns.size > 0)
 }
 
 // The rating of making the change in the leeway after `start`.
