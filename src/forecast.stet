@@ -30,10 +30,16 @@ pub fn Forecast.new(sample: Sample, proposed: Change) -> Forecast {
   claim every process in sample.processes {
     every pending in process.pending {
       any i, timer in result.timers {
-        timer == Timer { ..pending.timer, is_protected: process.protects(pending.fd) }
-          and result.labels[i].bytes == process.shown_fd(pending.fd)
+        timer == Timer {
+          ..pending.timer,
+          is_protected: process.is_protected or process.protected_fds.has(pending.fd),
+        } and result.labels[i].bytes == process.shown_fd(pending.fd)
       }
     }
+  }
+
+  claim every process in sample.processes {
+    if process.has_protected_unknowns() { result.protected_unknowns.size > 0 }
   }
 
   var timers = List<Timer>(), labels = List<Text>()
@@ -58,13 +64,12 @@ pub fn Forecast.new(sample: Sample, proposed: Change) -> Forecast {
 
 // These are in the order that the report has them under Unknown.
 fn protected_unknowns_of(process: ProcessSample) -> List<Text> {
+  claim if process.has_protected_unknowns() { result.size > 0 }
+
   var names = List<Text>()
   if process.is_protected and process.pending.is_empty() { names.push(label(process)) }
-  for fd in process.unread + process.unreadable + process.absent_fds() {
-    if process.protects(fd) { names.push("{label(process)}:{fd}") }
-  }
-
-  names
+  fds = process.unread + process.unreadable + process.absent_fds()
+  names + fds.filter(fd => process.protects(fd)).map(fd => "{label(process)}:{fd}")
 }
 
 pub fn label(process: ProcessSample) -> Text { "{process.name else ""}[{process.pid}]" }
@@ -314,6 +319,7 @@ pub fn Forecast.advice(self, earliest: Nanos, within: Span, leeway: Span) -> Adv
   require leeway >= second
 
   claim @is_rating_from(result.proposed_rating, @proposed.at, leeway)
+  claim result.leeway == leeway
   claim earliest <= result.start <= result.end - leeway < earliest + within + second
   claim result.start % second == 0 and (result.end - leeway) % second == 0
 

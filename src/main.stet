@@ -104,6 +104,14 @@ fn write_report(options: Options, found: Sample, face: ClockFace) -> Report {
     }
   }
 
+  claim if succeeds {
+    (result.verdict is none) == every process in found.processes { process.pending.is_empty() }
+  }
+
+  claim if succeeds and result.verdict is some(verdict) {
+    any Forecast.advice(_, _, _, _) returned advice { verdict == advice.proposed_rating.verdict }
+  }
+
   forecast = Forecast(found, options.change(face.now))
   var sections = List<Section>(), verdict: Verdict? = none
   if not forecast.timers.is_empty() {
@@ -149,6 +157,17 @@ fn main() -> u8 uses files.read, Process.read_clock, Clock, tasks, settings, Std
         }
       }
     }
+  }
+
+  // The exit code follows the verdict, unless the output is lost.
+  claim every write_report(_, _, _) returned written {
+    result == 3
+      or result == match written.verdict {
+        none => 1
+        some(:safe) => 0
+        some(:unsafe) => 4
+        some(:unknown) => 5
+      }
   }
 
   // Lost output is always exit code 3. Any other way to print would exit with a code of its own.

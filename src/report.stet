@@ -3,7 +3,7 @@ import unicode
 import ./change { Action }
 import ./forecast { Advice, Forecast, Listing }
 import ./harm { Harm, Outcome }
-import ./nanos { Nanos }
+import ./nanos { Nanos, Span }
 import ./order { Event }
 import ./sample { ProcessSample, Sample }
 import ./show { ClockFace, length }
@@ -18,6 +18,13 @@ pub data Report { heading: Text, sections: List<Section>, verdict: Verdict? }
 // The section has a row that begins with this name.
 pub spec fn Section.names(self, name: [u8]) -> Bool {
   any row in @rows { row.size > 0 and row[0].bytes == name }
+}
+
+// The section has a row with this title that says just "safe".
+pub spec fn Section.calls_safe(self, title: [u8]) -> Bool {
+  any row in @rows {
+    row is [first, verdict] and first.bytes == title and verdict == "safe"
+  }
 }
 
 // Each of the process's pending timers is under Timers. If it has none, it's under Unknown, and so
@@ -193,6 +200,11 @@ pub fn quietest_moment(advice: Advice, forecast: Forecast, face: ClockFace) -> S
   claim result.names("Unknown by then")
     == any timer in forecast.timers { timer.is_over_at(advice.end) }
 
+  claim result.calls_safe("Protected then")
+    == (forecast.protects_anything() and advice.rating.verdict is :safe)
+  claim result.calls_safe("Protected as proposed")
+    == (forecast.protects_anything() and advice.proposed_rating.verdict is :safe)
+
   until = if advice.may_last_longer { "until at least" } else { "until" }
   span = "{face.to_the_second(advice.start)} {until} {face.to_the_second(advice.end)}"
   var rows: List<List<Text>> = [
@@ -204,20 +216,22 @@ pub fn quietest_moment(advice: Advice, forecast: Forecast, face: ClockFace) -> S
   if not spent.is_empty() { rows.push(["Unknown by then", short_list(spent)]) }
   rows.push(["At worst as proposed", summary(advice.proposed_rating.harm)])
   if forecast.protects_anything() {
-    for (title, verdict, start) in [
-      ("Protected then", advice.rating.verdict, advice.start),
-      ("Protected as proposed", advice.proposed_rating.verdict, forecast.proposed.at),
-    ] {
-      rows.push([title, explain(verdict, forecast.causes(verdict, start, advice.leeway))])
-    }
+    then = explain(advice.rating.verdict, advice.start, advice.leeway, forecast)
+    proposed =
+      explain(advice.proposed_rating.verdict, forecast.proposed.at, advice.leeway, forecast)
+    rows.push(["Protected then", then])
+    rows.push(["Protected as proposed", proposed])
   }
 
   rows.push(["To see it, add", "--at {face.timestamp(advice.start)}"])
   Section { title: "Quietest moment, for the timers above", rows }
 }
 
-fn explain(verdict: Verdict, causes: [Text]) -> Text {
-  if verdict is :safe { "safe" } else { "{verdict.name}: {short_list(causes)}" }
+fn explain(verdict: Verdict, start: Nanos, leeway: Span, forecast: Forecast) -> Text {
+  claim (result == "safe") == (verdict is :safe)
+
+  if verdict is :safe { return "safe" }
+  "{verdict.name}: {short_list(forecast.causes(verdict, start, leeway))}"
 }
 
 const max_names = 5

@@ -29,6 +29,13 @@ pub fn ProcessSample.protects(self, fd: Int) -> Bool { @is_protected or @protect
 // Returns the descriptors that are protected by their numbers, and weren't found as possible
 // timers.
 pub fn ProcessSample.absent_fds(self) -> List<Int> {
+  claim every fd in @protected_fds {
+    result.has(fd)
+      or @unread.has(fd)
+      or @unreadable.has(fd)
+      or any pending in @pending { pending.fd == fd }
+  }
+
   found = Set.of(@pending.map(pending => pending.fd) + @unread + @unreadable)
   @protected_fds.keys().filter(fd => not found.has(fd)).sorted()
 }
@@ -38,6 +45,14 @@ pub spec fn ProcessSample.has_unknowns(self, change_at: Nanos) -> Bool {
     or not @unread.is_empty()
     or not @unreadable.is_empty()
     or any pending in @pending { pending.timer.is_over_at(change_at) }
+}
+
+// Something that is protected has no pending timer to show for it.
+pub spec fn ProcessSample.has_protected_unknowns(self) -> Bool {
+  (@is_protected and (@pending.size == 0 or @unread.size > 0 or @unreadable.size > 0))
+    or any fd in @protected_fds {
+      every pending in @pending { pending.fd != fd }
+    }
 }
 
 // What the report has to call a process, and one of its descriptors.
