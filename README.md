@@ -9,6 +9,7 @@ Build it with `stet release -o out/clockchange`. Run it as the programs' user, o
     out/clockchange --step 1m $(pgrep -x 'news|music')      # set the clock forward by a minute
     out/clockchange --step -2.5s $(pgrep -x 'news|music')   # or back
     out/clockchange --sleep 10m --within 6h --leeway 30s $(pgrep -x 'news|music')
+    out/clockchange --step 1m --protect news --protect music $(pgrep -x 'news|music|chores')
 
 | Option | Meaning |
 |-|-|
@@ -17,10 +18,14 @@ Build it with `stet release -o out/clockchange`. Run it as the programs' user, o
 | `--within LENGTH` | How far past the change to list firings, and how long a span to search. The default is 1h. |
 | `--firings N` | How many firings of each timer to list. The default is 5. |
 | `--leeway LENGTH` | How long the quietest moment has to last. The default, and the least, is 1s. |
+| `--protect WHAT` | A process id or a program's name, whose timers come first. `news:3` is just that descriptor. It may be repeated. |
 
 It exits with 0 after a forecast or `--help`, 1 if it found no pending timer at all, 2 for a bad
-command or time zone, and 3 if the clock jumped while it was reading or the output was lost. Time
-zones under right/, which count leap seconds, are refused.
+command or time zone, and 3 if the clock jumped while it was reading or the output was lost. With
+`--protect`, 0 means that the change as proposed is safe, and 4 and 5 that it's unsafe or unknown.
+Codes 1, 2 and 3 come first.
+
+Time zones under right/, which count leap seconds, are refused.
 
 ## Reading the report
 
@@ -83,6 +88,41 @@ has been stopped still looks pending, so where an alarm ends the sleep, EFFECT a
 if none does. A process whose first thread has exited is unknown, unless you give the id of another
 of its threads. The search takes about a second for a day of 100 timers, and grows with both.
 
+## Protecting timers
+
+`--protect` covers each given process that has that id, or that whole name as the report shows it.
+Digits alone are an id, and a final colon and digits are a descriptor. One that is empty or matches
+no given process is refused. A protected timer's EFFECT ends with "; protected", and a protected
+descriptor that has no other row is listed under Unknown.
+
+    Quietest moment, for the timers above
+      From                   06:17:01 until 06:19:40, in 4m8.99s
+      At worst then          1 timer is early or late
+      At worst as proposed   1 timer is early or late
+      Protected then         safe
+      Protected as proposed  unsafe: news[3708]:3, music[3709]:3
+      To see it, add         --at 2027-01-08T06:17:01+00:00
+
+A moment, with its leeway, gets the first of these verdicts that applies. A sleep is judged whole,
+even if an alarm would end it.
+
+1. *Unsafe*, if a protected timer is harmed at its worst instant, or two of them lose their order.
+   Being only early or late is allowed in a step, but not in a sleep.
+2. *Unknown*, if a protected timer is spent or may fire during the leeway, or a protected process or
+   descriptor has a row under Unknown.
+3. *Safe*.
+
+Two timers *lose their order* if one was due more than the sampling uncertainty after the other, and
+no longer comes more than that after it, with the change made as the leeway begins. **Only each
+timer's next firing is weighed,** so a safe change may still swap later ones. The two orders show
+those.
+
+The search prefers safe to unknown, and unknown to unsafe. Then it takes the least harm to protected
+timers, then the least harm to all, and then the earliest. The window lasts while the verdict and
+both harms stay the same. "Protected then" names the causes for the window's first second, five at
+most. The "At worst" rows count every timer, so "At worst then" may be the worse of the two.
+Protecting every timer makes the search take about twice as long.
+
 ## What is proved, and what is tested
 
 Proved, of the timers as they were sampled, for any run that doesn't panic:
@@ -103,7 +143,7 @@ Proved, of the timers as they were sampled, for any run that doesn't panic:
 - **Every swap with a row of a lower number is found, and none is made up.** The row that is picked
   to be named is the one that had been due last. That it's judged by the right uncertainty, and
   written as "was ahead of", is only tested.
-- **Every process that was asked for is in the report,** if the exit code is 0 or 1, `--help`
+- **Every process that was asked for is in the report,** unless the exit code is 2 or 3, `--help`
   aside. Each pending timer that was found has a row under Timers. A process with none has a row
   under Unknown, and so has each descriptor that was found unread or unreadable.
 - **A timer that is spent at the change has a row under Unknown.** The quietest moment has the row
@@ -112,14 +152,23 @@ Proved, of the timers as they were sampled, for any run that doesn't panic:
   just then, or at `--at` if that is given.
 - **No whole second for `--within` from there is quieter than the quietest moment,** and each
   earlier one is worse, where each timer is judged by its worst instant in the leeway, and by the
-  whole sleep. It may begin up to a second past that span, and a moment between two seconds may be
-  quieter. A change at any instant of the window does no more harm than "At worst then", wherever
-  the real deadlines are within the uncertainty, even if an alarm ends the sleep. The same goes for
-  "At worst as proposed".
+  whole sleep. With `--protect`, quieter means better by the verdict and then by the two harms. It
+  may begin up to a second past that span, and a moment between two seconds may be quieter. A change
+  at any instant of the window does no more harm than "At worst then", wherever the real deadlines
+  are within the uncertainty, even if an alarm ends the sleep. The same goes for "At worst as
+  proposed".
+- **Each verdict follows the three rules above.** Its row says "safe" exactly if it is, and the exit
+  code is that of the verdict as proposed. A protected process or descriptor that has no pending
+  timer or couldn't be read is never safe. That nothing else is counted as such is only tested.
+- **"Safe" holds at every instant of that leeway or window.** No protected timer is spent, or harmed
+  in a way that isn't allowed, and next firings that were sampled as in an order stay in it. That's
+  so wherever the real deadlines are within the uncertainty, even if an alarm ends the sleep.
+- **If any second that was searched is safe, so is the quietest moment.** No second with the same
+  verdict does less harm to the protected timers, whatever it does to the others.
 - **If writing the report or the help fails, the exit code is 3.**
 
 The proofs begin after /proc has been read. They end at the rows of the tables, and for the quietest
-moment at its times and counts. The rest is only tested:
+moment at its times, counts and verdicts. The rest is only tested:
 
 - Reading /proc, telling which clock a timer is on, and that a real deadline is within the
   uncertainty of the sampled one. Scripts try these on the kernel's own timers, and check the order
@@ -130,6 +179,8 @@ moment at its times and counts. The rest is only tested:
 - Which kind of harm is worse than which. The proofs use the program's own ranking.
 - Reading the options and accepting a valid command, and putting the two orders and the quietest
   moment into the report. Its wording and layout, including the effects, the notes and the times.
+- Which processes and descriptors a `--protect` covers, and which names follow "unsafe" or
+  "unknown". The names of timers are compared with trying every instant and every pair.
 - The other exit codes. A clock that jumps is simulated, and a full disk and a closed pipe are real.
 
 Enforced by the limits in package.stet, and by the list of ports on `main`: the program can read
