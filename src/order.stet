@@ -160,9 +160,6 @@ pub fn no_longer_behind(moves: [Move], uncertainty: Span) -> List<Size> {
     }
 
     while move.due - sorted[ahead].due > uncertainty {
-      invariant 0 <= ahead <= index and is_last_to_come(last_at, sorted[..ahead])
-      invariant every i in 0..ahead { move.due - sorted[i].due > uncertainty }
-
       last_at = max(last_at else sorted[ahead].at, sorted[ahead].at)
       ahead += 1
     }

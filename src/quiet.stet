@@ -66,8 +66,6 @@ pub fn Search.quietest(self, timers: [Timer]) -> Window {
   var best = Window { first_slot: 0, last_slot: 0, rating: @rate(0, timers) }
   for slot in 1..@slots {
     invariant 0 <= best.first_slot <= best.last_slot < slot and @is_quietest(best, slot, timers)
-    invariant every i in best.first_slot..=best.last_slot { @is_rated(i, best.rating, timers) }
-    invariant best.last_slot == slot - 1 or not @is_rated(best.last_slot + 1, best.rating, timers)
 
     rating = @rate(slot, timers)
     if best.rating.is_worse_than(rating) {

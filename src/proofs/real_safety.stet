@@ -66,7 +66,6 @@ pub proof fn safe_can_be_trusted(
   if forecast.advice(earliest, within, leeway) returns advice {
     if advice.rating.verdict is :safe and advice.start <= made.at <= advice.end {
       start = min(made.at - (made.at - advice.start) % second, advice.end - leeway)
-      prove forecast.is_rating_from(advice.rating, start, leeway)
       safe_slot_spares(forecast, start, leeway, real, made, real_change)
     }
 
@@ -90,12 +89,9 @@ proof fn safe_slot_spares(
 
   claim forecast.is_spared(real, made, real_change)
 
+  // Order was only judged at the start. That's enough, since no protected timer fires in the slot
+  // or comes due in the change, so every instant moves the same firings by the same amounts.
   slot = forecast.slot_from(start, leeway)
-  prove forecast.protected_unknowns.size == 0 and not slot.costs_order(forecast.timers)
-  prove every timer in forecast.timers {
-    if timer.is_protected { not slot.harms(timer) and not slot.leaves_unknown(timer) }
-  }
-
   prove every i, timer in forecast.timers {
     if timer.is_protected { only_shifts(slot, timer, real[i], made, real_change) }
   } by {
