@@ -2,7 +2,14 @@
 
 ## Open questions about the spec
 
-None.
+- Should `--brief` really leave out Unknown? Its ticket leaves out "the other sections", but doesn't
+  name rules 3 and 7 below, which need that one. A mailed report could then say "no known timer is
+  disturbed" with no word that the news program had exited. So a brief report ends with just the
+  rows of Unknown that those rules need, if there are any: a process with no pending timer, and a
+  timer that's spent at the change.
+- Should it keep the other rows of Unknown too? No rule below needs them, so they're left out as the
+  ticket says: a descriptor that is unread, unreadable, or protected but not a pending timer. If one
+  is protected, it still counts in the verdict and the exit code.
 
 ## Rules that must always hold
 
@@ -23,6 +30,8 @@ None.
    unknown.
 10. If any second that was searched is safe, so is the suggested moment. No amount of harm to other
     timers outweighs a protected one.
+11. A row in a brief report says just what it says in the full one, and the exit code is the same.
+12. A timer that the change moves, or that is protected, is never left out of Timers.
 
 ## Other rules
 
@@ -76,3 +85,6 @@ None.
   and at most the uncertainty after it ends.
 - A protected timer that a step only makes early or late is safe, but still counts as harm to
   protected timers in the search.
+- `--brief` leaves out a timer by its EFFECT alone, and the quietest moment may still count it as
+  harm. That's so for an alarm that is due in the sleep after the one that ends it, and for a timer
+  that is due just as the sleep ends, or during the leeway.
