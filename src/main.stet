@@ -26,6 +26,7 @@ data Options {
   leeway: Leeway = 1s,    // how long the quietest moment has to last
   // protect a program's timers, by its name or id, or just one, as in news:3
   protect: List<Text> = [],
+  brief: Bool = false,  // leave out the two orders
 } where (step is none) != (sleep is none), "give either --step or --sleep"
 
 Options is cli.Cli {
@@ -116,18 +117,24 @@ fn write_report(options: Options, found: Sample, face: ClockFace) -> Report {
   var sections = List<Section>(), verdict: Verdict? = none
   if not forecast.timers.is_empty() {
     extent = Extent { within: nanos.of_duration(options.within), firings: options.firings }
-    before = forecast.order_without_change(extent)
-    after = forecast.order_with_change(extent)
     sections.push(report.timers(forecast, face))
-    sections.push(report.firing_order("Order without the change", before, forecast, face))
-    sections.push(report.firing_order("Order with the change", after, forecast, face))
+    if not options.brief {
+      before = forecast.order_without_change(extent)
+      after = forecast.order_with_change(extent)
+      sections.push(report.firing_order("Order without the change", before, forecast, face))
+      sections.push(report.firing_order("Order with the change", after, forecast, face))
+    }
+
     leeway = nanos.of_duration(options.leeway)
     advice = forecast.advice(options.search_from(face.now), extent.within, leeway)
     sections.push(report.quietest_moment(advice, forecast, face))
     verdict = advice.proposed_rating.verdict
   }
 
-  if report.unknown(found, forecast.proposed.at) is some(unknown) { sections.push(unknown) }
+  if report.unknown(found, forecast.proposed.at, options.brief) is some(unknown) {
+    sections.push(unknown)
+  }
+
   Report { heading: report.heading(forecast, face), sections, verdict }
 }
 

@@ -429,6 +429,55 @@ test "a verdict names timers first, each once, and five at most" with scenarios 
   })
 }
 
+fn titles(report: Str) -> List<Text> {
+  report.split_text("\n\n").map(part => "{part.lines()[0]}")[1..]
+}
+
+fn chore(due: Duration, every: Duration) -> Text {
+  timer_file(1, "00", timespec(5m + due), timespec(every))
+}
+
+fn on_a_usual_day(scene: fn()) {
+  on_air([hourly(120.5s)], [every_3m(100.5s)], [chore(2.5s, 5s), chore(20.5s, 30s)], scene)
+}
+
+test "a brief report has no orders, though --firings is still checked" with scenarios {
+  on_a_usual_day(() => {
+    for firings in ["", " --firings 1"] {
+      run = run_at_t("--brief --step 45s{firings}")
+      expect run.exit_code == 0 and titles(run.stdout) == ["Timers", quietest_title]
+    }
+
+    refused = run_at_t("--brief --step 45s --firings 0")
+    expect refused.exit_code == 2 and refused.stdout == "" and refused.stderr.contains("--firings")
+  })
+}
+
+test "a brief report still lists a process with no timers, and a spent timer" with scenarios {
+  on_air([], [every_3m(100.5s), steady_timer(-1s)], [chore(2.5s, 5s)], () => {
+    run = run_at_t("--brief --step 45s")
+    expect titles(run.stdout) == ["Timers", quietest_title, "Unknown"]
+    expect printed_rows(run.stdout, "Unknown") == [
+      ["news[31]", "no pending timer could be read; it may keep time in another way"],
+      ["music[32]:4", may_be_set_again],
+    ]
+
+    no_timers = run_command("--brief --step 45s 404")
+    expect no_timers.exit_code == 1 and titles(no_timers.stdout) == ["Unknown"]
+    expect printed_rows(no_timers.stdout, "Unknown") == [["[404]", "no such process"]]
+  })
+}
+
+test "a brief report names an unknown descriptor only in a verdict" with scenarios {
+  on_a_usual_day(() => {
+    write_file("/proc/31/fdinfo/4", file_of(:strange_timer))
+    run = run_at_t("--brief --step 45s --protect news:4 --protect news:9")
+    expect run.exit_code == 5 and titles(run.stdout) == ["Timers", quietest_title]
+    expect printed_rows(run.stdout, quietest_title)
+      .has(["Protected as proposed", "unknown: news[31]:4, news[31]:9"])
+  })
+}
+
 // A tick of the model machine is a second here.
 fn file_for(timer: SmallTimer) -> Text {
   clock_id = match timer.clock {
@@ -732,6 +781,7 @@ test "--help prints the usage" with scenarios {
     run = run_command("--help")
     expect run.exit_code == 0 and run.stderr == ""
     expect run.stdout.starts_with("usage: clockchange [options] PID...\nWorks out what")
+    expect run.stdout.contains("\n  --brief  ")
     expect run.stdout.ends_with("\n  -h, --help\n")
   })
 }
@@ -759,6 +809,7 @@ table BadCommand  | arguments: Str                          | message: Str {
   no_firings      | "--step 1s --firings 0 7"               | "--firings"
   short_leeway    | "--step 1s --leeway 10ms 7"             | "at least 1s"
   huge_sleep      | "--sleep 30000y 7"                      | "1970 to 2262"
+  brief_value     | "--step 1s --brief=yes 7"               | "--brief"
 }
 
 test "the time to act counts toward the end of the clock's range" with scenarios {
@@ -775,6 +826,7 @@ test "a bad command is refused" with scenarios {
       run = run_command(command.arguments)
       expect run.exit_code == 2 and run.stdout == ""
       expect run.stderr.contains(command.message)
+      expect run_command("--brief {command.arguments}") == run
     }
   )
 }

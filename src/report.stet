@@ -257,18 +257,18 @@ fn summary(total: Harm) -> Text {
 }
 
 // Lists all that the forecast can't speak for, or returns none if there's nothing.
-pub fn unknown(sample: Sample, change_at: Nanos) -> Section? {
+pub fn unknown(sample: Sample, change_at: Nanos, is_brief: Bool = false) -> Section? {
   claim every process in sample.processes {
     if process.has_unknowns(change_at) {
       result is some(section) and section.has_unknowns_of(process, change_at)
     }
   }
 
-  rows = sample.processes.flat_map(process => unknown_rows(process, change_at))
+  rows = sample.processes.flat_map(process => unknown_rows(process, change_at, is_brief))
   if rows.is_empty() { none } else { Section { title: "Unknown", rows } }
 }
 
-fn unknown_rows(process: ProcessSample, change_at: Nanos) -> List<List<Text>> {
+fn unknown_rows(process: ProcessSample, change_at: Nanos, is_brief: Bool) -> List<List<Text>> {
   claim Section { title: "Unknown", rows: result }.has_unknowns_of(process, change_at)
 
   name = forecast.label(process)
@@ -279,6 +279,9 @@ fn unknown_rows(process: ProcessSample, change_at: Nanos) -> List<List<Text>> {
       rows.push(["{name}:{pending.fd}", "fires before the change; its program may set it again"])
     }
   }
+
+  // No report may go without the rows above, by rules 3 and 7 in NOTES.md.
+  if is_brief { return rows }
 
   for fd in process.unread {
     rows.push(["{name}:{fd}", "has no next time: it's waiting to be read, or was stopped"])
