@@ -26,7 +26,7 @@ data Options {
   leeway: Leeway = 1s,    // how long the quietest moment has to last
   // protect a program's timers, by its name or id, or just one, as in news:3
   protect: List<Text> = [],
-  brief: Bool = false,  // leave out the two orders
+  brief: Bool = false,  // leave out the two orders, and the timers that are on time
 } where (step is none) != (sleep is none), "give either --step or --sleep"
 
 Options is cli.Cli {
@@ -117,10 +117,12 @@ fn write_report(options: Options, found: Sample, face: ClockFace) -> Report {
   var sections = List<Section>(), verdict: Verdict? = none
   if not forecast.timers.is_empty() {
     extent = Extent { within: nanos.of_duration(options.within), firings: options.firings }
-    sections.push(report.timers(forecast, face))
-    if not options.brief {
+    if options.brief {
+      sections.push(report.brief_timers(forecast, face))
+    } else {
       before = forecast.order_without_change(extent)
       after = forecast.order_with_change(extent)
+      sections.push(report.timers(forecast, face))
       sections.push(report.firing_order("Order without the change", before, forecast, face))
       sections.push(report.firing_order("Order with the change", after, forecast, face))
     }

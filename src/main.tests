@@ -441,6 +441,94 @@ fn on_a_usual_day(scene: fn()) {
   on_air([hourly(120.5s)], [every_3m(100.5s)], [chore(2.5s, 5s), chore(20.5s, 30s)], scene)
 }
 
+const brief_report = """
+  Change: step the wall clock forward by 45s, in 4m59.998s (2027-03-01T09:05:00+00:00)
+  Sampling uncertainty: 0s
+
+  Timers
+    TIMER       CLOCK  NEXT DUE      EVERY  EFFECT
+    news[31]:3  wall   09:07:00.501  1h     45s early
+    3 timers that are on time are left out.
+
+  Quietest moment, for the timers above
+    From                  09:05:00 until 09:06:15, in 4m59.998s
+    At worst then         1 timer is early or late
+    At worst as proposed  1 timer is early or late
+    To see it, add        --at 2027-03-01T09:05:00+00:00
+
+  """
+
+test "the whole brief report, with columns only as wide as it needs" with scenarios {
+  on_a_usual_day(() => {
+    expect run_at_t("--brief --step 45s") == CommandResult { stdout: brief_report }
+  })
+}
+
+// Returns each line under Timers, with just the name and the effect of a row.
+fn brief_lines(report: Str) -> List<Text> {
+  printed_rows(report, "Timers")
+    .map(row => if row.size == 1 { row[0] } else { "{row[0]} {row[4]}" })
+}
+
+const one_left_out = "1 timer that is on time is left out."
+
+test "a protected timer stays in a brief report, though it's on time" with scenarios {
+  on_a_usual_day(() => {
+    expect judged("--brief --step 45s {both}")
+      == Judged { window: (121, 280), then: "safe", proposed: out_of_turn, exit_code: 4 }
+    expect brief_lines(run_at_t("--brief --step 45s {both}").stdout) == [
+      "TIMER EFFECT",
+      "news[31]:3 45s early; protected",
+      "music[32]:3 on time; protected",
+      "2 timers that are on time are left out.",
+    ]
+  })
+}
+
+test "a brief report of a sleep has the timers that it makes late" with scenarios {
+  on_a_usual_day(() => {
+    report = run_at_t("--brief --sleep 10s").stdout
+    expect brief_lines(report) == [
+      "TIMER EFFECT",
+      "music[32]:3 10s late",
+      "chores[33]:3 10s late",
+      "chores[33]:4 10s late",
+      one_left_out,
+    ]
+
+    rows = printed_rows(report, quietest_title)
+    expect rows[0][1].starts_with("09:05:00 until 09:06:50,")
+    expect rows[1] == ["At worst then", "3 timers are early or late"]
+  })
+}
+
+const at_t = "--at 2027-03-01T09:05:00Z"
+
+test "if every timer is left out, the count stands alone" with scenarios {
+  on_a_usual_day(() => {
+    run = run_command("--brief --step 45s {at_t} 32")
+    expect run.exit_code == 0 and run.stdout.contains("\n\nTimers\n  {one_left_out}\n\nQuietest")
+    expect printed_rows(run.stdout, quietest_title)[1]
+      == ["At worst then", "no known timer is disturbed"]
+  })
+}
+
+test "if no timer is left out, Timers is as in the full report" with scenarios {
+  on_a_usual_day(() => {
+    brief = run_command("--brief --step 45s {at_t} 31").stdout
+    full = run_command("--step 45s {at_t} 31").stdout
+    expect brief_lines(brief) == ["TIMER EFFECT", "news[31]:3 45s early"]
+    expect brief.split_text("\n\n").get(1) == full.split_text("\n\n").get(1)
+  })
+}
+
+test "a timer that is told of the change stays in a brief report" with scenarios {
+  on_air([timer_file(0, "03", timespec(5m + 120.5s), "3600, 0")], [], [], () => {
+    expect brief_lines(run_command("--brief --sleep 10s {at_t} 31").stdout)
+      == ["TIMER EFFECT", "news[31]:3 on time; its program is told, and may set it again"]
+  })
+}
+
 test "a brief report has no orders, though --firings is still checked" with scenarios {
   on_a_usual_day(() => {
     for firings in ["", " --firings 1"] {

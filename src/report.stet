@@ -87,6 +87,21 @@ pub fn timers(forecast: Forecast, face: ClockFace) -> Section {
   Section { title: "Timers", rows }
 }
 
+const on_time = "on time"
+
+// Leaves out each timer whose whole effect is "on time", and counts them instead.
+pub fn brief_timers(forecast: Forecast, face: ClockFace) -> Section {
+  full = timers(forecast, face)
+  kept = full.rows[1..].filter(row => row[4] != on_time)
+  footnote: Text? = match forecast.timers.size - kept.size {
+    0 => return full
+    1 => "1 timer that is on time is left out."
+    count => "{count} timers that are on time are left out."
+  }
+
+  Section { ..full, rows: if kept.is_empty() { [] } else { full.rows[..1] + kept }, footnote }
+}
+
 fn effect(forecast: Forecast, timer: Timer) -> Text {
   outcome = harm.outcome(forecast.actual, timer) else return "fires before the change"
   expected = if forecast.is_woken_by(timer) {
@@ -117,7 +132,7 @@ fn consequences(outcome: Outcome, action: Action) -> Text {
 }
 
 fn timing(outcome: Outcome, action: Action) -> Text {
-  if outcome.delay == 0 { return "on time" }
+  if outcome.delay == 0 { return on_time }
   if not outcome.is_overtaken { return shift(outcome.delay) }
   match action {
     :step(_) => "{shift(outcome.delay)}, at once"
