@@ -628,23 +628,85 @@ fn after_midnight(timer: SmallTimer) -> Timer {
   Timer { clock: timer.clock, due, interval: timer.interval * second }
 }
 
-// Reports at midnight on descriptors 0, 1 and so on of process 20.
-fn report_on(timers: [SmallTimer], action: SmallAction, at: Tick?, within: Tick) -> Text {
-  now = midnight * second
+// The timers are descriptors 0, 1 and so on of process 20.
+fn process_with(timers: [SmallTimer]) -> ProcessSample {
   pending = List.filled_by(timers.size, fd => {
     Pending { fd, timer: after_midnight(timers[fd]), uncertainty: 0 }
   })
 
-  options = Options {
+  ProcessSample { pid: 20, pending }
+}
+
+fn options_for(action: SmallAction, at: Tick?, within: Tick) -> Options {
+  Options {
     pids: [20],
     step: if action is :step(amount) { Step { amount: amount * 1s } } else { none },
     sleep: if action is :sleep(length) { length * 1s } else { none },
     at: at.map(tick => Moment.from_seconds(midnight + tick)),
     within: within * 1s,
   }
+}
 
-  found = Sample { processes: [ProcessSample { pid: 20, pending }], finished_at: now }
-  write_report(options, found, ClockFace { zone: zone.Zone.new_utc(), now }).text()
+fn report_at_midnight(options: Options, process: ProcessSample) -> Report {
+  now = midnight * second
+  found = Sample { processes: [process], finished_at: now }
+  write_report(options, found, ClockFace { zone: zone.Zone.new_utc(), now })
+}
+
+fn report_on(timers: [SmallTimer], action: SmallAction, at: Tick?, within: Tick) -> Text {
+  report_at_midnight(options_for(action, at, within), process_with(timers)).text()
+}
+
+test "a brief report is the full one, less the orders and the timers that are on time" (
+  timers: List<SmallTimer>,
+  protected: List<SmallFd>,
+  action: SmallAction,
+  at: Tick?,
+  within: Tick,
+) {
+  protected_fds = Set.of(protected.filter(fd => fd < timers.size).map(fd => Int(fd)))
+  process = ProcessSample { ..process_with(timers), protected_fds }
+  options = options_for(action, at, within)
+  full = report_at_midnight(options, process)
+  brief = report_at_midnight(Options { ..options, brief: true }, process)
+  expect brief.heading == full.heading and brief.verdict == full.verdict
+  if timers.is_empty() {
+    expect brief == full
+    return
+  }
+
+  expect brief.sections[0].title == "Timers" and brief.sections[1..] == full.sections[3..]
+
+  var expected = List<List<Text>>(), left_out = 0
+  for row in printed_rows(full.text(), "Timers") {
+    if row[4] == "on time" { left_out += 1 } else { expected.push(row) }
+  }
+
+  if left_out == timers.size { expected.clear() }
+  if left_out == 1 { expected.push([one_left_out]) }
+  if left_out > 1 {
+    expected.push(["{left_out} timers that are on time are left out."])
+  }
+
+  expect printed_rows(brief.text(), "Timers") == expected
+}
+
+test "a brief report has each timer that the machine moves, even if no alarm ends the sleep" (
+  timers: List<SmallTimer>,
+  action: SmallAction,
+  at: Tick,
+) {
+  options = Options { ..options_for(action, at, 0), brief: true }
+  report = report_at_midnight(options, process_with(timers)).text()
+  names = printed_rows(report, "Timers").map(row => row[0])
+  usual = machine.wakeups(timers, :step(0), at)
+  changed = machine.wakeups(timers, action, at)
+  for fd, timer in timers {
+    alone = machine.wakeups([timer], action, at)[0]
+    if [changed[fd], alone].any(wakeups => wakeups.first_items(4) != usual[fd].first_items(4)) {
+      expect names.has("[20]:{fd}")
+    }
+  }
 }
 
 // Returns the seconds after midnight at which the printed window begins and ends.
