@@ -47,3 +47,8 @@ each_by_number = [f"--protect={os.getpid()}:{fd}" for fd in fds]
 for step, exit_code, ending in [("5s", 0, "safe"), ("-1d", 4, f" and {len(fds) - 5} more")]:
     report = forecast("--step", step, *each_by_number, exit_code=exit_code)
     assert dict(rows(report, "Quietest moment"))["Protected then"].endswith(ending), step
+
+# A brief report of a step has the wall timers, and counts the others.
+*kept, [count] = rows(forecast("--brief", "--step", "5s"), "Timers")[1:]
+assert [fd_of(row[0]) for row in kept] == fds[len(dues) :]
+assert count == f"{len(dues)} timers that are on time are left out.", count

@@ -1,0 +1,72 @@
+#!/usr/bin/env python3
+"""Prints brief reports of the kernel's own timers."""
+import os
+import re
+import sys
+
+sys.dont_write_bytecode = True
+from programs import *
+from timerfds import *
+
+news = start("news", (REALTIME, 120.5, 3600))
+music = start("music", (MONOTONIC, 100.5, 180))
+chores = start("chores", (MONOTONIC, 2.5, 5), (MONOTONIC, 20.5, 30))
+told = start("news", (REALTIME, 120.5, 3600, CANCEL_ON_SET))
+station = [news, music, chores]
+COLUMNS = "TIMER EFFECT"
+ONE_LEFT_OUT = "1 timer that is on time is left out."
+
+
+def brief(*arguments, exit_code=0):
+    """Returns the lines of Timers, with just a row's name and effect, and the quietest moment."""
+    ran = run_at_t("--brief", *arguments)
+    assert ran.returncode == exit_code == run_at_t(*arguments).returncode, ran
+    titles = [part.splitlines()[0] for part in ran.stdout.split("\n\n")[1:]]
+    assert titles == ["Timers", "Quietest moment, for the timers above"], ran
+    lines = [" ".join(row[:1] + row[4:]) for row in rows(ran.stdout, "Timers")]
+    return lines, dict(rows(ran.stdout, "Quietest moment"))
+
+
+def window(quietest):
+    return re.findall(r"\d\d:\d\d:\d\d", quietest["From"])
+
+
+early = f"news[{news}]:3 45s early"
+for firings in [[], ["--firings", "1"]]:
+    lines, quietest = brief("--step", "45s", *firings, *station)
+    assert lines == [COLUMNS, early, "3 timers that are on time are left out."], lines
+    assert window(quietest) == clock_times(0, 75), quietest
+
+both = ["--protect", "news", "--protect", "music"]
+lines, quietest = brief("--step", "45s", *both, *station, exit_code=4)
+assert lines == [
+    COLUMNS,
+    f"{early}; protected",
+    f"music[{music}]:3 on time; protected",
+    "2 timers that are on time are left out.",
+], lines
+assert window(quietest) == clock_times(121, 280), quietest
+assert quietest["Protected as proposed"] == f"unsafe: news[{news}]:3, music[{music}]:3", quietest
+
+lines, quietest = brief("--sleep", "10s", *station)
+late = [f"music[{music}]:3", f"chores[{chores}]:3", f"chores[{chores}]:4"]
+assert lines == [COLUMNS, *[f"{name} 10s late" for name in late], ONE_LEFT_OUT], lines
+assert window(quietest) == clock_times(0, 110), quietest
+assert quietest["At worst then"] == "3 timers are early or late", quietest
+
+lines, quietest = brief("--step", "45s", music)
+assert lines == [ONE_LEFT_OUT], lines
+assert quietest["At worst then"] == "no known timer is disturbed", quietest
+
+assert brief("--step", "45s", news)[0] == [COLUMNS, early]
+assert brief("--sleep", "10s", told)[0] == [
+    COLUMNS,
+    f"news[{told}]:3 on time; its program is told, and may set it again",
+]
+
+case_1 = ["--brief", "--step", "45s", *station]
+ran = run_at_t(*case_1, "--firings", "0")
+assert (ran.returncode, ran.stdout) == (2, ""), ran
+assert run_at_t(*case_1, stdout=os.open("/dev/full", os.O_WRONLY)).returncode == 3
+
+stop_all()
