@@ -54,6 +54,13 @@ pub spec fn Change.moved(self, clock: TimerClock, due: Int) -> Int {
   }
 }
 
+// Some deadline of the timer's no longer comes at its time.
+pub spec fn Change.moves(self, timer: Timer) -> Bool {
+  any due: Nanos {
+    timer.is_due_at(due) and due > @at and @moved(timer.clock, due) != due
+  }
+}
+
 // Returns when a firing that was `due` comes.
 pub fn Change.fires_at(self, clock: TimerClock, due: Nanos) -> Nanos {
   claim if due > @at { result == @moved(clock, due) }

@@ -79,6 +79,11 @@ pub spec fn Forecast.is_sample_of(self, real: [Timer]) -> Bool {
     and every i, timer in @timers { timer.is_sample_of(real[i], @uncertainty) }
 }
 
+// The change moves the timer, or would if no alarm ended the sleep.
+pub spec fn Forecast.may_move(self, timer: Timer) -> Bool {
+  @actual.moves(timer) or (timer.clock is not :wall_alarm | :boot_alarm and @proposed.moves(timer))
+}
+
 pub fn Forecast.is_woken_by(self, timer: Timer) -> Bool {
   @proposed.wakes_at(timer) == @actual.end()
 }

@@ -10,7 +10,7 @@ import ./forecast { Extent, Forecast }
 import ./nanos { Nanos }
 import ./protect
 import ./report { Report, Section }
-import ./sample { Pid, Sample }
+import ./sample { Pid, ProcessSample, Sample }
 import ./show { ClockFace }
 import ./verdict { Verdict }
 
@@ -87,9 +87,23 @@ fn Options.change(self, now: Nanos) -> Change {
   change
 }
 
+spec fn Options.is_answered_by(self, written: Report, process: ProcessSample, now: Nanos) -> Bool {
+  at = @change_at(now)
+  if @brief { written.briefly_accounts_for(process, at) } else { written.accounts_for(process, at) }
+}
+
 fn write_report(options: Options, found: Sample, face: ClockFace) -> Report {
   claim if succeeds {
-    every process in found.processes { result.accounts_for(process, options.change_at(face.now)) }
+    every process in found.processes { options.is_answered_by(result, process, face.now) }
+  }
+
+  // A timer that the change moves is never left out.
+  claim if succeeds {
+    every Forecast.new(_, _) returned made {
+      every index, timer in made.timers {
+        if made.may_move(timer) { result.has_timer(made.labels[index]) }
+      }
+    }
   }
 
   // Without --at, there are at least 30 seconds to act on the advice.
@@ -133,11 +147,29 @@ fn write_report(options: Options, found: Sample, face: ClockFace) -> Report {
     verdict = advice.proposed_rating.verdict
   }
 
+  prove every process in found.processes {
+    every pending in process.pending {
+      if process.is_protected or process.protected_fds.has(pending.fd) {
+        sections.size > 0
+          and sections[0].title == "Timers"
+          and sections[0].names(process.shown_fd(pending.fd))
+      }
+    }
+  }
+
   if report.unknown(found, forecast.proposed.at, options.brief) is some(unknown) {
     sections.push(unknown)
   }
 
   Report { heading: report.heading(forecast, face), sections, verdict }
+}
+
+// A brief report has the full one's verdict, and so its exit code.
+pub proof fn brief_keeps_the_verdict(options: Options, found: Sample, face: ClockFace) {
+  claim if write_report(Options { ..options, brief: true }, found, face) returns brief
+      and write_report(Options { ..options, brief: false }, found, face) returns full {
+    brief.verdict == full.verdict
+  }
 }
 
 // Returns the exit code, which is 3 instead if the text is lost.
@@ -155,13 +187,13 @@ spec fn is_help_asked_for() -> Bool {
 
 // Nothing in this list can set a clock or disturb another program.
 fn main() -> u8 uses files.read, Process.read_clock, Clock, tasks, settings, Stdout, Log {
-  // Every process that was asked for is in the report that is printed.
+  // Every process that was asked for is in the report that is printed, as far as --brief keeps it.
   claim if result is not 2 | 3 and not is_help_asked_for() {
     any cli.parse<Options>(_, _) returned options {
       any write_report(_, found, face) returned written {
         io.printed() == written.text() and every pid in options.pids {
           any process in found.processes {
-            process.pid == pid and written.accounts_for(process, options.change_at(face.now))
+            process.pid == pid and options.is_answered_by(written, process, face.now)
           }
         }
       }

@@ -36,15 +36,34 @@ pub spec fn Report.accounts_for(self, process: ProcessSample, change_at: Nanos) 
     and (has_unknowns or not process.has_unknowns(change_at))
 }
 
+// Each of the process's protected timers is under Timers. If it has no pending timer, it's under
+// Unknown, and so is each timer that is over at the change.
+pub spec fn Report.briefly_accounts_for(self, process: ProcessSample, change_at: Nanos) -> Bool {
+  has_unknowns = any section in @sections { section.has_main_unknowns_of(process, change_at) }
+  (has_unknowns or not process.has_main_unknowns(change_at)) and every pending in process.pending {
+    if process.is_protected or process.protected_fds.has(pending.fd) {
+      @has_timer(process.shown_fd(pending.fd))
+    }
+  }
+}
+
+pub spec fn Report.has_timer(self, name: [u8]) -> Bool {
+  any section in @sections { section.title == "Timers" and section.names(name) }
+}
+
 pub spec fn Section.has_timers_of(self, process: ProcessSample) -> Bool {
   @title == "Timers" and every pending in process.pending { @names(process.shown_fd(pending.fd)) }
 }
 
 pub spec fn Section.has_unknowns_of(self, process: ProcessSample, change_at: Nanos) -> Bool {
+  @has_main_unknowns_of(process, change_at)
+    and (every fd in process.unread { @names(process.shown_fd(fd)) })
+    and every fd in process.unreadable { @names(process.shown_fd(fd)) }
+}
+
+pub spec fn Section.has_main_unknowns_of(self, process: ProcessSample, change_at: Nanos) -> Bool {
   @title == "Unknown"
     and (if process.pending.is_empty() { @names(process.shown()) })
-    and (every fd in process.unread { @names(process.shown_fd(fd)) })
-    and (every fd in process.unreadable { @names(process.shown_fd(fd)) })
     and every pending in process.pending {
       if pending.timer.is_over_at(change_at) { @names(process.shown_fd(pending.fd)) }
     }
@@ -72,6 +91,14 @@ fn describe(action: Action) -> Text {
 
 pub fn timers(forecast: Forecast, face: ClockFace) -> Section {
   claim result.title == "Timers" and every label in forecast.labels { result.names(label) }
+  claim result.rows.size == 1 + forecast.timers.size and result.footnote is none
+
+  // A timer that is protected or moved is never called just "on time".
+  claim every index, timer in forecast.timers {
+    result.rows[1 + index] is [name, _, _, _, said]
+      and name == forecast.labels[index]
+      and if timer.is_protected or forecast.may_move(timer) { said != "on time" }
+  }
 
   var rows: List<List<Text>> = [["TIMER", "CLOCK", "NEXT DUE", "EVERY", "EFFECT"]]
   for index, timer in forecast.timers {
@@ -91,6 +118,19 @@ const on_time = "on time"
 
 // Leaves out each timer whose whole effect is "on time", and counts them instead.
 pub fn brief_timers(forecast: Forecast, face: ClockFace) -> Section {
+  claim result.title == "Timers"
+
+  // The rows are the full report's, in its order, less those that say just "on time".
+  spec whole = timers(forecast, face).rows
+  spec shown = whole[1..].filter(row => row.get(4) != "on time")
+  claim if shown.size > 0 { result.rows == whole[..1] + shown }
+  claim if shown.size == 0 { result.rows.size == 0 or forecast.timers.size == 0 }
+
+  // A timer that is protected or moved is never left out.
+  claim every index, timer in forecast.timers {
+    if timer.is_protected or forecast.may_move(timer) { result.names(forecast.labels[index]) }
+  }
+
   full = timers(forecast, face)
   kept = full.rows[1..].filter(row => row[4] != on_time)
   footnote: Text? = match forecast.timers.size - kept.size {
@@ -103,6 +143,8 @@ pub fn brief_timers(forecast: Forecast, face: ClockFace) -> Section {
 }
 
 fn effect(forecast: Forecast, timer: Timer) -> Text {
+  claim if forecast.may_move(timer) { result != "on time" }
+
   outcome = harm.outcome(forecast.actual, timer) else return "fires before the change"
   expected = if forecast.is_woken_by(timer) {
     "ends the sleep"
@@ -271,11 +313,18 @@ fn summary(total: Harm) -> Text {
   if parts.is_empty() { "no known timer is disturbed" } else { parts.join(", ") }
 }
 
-// Lists all that the forecast can't speak for, or returns none if there's nothing.
+// Lists all that the forecast can't speak for, or returns none if there's nothing. A brief report
+// only has the main unknowns.
 pub fn unknown(sample: Sample, change_at: Nanos, is_brief: Bool = false) -> Section? {
   claim every process in sample.processes {
-    if process.has_unknowns(change_at) {
+    if process.has_unknowns(change_at) and not is_brief {
       result is some(section) and section.has_unknowns_of(process, change_at)
+    }
+  }
+
+  claim every process in sample.processes {
+    if process.has_main_unknowns(change_at) {
+      result is some(section) and section.has_main_unknowns_of(process, change_at)
     }
   }
 
@@ -284,7 +333,8 @@ pub fn unknown(sample: Sample, change_at: Nanos, is_brief: Bool = false) -> Sect
 }
 
 fn unknown_rows(process: ProcessSample, change_at: Nanos, is_brief: Bool) -> List<List<Text>> {
-  claim Section { title: "Unknown", rows: result }.has_unknowns_of(process, change_at)
+  claim Section { title: "Unknown", rows: result }.has_main_unknowns_of(process, change_at)
+  claim is_brief or Section { title: "Unknown", rows: result }.has_unknowns_of(process, change_at)
 
   name = forecast.label(process)
   var rows = List<List<Text>>()
@@ -295,7 +345,7 @@ fn unknown_rows(process: ProcessSample, change_at: Nanos, is_brief: Bool) -> Lis
     }
   }
 
-  // No report may go without the rows above, by rules 3 and 7 in NOTES.md.
+  // Those are the main unknowns, which no report may go without.
   if is_brief { return rows }
 
   for fd in process.unread {

@@ -41,10 +41,12 @@ pub fn ProcessSample.absent_fds(self) -> List<Int> {
 }
 
 pub spec fn ProcessSample.has_unknowns(self, change_at: Nanos) -> Bool {
-  @pending.is_empty()
-    or not @unread.is_empty()
-    or not @unreadable.is_empty()
-    or any pending in @pending { pending.timer.is_over_at(change_at) }
+  @has_main_unknowns(change_at) or not @unread.is_empty() or not @unreadable.is_empty()
+}
+
+// No report may go without these, by rules 3 and 7 in NOTES.md.
+pub spec fn ProcessSample.has_main_unknowns(self, change_at: Nanos) -> Bool {
+  @pending.is_empty() or any pending in @pending { pending.timer.is_over_at(change_at) }
 }
 
 // Something that is protected has no pending timer to show for it.
