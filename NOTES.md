@@ -85,6 +85,6 @@
   and at most the uncertainty after it ends.
 - A protected timer that a step only makes early or late is safe, but still counts as harm to
   protected timers in the search.
-- `--brief` leaves out a timer by its EFFECT alone, and the quietest moment may still count it as
-  harm. That's so for an alarm that is due in the sleep after the one that ends it, and for a timer
-  that is due just as the sleep ends, or during the leeway.
+- `--brief` leaves out a timer by its EFFECT alone, and "At worst as proposed" may still count it.
+  That's so for an alarm that is due in the sleep after the one that ends it, and for a timer that
+  is due just as the sleep ends, or within the leeway after that.

@@ -19,6 +19,7 @@ Build it with `stet release -o out/clockchange`. Run it as the programs' user, o
 | `--firings N` | How many firings of each timer to list. The default is 5. |
 | `--leeway LENGTH` | How long the quietest moment has to last. The default, and the least, is 1s. |
 | `--protect WHAT` | A process id or a program's name, whose timers come first. `news:3` is just that descriptor. It may be repeated. |
+| `--brief` | Leave out the two orders, and the timers that are on time. |
 
 It exits with 0 after a forecast or `--help`, 1 if it found no pending timer at all, 2 for a bad
 command or time zone, and 3 if the clock jumped while it was reading or the output was lost. With
@@ -123,6 +124,21 @@ both harms stay the same. "Protected then" names the causes for the window's fir
 most. The "At worst" rows count every timer, so "At worst then" may be the worse of the two.
 Protecting every timer makes the search take about twice as long.
 
+## A brief report
+
+With `--brief`, the report is the heading, Timers and the quietest moment. Timers leaves out each
+timer whose whole EFFECT is "on time", and counts them. The heading, the quietest moment and the exit
+code still weigh every timer. `--firings` is checked, but has nothing to list.
+
+    Timers
+      TIMER         CLOCK  NEXT DUE      EVERY  EFFECT
+      news[3708]:3  wall   06:15:01.000  30m    1m early
+      3 timers that are on time are left out.
+
+If a process has no pending timer, or a timer is spent at the change, a brief report still ends with
+its row under Unknown, so that it isn't taken as undisturbed. The other rows of Unknown, such as a
+descriptor that is waiting to be read or couldn't be read, are only in the full report.
+
 ## What is proved, and what is tested
 
 Proved, of the timers as they were sampled, for any run that doesn't panic:
@@ -143,9 +159,14 @@ Proved, of the timers as they were sampled, for any run that doesn't panic:
 - **Every swap with a row of a lower number is found, and none is made up.** The row that is picked
   to be named is the one that had been due last. That it's judged by the right uncertainty, and
   written as "was ahead of", is only tested.
-- **Every process that was asked for is in the report,** unless the exit code is 2 or 3, `--help`
-  aside. Each pending timer that was found has a row under Timers. A process with none has a row
-  under Unknown, and so has each descriptor that was found unread or unreadable.
+- **Every process that was asked for is in the full report,** unless the exit code is 2 or 3,
+  `--help` aside. Each pending timer that was found has a row under Timers. A process with none has a
+  row under Unknown, even with `--brief`. Without it, so has each descriptor that was found unread or
+  unreadable.
+- **`--brief` never leaves out a timer that is protected, or has any firing that the change moves,**
+  or would move if no alarm ended the sleep. Its table of timers has the full table's rows, in their
+  order, less those that say just "on time". A brief and a full report have the same verdict, and so
+  the same exit code. That the rest is the same, refusals included, is only tested, as is the count.
 - **A timer that is spent at the change has a row under Unknown.** The quietest moment has the row
   "Unknown by then" exactly when a timer is spent by its end. The names in that row are only tested.
 - **Without `--at`, the quietest moment is at least 30s after the report's now.** The search begins
