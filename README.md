@@ -163,10 +163,11 @@ Proved, of the timers as they were sampled, for any run that doesn't panic:
   `--help` aside. Each pending timer that was found has a row under Timers. A process with none has a
   row under Unknown, even with `--brief`. Without it, so has each descriptor that was found unread or
   unreadable.
-- **`--brief` never leaves out a timer that is protected, or has any firing that the change moves,**
-  or would move if no alarm ended the sleep. Its table of timers has the full table's rows, in their
-  order, less those that say just "on time". A brief and a full report have the same verdict, and so
-  the same exit code. That the rest is the same, refusals included, is only tested, as is the count.
+- **`--brief` never leaves out a timer that is protected, or has any firing that the change moves.**
+  Alarms aside, nor does it leave out one that the whole sleep would move. Its table of timers has
+  the full table's rows, in their order, less those that say just "on time". A brief and a full
+  report have the same verdict, and so the same exit code. That the rest is the same, refusals
+  included, is only tested, as is the count.
 - **A timer that is spent at the change has a row under Unknown.** The quietest moment has the row
   "Unknown by then" exactly when a timer is spent by its end. The names in that row are only tested.
 - **Without `--at`, the quietest moment is at least 30s after the report's now.** The search begins
