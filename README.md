@@ -110,7 +110,7 @@ even if an alarm would end it.
 1. *Unsafe*, if a protected timer is harmed at its worst instant, or two of them lose their order.
    Being only early or late is allowed in a step, but not in a sleep.
 2. *Unknown*, if a protected timer is spent or may fire during the leeway, or a protected process or
-   descriptor has a row under Unknown.
+   descriptor has a row under Unknown in the full report.
 3. *Safe*.
 
 Two timers *lose their order* if one was due more than the sampling uncertainty after the other, and
@@ -141,7 +141,10 @@ descriptor that is waiting to be read or couldn't be read, are only in the full 
 
 ## What is proved, and what is tested
 
-Proved, of the timers as they were sampled, for any run that doesn't panic:
+The proofs are about *pending* timers: those that had a next time when they were read. A repeating
+timer that is waiting to be read isn't pending, and nor is a one-time timer that had already fired.
+They take each one to stay as /proc showed it, so they don't cover an alarm that was stopped, or a
+timer that its program sets again. Proved, for any run that doesn't panic:
 
 - **A step never moves a timer on a steady clock.** Each of its firings is listed at its old time,
   unmerged, and the step never counts as harm to it.
@@ -159,38 +162,41 @@ Proved, of the timers as they were sampled, for any run that doesn't panic:
 - **Every swap with a row of a lower number is found, and none is made up.** The row that is picked
   to be named is the one that had been due last. That it's judged by the right uncertainty, and
   written as "was ahead of", is only tested.
-- **Every process that was asked for is in the full report,** unless the exit code is 2 or 3,
-  `--help` aside. Each pending timer that was found has a row under Timers. A process with none has a
-  row under Unknown, even with `--brief`. Without it, so has each descriptor that was found unread or
-  unreadable.
-- **`--brief` never leaves out a timer that is protected, or has any firing that the change moves.**
-  Alarms aside, nor does it leave out one that the whole sleep would move. Its table of timers has
-  the full table's rows, in their order, less those that say just "on time". A brief and a full
-  report have the same verdict, and so the same exit code. That the rest is the same, refusals
-  included, is only tested, as is the count.
+- **Every process that was asked for is in the full report,** if one is printed. Each pending timer
+  has a row under Timers, and each unread or unreadable descriptor has one under Unknown. A process
+  with no pending timer has a row under Unknown, even with `--brief`.
+- **`--brief` never leaves out a pending timer that is protected, or that the change moves.** If an
+  alarm cuts a sleep short, it also keeps each timer that the whole sleep would move, except other
+  alarms. It has no row for a timer that is waiting to be read, even one that is protected.
+- **The brief table is the full one, less the rows that say just "on time".** The two reports have
+  the same verdict, and so the same exit code. That the rest is the same, refusals included, is only
+  tested, as is the count.
 - **A timer that is spent at the change has a row under Unknown.** The quietest moment has the row
   "Unknown by then" exactly when a timer is spent by its end. The names in that row are only tested.
 - **Without `--at`, the quietest moment is at least 30s after the report's now.** The search begins
   just then, or at `--at` if that is given.
-- **No whole second for `--within` from there is quieter than the quietest moment,** and each
-  earlier one is worse, where each timer is judged by its worst instant in the leeway, and by the
-  whole sleep. With `--protect`, quieter means better by the verdict and then by the two harms. It
-  may begin up to a second past that span, and a moment between two seconds may be quieter. A change
-  at any instant of the window does no more harm than "At worst then", wherever the real deadlines
-  are within the uncertainty, even if an alarm ends the sleep. The same goes for "At worst as
-  proposed".
+- **The quietest moment is the earliest of the quietest whole seconds,** of those in the `--within`
+  after the search begins. Each timer is judged by its worst instant in the leeway, and by the whole
+  sleep. With `--protect`, quieter means better by the verdict and then by the two harms. The moment
+  may begin up to a second past that span, and one between two seconds may be quieter.
+- **A change anywhere in the window is no worse than "At worst then",** and one in the proposed
+  leeway is no worse than "At worst as proposed". It may do more of a milder harm in place of a worse
+  one. That's so wherever the real deadlines are within the uncertainty, even if an alarm ends the
+  sleep.
 - **Each verdict follows the three rules above.** Its row says "safe" exactly if it is, and the exit
   code is that of the verdict as proposed. A protected process or descriptor that has no pending
   timer or couldn't be read is never safe. That nothing else is counted as such is only tested.
-- **"Safe" holds at every instant of that leeway or window.** No protected timer is spent, or harmed
-  in a way that isn't allowed, and next firings that were sampled as in an order stay in it. That's
-  so wherever the real deadlines are within the uncertainty, even if an alarm ends the sleep.
+- **"Safe" holds at every instant of the proposed leeway, or of the window.** No protected timer is
+  spent, or harmed in a way that isn't allowed. Their next firings keep their order, though they may
+  come much closer together, and later ones may swap. This too allows for the uncertainty and for
+  alarms. Without `--at`, the proposed leeway begins when the timers were read, so a long search can
+  print "safe" after it's over.
 - **If any second that was searched is safe, so is the quietest moment.** No second with the same
   verdict does less harm to the protected timers, whatever it does to the others.
 - **If writing the report or the help fails, the exit code is 3.**
 
-The proofs begin after /proc has been read. They end at the rows of the tables, and for the quietest
-moment at its times, counts and verdicts. The rest is only tested:
+The proofs begin after /proc has been read and `--protect` has been applied. They end at the rows of
+the tables, and for the quietest moment at its times, counts and verdicts. The rest is only tested:
 
 - Reading /proc, telling which clock a timer is on, and that a real deadline is within the
   uncertainty of the sampled one. Scripts try these on the kernel's own timers, and check the order
@@ -199,8 +205,9 @@ moment at its times, counts and verdicts. The rest is only tested:
   printed orders are compared with it too. No test steps or suspends a real clock, so both the
   proofs and the model rest on how Linux is documented and known to behave.
 - Which kind of harm is worse than which. The proofs use the program's own ranking.
-- Reading the options and accepting a valid command, and putting the two orders and the quietest
-  moment into the report. Its wording and layout, including the effects, the notes and the times.
+- Reading the options, accepting a valid command, and using the lengths and counts that it gives.
+- Putting the two orders, the brief table and the quietest moment into the report. Its wording and
+  layout, including the effects, the notes and the times.
 - Which processes and descriptors a `--protect` covers, and which names follow "unsafe" or
   "unknown". The names of timers are compared with trying every instant and every pair.
 - The other exit codes. A clock that jumps is simulated, and a full disk and a closed pipe are real.
