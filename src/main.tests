@@ -8,7 +8,7 @@ import ./harm { Harm }
 import ./machine { SmallAction, SmallTimer, Tick, Wakeup }
 import ./nanos { second }
 import ./sample { Pending, ProcessSample }
-import ./samples { plain_file, timer_file }
+import ./samples { plain_file, posix_timer, timer_file }
 import ./timer { Timer }
 
 // A command runs a little after 09:00:00.001.
@@ -563,6 +563,56 @@ test "a brief report names an unknown descriptor only in a verdict" with scenari
     expect run.exit_code == 5 and titles(run.stdout) == ["Timers", quietest_title]
     expect printed_rows(run.stdout, quietest_title)
       .has(["Protected as proposed", "unknown: news[31]:4, news[31]:9"])
+  })
+}
+
+const no_pending_timer = "no pending timer could be read; it may keep time in another way"
+const one_posix_timer = "has 1 POSIX timer, whose next time Linux doesn't show"
+
+test "a program that has a POSIX timer isn't called safe" with scenarios {
+  brief = each("", " --brief")
+  on_air([chore(2.5s, 5s)], [], [], () => {
+    write_file("/proc/31/timers", posix_timer(0))
+    for (protection, verdicts, exit_code) in [
+      (" --protect news", "unknown: news[31], unknown: news[31]", 5),
+      (" --protect news:3", "safe, safe", 0),
+      ("", "", 0),
+    ] {
+      run = run_command("--step 45s {at_t}{protection}{brief} 31")
+      expect printed_rows(run.stdout, "Unknown") == [["news[31]", one_posix_timer]]
+      expect printed_verdicts(run.stdout).join(", ") == verdicts and run.exit_code == exit_code
+    }
+  })
+}
+
+// Returns what "Protected then" and "Protected as proposed" say, if the report has them.
+fn printed_verdicts(report: Str) -> List<Text> {
+  printed_rows(report, quietest_title)
+    .filter(row => row[0].starts_with("Protected"))
+    .map(row => row[1])
+}
+
+test "POSIX timers are counted, except those on CPU time" with scenarios {
+  on_air([chore(2.5s, 5s)], [], [], () => {
+    write_file("/proc/31/timers", [0, 1, -6].map(id => posix_timer(id)).join(""))
+    expect printed_rows(run_command("--step 45s {at_t} 31").stdout, "Unknown")
+      == [["news[31]", "has 2 POSIX timers, whose next times Linux doesn't show"]]
+
+    write_file("/proc/31/timers", posix_timer(-6))
+    run = run_command("--step 45s {at_t} --protect news 31")
+    expect not titles(run.stdout).has("Unknown")
+    expect printed_verdicts(run.stdout) == ["safe", "safe"] and run.exit_code == 0
+  })
+}
+
+test "a POSIX timer alone gives no forecast, and its row follows the other" with scenarios {
+  protection = each("", " --protect news")
+  on_air([], [], [], () => {
+    write_file("/proc/31/timers", posix_timer(0))
+    run = run_command("--step 45s {at_t}{protection} 31")
+    expect run.exit_code == 1
+    expect printed_rows(run.stdout, "Unknown")
+      == [["news[31]", no_pending_timer], ["news[31]", one_posix_timer]]
   })
 }
 

@@ -1,4 +1,4 @@
-// Text as Linux writes it in /proc/PID/fdinfo.
+// Text as Linux writes it in /proc/PID/fdinfo and /proc/PID/timers.
 
 pub const plain_file = "pos:\t0\nflags:\t02\nmnt_id:\t21\nino:\t2054\n"
 
@@ -11,4 +11,9 @@ pub fn timer_file(
 ) -> Text {
   "{plain_file}clockid: {clock_id}\nticks: {ticks}\nsettime flags: {flags}\n"
     + "it_value: ({remaining})\nit_interval: ({interval})\n"
+}
+
+// One entry of the list of a process's POSIX timers.
+pub fn posix_timer(clock_id: Int) -> Text {
+  "ID: 0\nsignal: 14/0000000000000000\nnotify: signal/pid.31\nClockID: {clock_id}\n"
 }

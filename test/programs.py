@@ -10,9 +10,10 @@ until_exit, still_running = os.pipe()
 started = []
 
 
-def start(name, *timers):
+def start(name, *timers, posix_timers=()):
     """Returns the program's id. Its timers are descriptors 3, 4 and so on, and each is a clock,
-    the seconds from T until it's due, the seconds between firings, and any more flags."""
+    the seconds from T until it's due, the seconds between firings, and any more flags. Each POSIX
+    timer is the arguments of make_posix_timer."""
     ready, is_starting = os.pipe()
     if pid := os.fork():
         os.close(is_starting)
@@ -31,6 +32,8 @@ def start(name, *timers):
         if clock == MONOTONIC:
             deadline -= time.time_ns() - time.monotonic_ns()
         make_timer(clock, deadline, interval * SECOND, ABSOLUTE + sum(flags))
+    for timer in posix_timers:
+        make_posix_timer(*timer)
     os.close(99)
     os.read(0, 1)
     os._exit(0)
