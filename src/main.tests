@@ -869,7 +869,42 @@ table file_of(holding: Holding) -> Text {
   :strange_timer => timer_file(99, "00", "5, 0")
 }
 
-data DrawnProcess { holdings: List<Holding>, is_denied: Bool }
+// The clocks of POSIX timers, as Linux numbers them. An id below 0 holds a process's or a thread's
+// id, or the descriptor of a clock that is a device.
+table PosixClock     | id: Int | is_cpu_time: Bool {
+  wall               | 0       | false
+  monotonic          | 1       | false
+  process_time       | 2       | true
+  thread_time        | 3       | true
+  boot               | 7       | false
+  wall_alarm         | 8       | false
+  boot_alarm         | 9       | false
+  atomic_time        | 11      | false
+  own_process_time   | -6      | true
+  own_thread_time    | -2      | true
+  other_process_time | -8006   | true
+  user_time          | -7      | true
+  device             | -29     | false
+}
+
+// With no `posix_timers`, Linux gives no list of them.
+data DrawnProcess { holdings: List<Holding>, posix_timers: List<PosixClock>?, is_denied: Bool }
+
+fn DrawnProcess.start_as(self, pid: Int) {
+  for fd, holding in @holdings { write_file("/proc/{pid}/fdinfo/{fd}", file_of(holding)) }
+  if @posix_timers is some(clocks) {
+    write_file("/proc/{pid}/timers", clocks.map(clock => posix_timer(clock.id)).join(""))
+  }
+
+  if @is_denied {
+    main_host().edit_disk(disk => disk.denied.push("/proc/{pid}/fdinfo"))
+  }
+}
+
+// How many of its POSIX timers a step or a sleep could disturb.
+fn DrawnProcess.posix_timers_at_risk(self) -> Int {
+  @posix_timers?.count(clock => not clock.is_cpu_time) else 0
+}
 
 test "each process is printed under Timers or Unknown, and nothing else is" (
   processes: List<DrawnProcess>,
@@ -879,16 +914,10 @@ test "each process is printed under Timers or Unknown, and nothing else is" (
     for index, process in processes {
       pid = 1000 + index
       command.add(" {pid}")
-      for fd, holding in process.holdings {
-        write_file("/proc/{pid}/fdinfo/{fd}", file_of(holding))
-      }
-
+      process.start_as(pid)
       if process.is_denied or not process.holdings.has(:timer) { unknown.push("[{pid}]") }
-      if process.is_denied {
-        main_host().edit_disk(disk => disk.denied.push("/proc/{pid}/fdinfo"))
-        continue
-      }
-
+      if process.posix_timers_at_risk() > 0 { unknown.push("[{pid}]") }
+      if process.is_denied { continue }
       for fd, holding in process.holdings {
         if holding is :timer { timers.push("[{pid}]:{fd}") }
         if holding is :unread_timer | :strange_timer { unknown.push("[{pid}]:{fd}") }
@@ -903,24 +932,44 @@ test "each process is printed under Timers or Unknown, and nothing else is" (
   })
 }
 
+test "a protected process is safe just if each timer that Linux lists for it was forecast" (
+  process: DrawnProcess,
+) with scenarios {
+  with_even_clock(() => {
+    write_file("/proc/7/fdinfo/3", file_of(:timer))
+    process.start_as(1000)
+    run = run_command("--step 1s --within 0s --protect 1000 7 1000")
+    is_all_forecast = not process.is_denied
+      and process.holdings.has(:timer)
+      and not process.holdings.any(holding => holding is :unread_timer | :strange_timer)
+      and process.posix_timers_at_risk() == 0
+    expect run.exit_code == if is_all_forecast { 0 } else { 5 }
+
+    counts = printed_rows(run.stdout, "Unknown")
+      .filter(row => row[1].contains("POSIX"))
+      .filter_map(row => row[1].words().get(1)?.to_int())
+    expect counts.sum() == process.posix_timers_at_risk()
+  })
+}
+
 type SmallFd = Int where 0 <= it <= 5
 
-test "a verdict names just the protected rows of Unknown, in their order" (
-  processes: List<(List<Holding>, Bool, List<SmallFd>)>,
+test "a verdict names just the protected rows of Unknown, in their order, and each name once" (
+  processes: List<(DrawnProcess, Bool, List<SmallFd>)>,
 ) with scenarios {
   with_even_clock(() => {
     write_file("/proc/7/fdinfo/3", file_of(:timer))
     var command = "--step 1s --within 0s --protect 7 7", asked_for = List<Text>()
-    for index, (holdings, is_whole, fds) in processes {
+    for index, (process, is_whole, fds) in processes {
       pid = 1000 + index
       command.add(" {pid}")
-      for fd, holding in holdings { write_file("/proc/{pid}/fdinfo/{fd}", file_of(holding)) }
+      process.start_as(pid)
       if is_whole { asked_for.push("{pid}") }
       for fd in fds { asked_for.push("{pid}:{fd}") }
     }
 
     run = run_command(command + asked_for.map(what => " --protect {what}").join(""))
-    names = printed_rows(run.stdout, "Unknown").map(row => row[0]).filter(name => {
+    names = Set.of(printed_rows(run.stdout, "Unknown").map(row => row[0])).keys().filter(name => {
       what = name.replace("[", "").replace("]", "")
       asked_for.has(what) or asked_for.has(what.cut(':').0)
     })
