@@ -32,6 +32,7 @@
     timers outweighs a protected one.
 11. A row in a brief report says just what it says in the full one, and the exit code is the same.
 12. A timer that the change moves, or that is protected, is never left out of Timers.
+13. With `--protect`, the exit code is never 0 if something protected has a row under Unknown.
 
 ## Other rules
 
@@ -45,7 +46,10 @@
 - An alarm is trusted to end a sleep, with a warning, though it may have been stopped or be over by
   then. The other timers' effects also say what the whole sleep would do, but there's no third order.
 - A process whose first thread has exited is unknown.
-- Under Unknown, each process's spent timers come before its unread and unreadable descriptors.
+- Under Unknown, a process's own rows come first, and that for POSIX timers is the later of the two.
+  Then come its spent timers, and then its unread and unreadable descriptors.
+- POSIX timers are counted even if the process's descriptors can't be listed. A list of them that
+  can't be read is taken as no list, and a timer on a clock that isn't known counts.
 - A relative `CLOCK_REALTIME` timer is shown as monotonic, since Linux counts it on that clock. A
   relative `CLOCK_REALTIME_ALARM` timer does follow the wall clock.
 - The sampling uncertainty is the longest that one timer's reading took. It's doubled for the order
@@ -79,7 +83,7 @@
   it is written as U+FFFD. A process whose name is empty, unreadable or all digits needs its id.
 - A number that's too large for 64 bits is no id or descriptor, so its `--protect` is refused. Of
   several that match nothing, the first is named.
-- `--protect news:3` doesn't protect the process, so the process's own row under Unknown isn't named
+- `--protect news:3` doesn't protect the process, so the process's own rows under Unknown don't weigh
   in a verdict. Descriptors that are "protected, but not a pending timer" are listed by number.
 - A protected timer may fire during a leeway if it has a sampled deadline after the leeway begins,
   and at most the uncertainty after it ends.

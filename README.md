@@ -83,11 +83,17 @@ disturbed".
 | monotonic | leaves it | delays it by the whole sleep |
 | wall alarm, boot alarm | as wall and boot | is ended by it |
 
-Only timer descriptors (timerfd) are seen, as they are set now. A program that waits in `sleep`, a
-`poll` timeout or a POSIX timer, or that sets a new timer later, may be disturbed too. An alarm that
+Only timer descriptors (timerfd) are forecast, as they are set now. A program that waits in `sleep`
+or a `poll` timeout, or that sets a new timer later, may be disturbed too. An alarm that
 has been stopped still looks pending, so where an alarm ends the sleep, EFFECT also says what happens
 if none does. A process whose first thread has exited is unknown, unless you give the id of another
 of its threads. The search takes about a second for a day of 100 timers, and grows with both.
+
+Linux lists a process's POSIX timers (`timer_create`), but not their next times. So a process that
+has any, set or not, gets a row under Unknown that counts them. Those on CPU time don't count.
+**Where Linux gives no list, there's no row,** and such a program can be called safe. A kernel that
+was built without `CONFIG_CHECKPOINT_RESTORE` has none, so check that /proc/self/timers exists. Nor
+does the list have a timer that was set by `alarm` or `setitimer`.
 
 ## Protecting timers
 
@@ -164,7 +170,8 @@ timer that its program sets again. Proved, for any run that doesn't panic:
   written as "was ahead of", is only tested.
 - **Every process that was asked for is in the full report,** if one is printed. Each pending timer
   has a row under Timers, and each unread or unreadable descriptor has one under Unknown. A process
-  with no pending timer has a row under Unknown, even with `--brief`.
+  with no pending timer has a row under Unknown, and so has one with POSIX timers, even with
+  `--brief`.
 - **`--brief` never leaves out a pending timer that is protected, or that the change moves.** If an
   alarm cuts a sleep short, it also keeps each timer that the whole sleep would move, except other
   alarms. It has no row for a timer that is waiting to be read, even one that is protected.
@@ -185,7 +192,8 @@ timer that its program sets again. Proved, for any run that doesn't panic:
   sleep.
 - **Each verdict follows the three rules above.** Its row says "safe" exactly if it is, and the exit
   code is that of the verdict as proposed. A protected process or descriptor that has no pending
-  timer or couldn't be read is never safe. That nothing else is counted as such is only tested.
+  timer or couldn't be read is never safe, and nor is a protected process with POSIX timers. That
+  nothing else is counted as such is only tested.
 - **"Safe" holds at every instant of the proposed leeway, or of the window.** No protected timer is
   spent, or harmed in a way that isn't allowed. Their next firings keep their order, though they may
   come much closer together, and later ones may swap. This too allows for the uncertainty and for
@@ -198,9 +206,10 @@ timer that its program sets again. Proved, for any run that doesn't panic:
 The proofs begin after /proc has been read and `--protect` has been applied. They end at the rows of
 the tables, and for the quietest moment at its times, counts and verdicts. The rest is only tested:
 
-- Reading /proc, telling which clock a timer is on, and that a real deadline is within the
-  uncertainty of the sampled one. Scripts try these on the kernel's own timers, and check the order
-  against known deadlines. The one for alarms is skipped without `CAP_WAKE_ALARM`.
+- Reading /proc, telling which clock a timer is on, counting POSIX timers, and that a real deadline
+  is within the uncertainty of the sampled one. Scripts try these on the kernel's own timers, and
+  check the order against known deadlines. The one for alarms is skipped without `CAP_WAKE_ALARM`,
+  and the one for POSIX timers where Linux has no list of them.
 - That the table of clocks and the kinds of harm match a model machine that runs tick by tick. The
   printed orders are compared with it too. No test steps or suspends a real clock, so both the
   proofs and the model rest on how Linux is documented and known to behave.

@@ -67,7 +67,8 @@ fn protected_unknowns_of(process: ProcessSample) -> List<Text> {
   claim if process.has_protected_unknowns() { result.size > 0 }
 
   var names = List<Text>()
-  if process.is_protected and process.pending.is_empty() { names.push(label(process)) }
+  has_own_row = process.pending.is_empty() or process.posix_timers > 0
+  if process.is_protected and has_own_row { names.push(label(process)) }
   fds = process.unread + process.unreadable + process.absent_fds()
   names + fds.filter(fd => process.protects(fd)).map(fd => "{label(process)}:{fd}")
 }

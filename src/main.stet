@@ -127,6 +127,11 @@ fn write_report(options: Options, found: Sample, face: ClockFace) -> Report {
     any Forecast.advice(_, _, _, _) returned advice { verdict == advice.proposed_rating.verdict }
   }
 
+  // Nothing is safe while something that is protected is unknown.
+  claim if succeeds and result.verdict is some(:safe) {
+    every process in found.processes { not process.has_protected_unknowns() }
+  }
+
   forecast = Forecast(found, options.change(face.now))
   var sections = List<Section>(), verdict: Verdict? = none
   if not forecast.timers.is_empty() {

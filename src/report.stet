@@ -64,9 +64,18 @@ pub spec fn Section.has_unknowns_of(self, process: ProcessSample, change_at: Nan
 pub spec fn Section.has_main_unknowns_of(self, process: ProcessSample, change_at: Nanos) -> Bool {
   @title == "Unknown"
     and (if process.pending.is_empty() { @names(process.shown()) })
+    and (if process.posix_timers > 0 { @counts_posix_timers_of(process) })
     and every pending in process.pending {
       if pending.timer.is_over_at(change_at) { @names(process.shown_fd(pending.fd)) }
     }
+}
+
+spec fn Section.counts_posix_timers_of(self, process: ProcessSample) -> Bool {
+  any row in @rows {
+    row is [name, said]
+      and name.bytes == process.shown()
+      and said.starts_with("has {process.posix_timers} POSIX timer")
+  }
 }
 
 pub fn heading(forecast: Forecast, face: ClockFace) -> Text {
@@ -339,6 +348,7 @@ fn unknown_rows(process: ProcessSample, change_at: Nanos, is_brief: Bool) -> Lis
   name = forecast.label(process)
   var rows = List<List<Text>>()
   if process.pending.is_empty() { rows.push([name, why_unknown(process)]) }
+  if process.posix_timers > 0 { rows.push([name, has_posix_timers(process.posix_timers)]) }
   for pending in process.pending {
     if pending.timer.is_spent_at(change_at) {
       rows.push(["{name}:{pending.fd}", "fires before the change; its program may set it again"])
@@ -370,6 +380,14 @@ fn why_unknown(process: ProcessSample) -> Text {
     some(:denied) => "not allowed to read its descriptors"
     some(reason) => "couldn't list its descriptors: {reason}"
   }
+}
+
+fn has_posix_timers(count: Size) -> Text {
+  if count == 1 {
+    return "has 1 POSIX timer, whose next time Linux doesn't show"
+  }
+
+  "has {count} POSIX timers, whose next times Linux doesn't show"
 }
 
 pub fn Report.text(self) -> Text {

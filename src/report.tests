@@ -223,22 +223,25 @@ test "a process is listed as unknown exactly when it has no pending timer" (
         and process.pending.all(pending => pending.fd != fd)
     })
     + process.pending.count(pending => pending.timer.interval == 0 and pending.timer.due <= at)
-    + if process.pending.is_empty() { 1 } else { 0 }
+    + (if process.pending.is_empty() { 1 } else { 0 })
+    + (if process.posix_timers > 0 { 1 } else { 0 })
   expect text.count("\n") == if listed == 0 { 0 } else { 1 + listed }
 }
 
 test "each kind of unknown has its reason, and a name can't control the terminal" {
   processes: List<ProcessSample> = [
-    ProcessSample { pid: 1, name: "init", failure: :denied },
+    ProcessSample { pid: 1, name: "init", failure: :denied, posix_timers: 2 },
     ProcessSample { pid: 2, failure: :missing },
-    ProcessSample { pid: 3, name: "a\nb", unread: [4], unreadable: [5] },
+    ProcessSample { pid: 3, name: "a\nb", unread: [4], unreadable: [5], posix_timers: 1 },
   ]
 
   expect unknown(Sample { processes, finished_at: 0 }, 0)?.text() == """
     Unknown
       init[1]   not allowed to read its descriptors
+      init[1]   has 2 POSIX timers, whose next times Linux doesn't show
       [2]       no such process
       a�b[3]    no pending timer could be read; it may keep time in another way
+      a�b[3]    has 1 POSIX timer, whose next time Linux doesn't show
       a�b[3]:4  has no next time: it's waiting to be read, or was stopped
       a�b[3]:5  couldn't be read, and may be a timer
 

@@ -5,6 +5,7 @@ import tasks
 import unix { Process }
 import ./fdinfo { Descriptor }
 import ./nanos { Nanos, Span }
+import ./posix_timers
 import ./timer { Timer }
 
 pub type Pid = Int where it >= 1, "has to be a process id, which is 1 or more"
@@ -20,6 +21,7 @@ pub data ProcessSample {
   pending: List<Pending> = [],
   unread: List<Int> = [],  // Repeating timers that have no next time.
   unreadable: List<Int> = [],  // Descriptors that may be timers, and couldn't be read or parsed.
+  posix_timers: Size = 0,  // How many it has, apart from those on CPU time.
   is_protected: Bool = false,  // With all of its descriptors.
   protected_fds: Set<Int> = Set(),  // Those that are protected by their numbers.
 }
@@ -46,12 +48,15 @@ pub spec fn ProcessSample.has_unknowns(self, change_at: Nanos) -> Bool {
 
 // No report may go without these, by rules 3 and 7 in NOTES.md.
 pub spec fn ProcessSample.has_main_unknowns(self, change_at: Nanos) -> Bool {
-  @pending.is_empty() or any pending in @pending { pending.timer.is_over_at(change_at) }
+  @pending.is_empty()
+    or @posix_timers > 0
+    or any pending in @pending { pending.timer.is_over_at(change_at) }
 }
 
 // Something that is protected has no pending timer to show for it.
 pub spec fn ProcessSample.has_protected_unknowns(self) -> Bool {
-  (@is_protected and (@pending.size == 0 or @unread.size > 0 or @unreadable.size > 0))
+  (@is_protected
+      and (@pending.size == 0 or @posix_timers > 0 or @unread.size > 0 or @unreadable.size > 0))
     or any fd in @protected_fds {
       every pending in @pending { pending.fd != fd }
     }
@@ -128,6 +133,10 @@ fn read_process(pid: Pid) -> ProcessSample {
   // The name is only a label, so the timers are worth reading without it.
   comm: List<u8>? = io.read("/proc/{pid}/comm") catch _ { none }
   var process = ProcessSample { pid, name: comm.map(bytes => bytes.trim_end().utf8_lossy()) }
+
+  // Not every kernel has this list.
+  listed = io.read("/proc/{pid}/timers") catch _ { [] }
+  process.posix_timers = posix_timers.count(listed.utf8_lossy())
   names = io.list_names("/proc/{pid}/fdinfo") catch e {
     process.failure = e.reason
     return process

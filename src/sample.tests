@@ -41,9 +41,14 @@ test "a process that can't be listed says why" {
   expect read_process(404).failure == :missing
 }
 
+// A process's name and its list of POSIX timers are read first.
+fn answer_up_to_the_descriptors() {
+  for text in ["news\n", ""] { Fs.read.answer_next(:ok(copy text.bytes)) }
+}
+
 test "a descriptor that was closed is skipped, and any other failure is kept" {
   reason = each(FsError.missing, FsError.denied, FsError.other)
-  Fs.read.answer_next(:ok(copy "news\n".bytes))
+  answer_up_to_the_descriptors()
   Fs.read.answer_next(:failed(reason))
   expect read_process(8).unreadable.is_empty() == (reason is :missing)
 }
@@ -65,7 +70,7 @@ table file_in(phase: Phase) -> Text {
 test "a running timer is pending or unknown, however each reading catches it" (
   readings: [(Phase, Bool); 4],
 ) {
-  Fs.read.answer_next(:ok(copy "news\n".bytes))
+  answer_up_to_the_descriptors()
   for (phase, is_slow) in readings {
     Fs.read.answer_next(:ok(file_in(phase).into_bytes()))
     Process.read_clock.answer_next(0)
