@@ -23,8 +23,8 @@ def start(name, *timers, posix_timers=()):
         return pid
 
     os.dup2(until_exit, 0)
-    os.dup2(is_starting, 99)
-    os.closerange(3, 99)
+    os.dup2(is_starting, 999)
+    os.closerange(3, 999)
     with open("/proc/self/comm", "w") as comm:
         comm.write(name)
     for clock, due, interval, *flags in timers:
@@ -34,7 +34,7 @@ def start(name, *timers, posix_timers=()):
         make_timer(clock, deadline, interval * SECOND, ABSOLUTE + sum(flags))
     for timer in posix_timers:
         make_posix_timer(*timer)
-    os.close(99)
+    os.close(999)
     os.read(0, 1)
     os._exit(0)
 
