@@ -112,8 +112,8 @@ fn write_report(options: Options, found: Sample, face: ClockFace) -> Report {
   }
 
   // The search begins no later than that needs, and the change is still forecast for --at or now.
-  claim every Forecast.advice(of, earliest, _, _) returned _ {
-    match options.at {
+  claim every Forecast.advice(of, earliest, _, leeway) returned _ {
+    leeway == nanos.of_duration(options.leeway) and match options.at {
       some(at) => of.proposed.at == nanos.of_moment(at) and earliest == of.proposed.at
       none => of.proposed.at == face.now and earliest == face.now + 30 * nanos.second
     }
@@ -214,6 +214,15 @@ fn main() -> u8 uses files.read, Process.read_clock, Clock, tasks, settings, Std
         some(:unsafe) => 4
         some(:unknown) => 5
       }
+  }
+
+  // If anything is protected, exit code 0 means that the leeway was still open after the search.
+  claim after Forecast.advice(forecast, _, _, leeway) returned _ {
+    if result == 0 and forecast.protects_anything() {
+      any Process.read_clock(which) returned now {
+        which is :wall and now < forecast.proposed.at + leeway
+      }
+    }
   }
 
   // Lost output is always exit code 3. Any other way to print would exit with a code of its own.
