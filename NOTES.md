@@ -30,9 +30,11 @@
    unknown.
 10. If any second that was searched is safe, so is the suggested moment. No amount of harm to other
     timers outweighs a protected one.
-11. A row in a brief report says just what it says in the full one, and the exit code is the same.
+11. A row in a brief report says just what it says in the full one, and the exit code is the same,
+    if the two are ready at the same time.
 12. A timer that the change moves, or that is protected, is never left out of Timers.
-13. With `--protect`, the exit code is never 0 if something protected has a row under Unknown.
+13. With `--protect`, the exit code is never 0 if something protected has a row under Unknown, or if
+    the leeway ended before the search did.
 
 ## Other rules
 
@@ -87,6 +89,8 @@
   in a verdict. Descriptors that are "protected, but not a pending timer" are listed by number.
 - A protected timer may fire during a leeway if it has a sampled deadline after the leeway begins,
   and at most the uncertainty after it ends.
+- The proposed leeway has ended once its last instant has come, by the wall clock or by the time that
+  has really passed since the timers were read. The two orders are worked out before the search.
 - A protected timer that a step only makes early or late is safe, but still counts as harm to
   protected timers in the search.
 - `--brief` leaves out a timer by its EFFECT alone, and "At worst as proposed" may still count it.

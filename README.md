@@ -119,6 +119,12 @@ even if an alarm would end it.
    descriptor has a row under Unknown in the full report.
 3. *Safe*.
 
+Without `--at`, the proposed leeway begins when the timers are read, and a long search can outlast
+it. If it has ended by the time the search is done, with `--at` or without, a "Protected as proposed"
+that would be "safe" says "unknown: the leeway ended before the report was ready", and the exit code
+is 5. **A longer `--leeway` avoids this.** Make it long enough for printing the report and making the
+change too, since those come after the check.
+
 Two timers *lose their order* if one was due more than the sampling uncertainty after the other, and
 no longer comes more than that after it, with the change made as the leeway begins. **Only each
 timer's next firing is weighed,** so a safe change may still swap later ones. The two orders show
@@ -175,9 +181,9 @@ timer that its program sets again. Proved, for any run that doesn't panic:
 - **`--brief` never leaves out a pending timer that is protected, or that the change moves.** If an
   alarm cuts a sleep short, it also keeps each timer that the whole sleep would move, except other
   alarms. It has no row for a timer that is waiting to be read, even one that is protected.
-- **The brief table is the full one, less the rows that say just "on time".** The two reports have
-  the same verdict, and so the same exit code. That the rest is the same, refusals included, is only
-  tested, as is the count.
+- **The brief table is the full one, less the rows that say just "on time".** If the two reports are
+  ready at the same time, they have the same verdict, and so the same exit code. That the rest is
+  the same, refusals included, is only tested, as is the count.
 - **A timer that is spent at the change has a row under Unknown.** The quietest moment has the row
   "Unknown by then" exactly when a timer is spent by its end. The names in that row are only tested.
 - **Without `--at`, the quietest moment is at least 30s after the report's now.** The search begins
@@ -190,15 +196,18 @@ timer that its program sets again. Proved, for any run that doesn't panic:
   leeway is no worse than "At worst as proposed". It may do more of a milder harm in place of a worse
   one. That's so wherever the real deadlines are within the uncertainty, even if an alarm ends the
   sleep.
-- **Each verdict follows the three rules above.** Its row says "safe" exactly if it is, and the exit
+- **Each verdict follows the three rules above,** except that a "safe" as proposed becomes "unknown"
+  once its leeway is over. Its row says "safe" exactly if it is, and the exit
   code is that of the verdict as proposed. A protected process or descriptor that has no pending
   timer or couldn't be read is never safe, and nor is a protected process with POSIX timers. That
   nothing else is counted as such is only tested.
 - **"Safe" holds at every instant of the proposed leeway, or of the window.** No protected timer is
   spent, or harmed in a way that isn't allowed. Their next firings keep their order, though they may
   come much closer together, and later ones may swap. This too allows for the uncertainty and for
-  alarms. Without `--at`, the proposed leeway begins when the timers were read, so a long search can
-  print "safe" after it's over.
+  alarms.
+- **If anything is protected, exit code 0 means that the wall clock was read after the search, and
+  the leeway was still open.** That a clock which was set back meanwhile doesn't hide the end of the
+  leeway is only tested.
 - **If any second that was searched is safe, so is the quietest moment.** No second with the same
   verdict does less harm to the protected timers, whatever it does to the others.
 - **If writing the report or the help fails, the exit code is 3.**

@@ -307,6 +307,14 @@ pub data Advice {
   proposed_rating: Rating,  // With the same leeway, so that the two can be compared.
 }
 
+// True if the change as proposed is safe for what is protected, but only in a leeway that is over
+// by the time anyone can hear so.
+pub fn Forecast.is_safe_too_late(self, advice: Advice, ready_at: Nanos) -> Bool {
+  @protects_anything()
+    and advice.proposed_rating.verdict is :safe
+    and ready_at >= @proposed.at + advice.leeway
+}
+
 pub spec fn Forecast.slot_from(self, start: Int, leeway: Span) -> ExactSlot {
   ExactSlot { action: @proposed.action, start, leeway, uncertainty: @uncertainty }
 }

@@ -92,7 +92,13 @@ spec fn Options.is_answered_by(self, written: Report, process: ProcessSample, no
   if @brief { written.briefly_accounts_for(process, at) } else { written.accounts_for(process, at) }
 }
 
-fn write_report(options: Options, found: Sample, face: ClockFace) -> Report {
+// `time_now` is asked once the search is done.
+fn write_report(
+  options: Options,
+  found: Sample,
+  face: ClockFace,
+  time_now: fn() -> Nanos,
+) -> Report {
   claim if succeeds {
     every process in found.processes { options.is_answered_by(result, process, face.now) }
   }
@@ -107,7 +113,7 @@ fn write_report(options: Options, found: Sample, face: ClockFace) -> Report {
   }
 
   // Without --at, there are at least 30 seconds to act on the advice.
-  claim every report.quietest_moment(suggested, _, _) returned _ {
+  claim every report.quietest_moment(suggested, _, _, _) returned _ {
     options.at is not none or suggested.start - face.now >= 30 * nanos.second
   }
 
@@ -123,8 +129,15 @@ fn write_report(options: Options, found: Sample, face: ClockFace) -> Report {
     (result.verdict is none) == every process in found.processes { process.pending.is_empty() }
   }
 
+  // The verdict is the search's, unless that is a "safe" that comes too late.
   claim if succeeds and result.verdict is some(verdict) {
-    any Forecast.advice(_, _, _, _) returned advice { verdict == advice.proposed_rating.verdict }
+    any Forecast.advice(of, _, _, leeway) returned advice {
+      any report.quietest_moment(_, _, ready_at, _) returned _ {
+        judged = advice.proposed_rating.verdict
+        is_late = of.protects_anything() and ready_at >= of.proposed.at + leeway
+        verdict == if judged is :safe and is_late { :unknown } else { judged }
+      }
+    }
   }
 
   // Nothing is safe while something that is protected is unknown.
@@ -148,8 +161,13 @@ fn write_report(options: Options, found: Sample, face: ClockFace) -> Report {
 
     leeway = nanos.of_duration(options.leeway)
     advice = forecast.advice(options.search_from(face.now), extent.within, leeway)
-    sections.push(report.quietest_moment(advice, forecast, face))
-    verdict = advice.proposed_rating.verdict
+    ready_at = time_now()
+    sections.push(report.quietest_moment(advice, forecast, ready_at, face))
+    verdict = if forecast.is_safe_too_late(advice, ready_at) {
+      :unknown
+    } else {
+      advice.proposed_rating.verdict
+    }
   }
 
   prove every process in found.processes {
@@ -169,10 +187,17 @@ fn write_report(options: Options, found: Sample, face: ClockFace) -> Report {
   Report { heading: report.heading(forecast, face), sections, verdict }
 }
 
-// A brief report has the full one's verdict, and so its exit code.
-pub proof fn brief_keeps_the_verdict(options: Options, found: Sample, face: ClockFace) {
-  claim if write_report(Options { ..options, brief: true }, found, face) returns brief
-      and write_report(Options { ..options, brief: false }, found, face) returns full {
+// A brief report has the verdict of a full one that is ready as soon, and so its exit code.
+pub proof fn brief_keeps_the_verdict(
+  options: Options,
+  found: Sample,
+  face: ClockFace,
+  ready_at: Nanos,
+) {
+  spec with_brief = Options { ..options, brief: true }
+  spec without = Options { ..options, brief: false }
+  claim if write_report(with_brief, found, face, () => ready_at) returns brief
+      and write_report(without, found, face, () => ready_at) returns full {
     brief.verdict == full.verdict
   }
 }
@@ -195,7 +220,7 @@ fn main() -> u8 uses files.read, Process.read_clock, Clock, tasks, settings, Std
   // Every process that was asked for is in the report that is printed, as far as --brief keeps it.
   claim if result is not 2 | 3 and not is_help_asked_for() {
     any cli.parse<Options>(_, _) returned options {
-      any write_report(_, found, face) returned written {
+      any write_report(_, found, face, _) returned written {
         io.printed() == written.text() and every pid in options.pids {
           any process in found.processes {
             process.pid == pid and options.is_answered_by(written, process, face.now)
@@ -206,7 +231,7 @@ fn main() -> u8 uses files.read, Process.read_clock, Clock, tasks, settings, Std
   }
 
   // The exit code follows the verdict, unless the output is lost.
-  claim every write_report(_, _, _) returned written {
+  claim every write_report(_, _, _, _) returned written {
     result == 3
       or result == match written.verdict {
         none => 1
@@ -244,7 +269,7 @@ fn main() -> u8 uses files.read, Process.read_clock, Clock, tasks, settings, Std
   }
 
   face = ClockFace { zone: local, now: found.finished_at }
-  written = write_report(options, found, face) catch e {
+  written = write_report(options, found, face, () => found.time_now()) catch e {
     return io.report(2, "clockchange: {e.message}")
   }
 

@@ -6,7 +6,7 @@ import server/scenarios {
 }
 import ./harm { Harm }
 import ./machine { SmallAction, SmallTimer, Tick, Wakeup }
-import ./nanos { second }
+import ./nanos { Nanos, second }
 import ./sample { Pending, ProcessSample }
 import ./samples { plain_file, posix_timer, timer_file }
 import ./timer { Timer }
@@ -697,10 +697,15 @@ fn options_for(action: SmallAction, at: Tick?, within: Tick) -> Options {
   }
 }
 
-fn report_at_midnight(options: Options, process: ProcessSample) -> Report {
+fn report_at_midnight(options: Options, process: ProcessSample, search_takes: Nanos = 0) -> Report {
   now = midnight * second
   found = Sample { processes: [process], finished_at: now }
-  write_report(options, found, ClockFace { zone: zone.Zone.new_utc(), now })
+  write_report(
+    options,
+    found,
+    ClockFace { zone: zone.Zone.new_utc(), now },
+    () => now + search_takes,
+  )
 }
 
 fn report_on(timers: [SmallTimer], action: SmallAction, at: Tick?, within: Tick) -> Text {
@@ -756,6 +761,45 @@ test "a brief report has each timer that the machine moves, even if no alarm end
     if [changed[fd], alone].any(wakeups => wakeups.first_items(4) != usual[fd].first_items(4)) {
       expect names.has("[20]:{fd}")
     }
+  }
+}
+
+const too_late = "unknown: the leeway ended before the report was ready"
+
+test "a leeway is over from its last instant on" {
+  news = ProcessSample {
+    ..process_with([SmallTimer { clock: :boot, due: 9, interval: 0 }]),
+    is_protected: true,
+  }
+
+  options = options_for(:step(1), none, 0)
+  expect report_at_midnight(options, news, second - 1).verdict == :safe
+  expect report_at_midnight(options, news, second).verdict == :unknown
+}
+
+test "a slow search changes only a protected \"safe\" as proposed, once its leeway is over" (
+  timers: List<SmallTimer>,
+  protected: List<SmallFd>,
+  action: SmallAction,
+  at: Tick?,
+  more_leeway: SmallFd,
+  brief: Bool,
+  search_takes: Tick,
+) {
+  process = ProcessSample {
+    ..process_with(timers),
+    protected_fds: Set.of(protected.map(fd => Int(fd))),
+  }
+
+  options = Options { ..options_for(action, at, 3), leeway: (1 + more_leeway) * 1s, brief }
+  quick = report_at_midnight(options, process)
+  slow = report_at_midnight(options, process, search_takes * second)
+  is_over = search_takes >= (at else 0) + 1 + more_leeway
+  if is_over and not protected.is_empty() and quick.verdict == :safe {
+    expect slow.verdict == :unknown
+    expect slow.text() == quick.text().replace("as proposed  safe\n", "as proposed  {too_late}\n")
+  } else {
+    expect slow == quick
   }
 }
 

@@ -262,14 +262,22 @@ fn notes(
   parts.join("; ")
 }
 
-pub fn quietest_moment(advice: Advice, forecast: Forecast, face: ClockFace) -> Section {
+// The search was done at `ready_at`.
+pub fn quietest_moment(
+  advice: Advice,
+  forecast: Forecast,
+  ready_at: Nanos,
+  face: ClockFace,
+) -> Section {
   claim result.names("Unknown by then")
     == any timer in forecast.timers { timer.is_over_at(advice.end) }
 
   claim result.calls_safe("Protected then")
     == (forecast.protects_anything() and advice.rating.verdict is :safe)
   claim result.calls_safe("Protected as proposed")
-    == (forecast.protects_anything() and advice.proposed_rating.verdict is :safe)
+    == (forecast.protects_anything()
+      and advice.proposed_rating.verdict is :safe
+      and ready_at < forecast.proposed.at + advice.leeway)
 
   until = if advice.may_last_longer { "until at least" } else { "until" }
   span = "{face.to_the_second(advice.start)} {until} {face.to_the_second(advice.end)}"
@@ -283,8 +291,12 @@ pub fn quietest_moment(advice: Advice, forecast: Forecast, face: ClockFace) -> S
   rows.push(["At worst as proposed", summary(advice.proposed_rating.harm)])
   if forecast.protects_anything() {
     then = explain(advice.rating.verdict, advice.start, advice.leeway, forecast)
-    proposed =
+    proposed = if forecast.is_safe_too_late(advice, ready_at) {
+      "unknown: the leeway ended before the report was ready"
+    } else {
       explain(advice.proposed_rating.verdict, forecast.proposed.at, advice.leeway, forecast)
+    }
+
     rows.push(["Protected then", then])
     rows.push(["Protected as proposed", proposed])
   }

@@ -66,7 +66,15 @@ pub spec fn ProcessSample.has_protected_unknowns(self) -> Bool {
 pub spec fn ProcessSample.shown(self) -> [u8] { "{@name else ""}[{@pid}]" }
 pub spec fn ProcessSample.shown_fd(self, fd: Int) -> [u8] { @shown() + ":{fd}" }
 
-pub data Sample { processes: List<ProcessSample>, finished_at: Nanos }
+pub data Sample {
+  processes: List<ProcessSample>,
+  finished_at: Nanos,
+  uptime: Nanos = 0,  // The boot clock's reading, just before `finished_at`.
+}
+
+// Goes by the wall clock or by the time that has really passed, whichever is later, since the clock
+// may have been set back after the sample was taken.
+pub fn Sample.time_now(self) -> Nanos { max(wall_clock(), @finished_at + boot_clock() - @uptime) }
 
 // The clock was stepped or the machine slept between two readings, so they can't be compared.
 pub data ClockJumped {}
@@ -83,10 +91,11 @@ pub fn read_processes(pids: [Pid]) -> Sample {
 
   (low, high) = clock_offset()
   processes = pids.map(pid => read_process(pid))
+  uptime = boot_clock()
   finished_at = wall_clock()
   (later_low, later_high) = clock_offset()
   if later_low > high or later_high < low { fail ClockJumped {} }
-  Sample { processes, finished_at }
+  Sample { processes, finished_at, uptime }
 }
 
 // The widest uncertainty of any timer.
@@ -108,6 +117,7 @@ pub fn Sample.uncertainty(self) -> Span {
 }
 
 fn wall_clock() -> Nanos { Process.read_clock(:wall) }
+fn boot_clock() -> Nanos { Process.read_clock(:since_boot) }
 
 // Returns bounds on how far the wall clock is ahead of the monotonic one. Only a step or a sleep
 // changes that, since slewing applies to both.

@@ -102,3 +102,19 @@ test "a reading during which the clock went back is refused" {
   for moment in [1400, 1000] { Process.read_clock.answer_next(moment) }
   expect read_process(8) fails ClockJumped {}
 }
+
+test "the time after a sample goes by the wall clock or the boot clock, whichever ran further" {
+  (wall, boot, expected) = each((1007, 57, 1007), (400, 57, 1007), (9000, 57, 9000))
+  Process.read_clock.answer_next(wall)
+  Process.read_clock.answer_next(boot)
+  expect Sample { processes: [], finished_at: 1000, uptime: 50 }.time_now() == expected
+  expect Process.read_clock.calls.map(call => call.args.which) == [:wall, :since_boot]
+}
+
+test "the time after a sample keeps up with the clock" {
+  sim.set_max_delay(0ms)
+  _ = tasks.sleep(1h)
+  sample = read_processes([7])
+  _ = tasks.sleep(3s)
+  expect sample.time_now() - sample.finished_at == 3_000_000_000
+}

@@ -12,6 +12,12 @@ from timerfds import *
 _, most_files = resource.getrlimit(resource.RLIMIT_NOFILE)
 resource.setrlimit(resource.RLIMIT_NOFILE, (most_files, most_files))
 
+
+def in_a_minute():
+    """These searches take longer than the leeway, which would be over if it began now."""
+    return time.strftime("--at=%FT%TZ", time.gmtime(time.time() + 60))
+
+
 start = time.time_ns() + 600 * SECOND
 fds = [make_timer(REALTIME, start, interval, ABSOLUTE) for interval in [1, 2**63 - 1]]
 for i in range(min(2000, most_files - 100)):
@@ -24,7 +30,7 @@ for change in [["--step", "100y"], ["--step", "-50y"], ["--sleep", "100y"], ["--
 
     # No timer is due for ten minutes, so the other two steps only make them late or early.
     exit_code = 4 if "100y" in change else 0
-    report = forecast(*change, "--protect", str(os.getpid()), exit_code=exit_code)
+    report = forecast(*change, in_a_minute(), "--protect", str(os.getpid()), exit_code=exit_code)
     assert all(row[4].endswith("; protected") for row in rows(report, "Timers")[1:]), change
 
 # Each of these songs is passed by the wall timers, and is spent by the end of the window.
@@ -45,7 +51,7 @@ fds = [make_timer(MONOTONIC, due + 10_000 * SECOND) for due in dues]
 fds += [make_timer(REALTIME, start + due, flags=ABSOLUTE) for due in dues]
 each_by_number = [f"--protect={os.getpid()}:{fd}" for fd in fds]
 for step, exit_code, ending in [("5s", 0, "safe"), ("-1d", 4, f" and {len(fds) - 5} more")]:
-    report = forecast("--step", step, *each_by_number, exit_code=exit_code)
+    report = forecast("--step", step, in_a_minute(), *each_by_number, exit_code=exit_code)
     assert dict(rows(report, "Quietest moment"))["Protected then"].endswith(ending), step
 
 # A brief report of a step has the wall timers, and counts the others.
