@@ -1030,6 +1030,21 @@ test "a verdict names just the protected rows of Unknown, in their order, and ea
   })
 }
 
+test "a brief report doesn't hide a timer that is waiting to be read" with scenarios {
+  with_even_clock(() => {
+    write_file("/proc/31/comm", "news\n")
+    write_file("/proc/31/fdinfo/3", timer_file(0, "01", "0, 0", "3600, 0", ticks: 1))
+    write_file("/proc/31/fdinfo/4", chore(2.5s, 5s))
+    unread = "Unknown\n  news[31]:3  has no next time: it's waiting to be read, or was stopped\n"
+    run = run_command("--brief --step 45s {at_t} 31")
+    expect run.exit_code == 0 and run.stdout.ends_with(unread)
+
+    protected = run_command("--brief --step 45s {at_t} --protect news:9 31")
+    expect protected.exit_code == 5
+    expect protected.stdout.ends_with("{unread}  news[31]:9  protected, but not a pending timer\n")
+  })
+}
+
 test "a repeating timer that is caught as it fires isn't left out" with scenarios {
   with_even_clock(() => {
     write_file("/proc/7/fdinfo/3", file_of(:timer))

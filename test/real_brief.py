@@ -64,6 +64,15 @@ assert brief("--sleep", "10s", told)[0] == [
     f"news[{told}]:3 on time; its program is told, and may set it again",
 ]
 
+# This hourly timer has fired, and nobody reads it.
+busy = start("news", (REALTIME, -400, 3600), (MONOTONIC, 2.5, 5))
+unread = [f"news[{busy}]:3", "has no next time: it's waiting to be read, or was stopped"]
+absent = [f"news[{busy}]:9", "protected, but not a pending timer"]
+for options, unknown, exit_code in [([], [unread], 0), (["--protect=news:9"], [unread, absent], 5)]:
+    ran = run_at_t("--brief", "--step", "45s", *options, busy)
+    assert ran.stdout.split("\n\n")[-1].startswith("Unknown\n"), ran
+    assert (rows(ran.stdout, "Unknown"), ran.returncode) == (unknown, exit_code), ran
+
 case_1 = ["--brief", "--step", "45s", *station]
 ran = run_at_t(*case_1, "--firings", "0")
 assert (ran.returncode, ran.stdout) == (2, ""), ran
