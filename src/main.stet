@@ -10,7 +10,7 @@ import ./forecast { Extent, Forecast }
 import ./nanos { Nanos }
 import ./protect
 import ./report { Report, Section }
-import ./sample { Pid, ProcessSample, Sample }
+import ./sample { Pid, Sample }
 import ./show { ClockFace }
 import ./verdict { Verdict }
 
@@ -87,9 +87,10 @@ fn Options.change(self, now: Nanos) -> Change {
   change
 }
 
-spec fn Options.is_answered_by(self, written: Report, process: ProcessSample, now: Nanos) -> Bool {
-  at = @change_at(now)
-  if @brief { written.briefly_accounts_for(process, at) } else { written.accounts_for(process, at) }
+// The report accounts for every process and counts every timer, brief or not.
+spec fn Options.is_answered_by(self, written: Report, found: Sample, made: Forecast) -> Bool {
+  written.adds_up_to(found.processes.sum(process => process.pending.size))
+    and every process in found.processes { written.accounts_for(process, made, @brief) }
 }
 
 // `time_now` is asked once the search is done.
@@ -100,7 +101,10 @@ fn write_report(
   time_now: fn() -> Nanos,
 ) -> Report {
   claim if succeeds {
-    every process in found.processes { options.is_answered_by(result, process, face.now) }
+    any Forecast.new(_, _) returned made {
+      made.proposed.at == options.change_at(face.now)
+        and options.is_answered_by(result, found, made)
+    }
   }
 
   // A timer that the change moves is never left out.
@@ -187,8 +191,9 @@ fn write_report(
   Report { heading: report.heading(forecast, face), sections, verdict }
 }
 
-// A brief report has the verdict of a full one that is ready as soon, and so its exit code.
-pub proof fn brief_keeps_the_verdict(
+// A brief report has the verdict of a full one that is ready as soon, and so its exit code. It has
+// the same Unknown too.
+pub proof fn brief_keeps_verdict_and_unknown(
   options: Options,
   found: Sample,
   face: ClockFace,
@@ -198,7 +203,7 @@ pub proof fn brief_keeps_the_verdict(
   spec without = Options { ..options, brief: false }
   claim if write_report(with_brief, found, face, () => ready_at) returns brief
       and write_report(without, found, face, () => ready_at) returns full {
-    brief.verdict == full.verdict
+    brief.verdict == full.verdict and brief.unknown() == full.unknown()
   }
 }
 
@@ -217,14 +222,17 @@ spec fn is_help_asked_for() -> Bool {
 
 // Nothing in this list can set a clock or disturb another program.
 fn main() -> u8 uses files.read, Process.read_clock, Clock, tasks, settings, Stdout, Log {
-  // Every process that was asked for is in the report that is printed, as far as --brief keeps it.
+  // Every process that was asked for is in the report that is printed.
   claim if result is not 2 | 3 and not is_help_asked_for() {
     any cli.parse<Options>(_, _) returned options {
       any write_report(_, found, face, _) returned written {
-        io.printed() == written.text() and every pid in options.pids {
-          any process in found.processes {
-            process.pid == pid and options.is_answered_by(written, process, face.now)
-          }
+        any Forecast.new(_, _) returned made {
+          io.printed() == written.text()
+            and made.proposed.at == options.change_at(face.now)
+            and options.is_answered_by(written, found, made)
+            and every pid in options.pids {
+              any process in found.processes { process.pid == pid }
+            }
         }
       }
     }

@@ -714,13 +714,20 @@ fn report_on(timers: [SmallTimer], action: SmallAction, at: Tick?, within: Tick)
 
 test "a brief report is the full one, less the orders and the timers that are on time" (
   timers: List<SmallTimer>,
+  drawn: ProcessSample,
   protected: List<SmallFd>,
   action: SmallAction,
   at: Tick?,
   within: Tick,
 ) {
-  protected_fds = Set.of(protected.filter(fd => fd < timers.size).map(fd => Int(fd)))
-  process = ProcessSample { ..process_with(timers), protected_fds }
+  protected_fds = Set.of(protected.map(fd => Int(fd)))
+  process = ProcessSample {
+    ..drawn,
+    name: none,
+    pending: process_with(timers).pending,
+    protected_fds,
+  }
+
   options = options_for(action, at, within)
   full = report_at_midnight(options, process)
   brief = report_at_midnight(Options { ..options, brief: true }, process)

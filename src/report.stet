@@ -27,32 +27,41 @@ pub spec fn Section.calls_safe(self, title: [u8]) -> Bool {
   }
 }
 
-// Each of the process's pending timers is under Timers. If it has none, it's under Unknown, and so
-// is each descriptor that couldn't be forecast, and each timer that is over at the change.
-pub spec fn Report.accounts_for(self, process: ProcessSample, change_at: Nanos) -> Bool {
-  has_timers = any section in @sections { section.has_timers_of(process) }
-  has_unknowns = any section in @sections { section.has_unknowns_of(process, change_at) }
-  (has_timers or process.pending.is_empty())
-    and (has_unknowns or not process.has_unknowns(change_at))
+// Each of the process's pending timers is under Timers, though a brief report may leave out one
+// that is neither protected nor moved. All that is unknown of the process is under Unknown.
+pub spec fn Report.accounts_for(
+  self,
+  process: ProcessSample,
+  made: Forecast,
+  is_brief: Bool,
+) -> Bool {
+  has_unknowns = any section in @sections { section.has_unknowns_of(process, made.proposed.at) }
+  (has_unknowns or not process.has_unknowns(made.proposed.at))
+    and every pending in process.pending {
+      is_protected = process.is_protected or process.protected_fds.has(pending.fd)
+      if not is_brief or is_protected or made.may_move(pending.timer) {
+        @has_timer(process.shown_fd(pending.fd))
+      }
+    }
 }
 
-// Each of the process's protected timers is under Timers. If it has no pending timer, it's under
-// Unknown, and so is each timer that is over at the change.
-pub spec fn Report.briefly_accounts_for(self, process: ProcessSample, change_at: Nanos) -> Bool {
-  has_unknowns = any section in @sections { section.has_main_unknowns_of(process, change_at) }
-  (has_unknowns or not process.has_main_unknowns(change_at)) and every pending in process.pending {
-    if process.is_protected or process.protected_fds.has(pending.fd) {
-      @has_timer(process.shown_fd(pending.fd))
-    }
-  }
+// Timers has a row for each of this many timers, or else says how many it leaves out.
+pub spec fn Report.adds_up_to(self, timers: Int) -> Bool {
+  timers == 0
+    or any section in @sections { section.title == "Timers" and section.adds_up_to(timers) }
+}
+
+pub spec fn Section.adds_up_to(self, timers: Int) -> Bool {
+  left_out = timers - max(@rows.size - 1, 0)
+  if @footnote is some(line) { line.starts_with("{left_out} timer") } else { left_out == 0 }
+}
+
+pub spec fn Report.unknown(self) -> [Section] {
+  @sections.filter(section => section.title == "Unknown")
 }
 
 pub spec fn Report.has_timer(self, name: [u8]) -> Bool {
   any section in @sections { section.title == "Timers" and section.names(name) }
-}
-
-pub spec fn Section.has_timers_of(self, process: ProcessSample) -> Bool {
-  @title == "Timers" and every pending in process.pending { @names(process.shown_fd(pending.fd)) }
 }
 
 pub spec fn Section.has_unknowns_of(self, process: ProcessSample, change_at: Nanos) -> Bool {
@@ -127,7 +136,7 @@ const on_time = "on time"
 
 // Leaves out each timer whose whole effect is "on time", and counts them instead.
 pub fn brief_timers(forecast: Forecast, face: ClockFace) -> Section {
-  claim result.title == "Timers"
+  claim result.title == "Timers" and result.adds_up_to(forecast.timers.size)
 
   // The rows are the full report's, in its order, less those that say just "on time".
   spec whole = timers(forecast, face).rows
