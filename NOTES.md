@@ -2,14 +2,7 @@
 
 ## Open questions about the spec
 
-- Should `--brief` really leave out Unknown? Its ticket leaves out "the other sections", but doesn't
-  name rules 3 and 7 below, which need that one. A mailed report could then say "no known timer is
-  disturbed" with no word that the news program had exited. So a brief report ends with just the
-  rows of Unknown that those rules need, if there are any: a process with no pending timer, and a
-  timer that's spent at the change.
-- Should it keep the other rows of Unknown too? No rule below needs them, so they're left out as the
-  ticket says: a descriptor that is unread, unreadable, or protected but not a pending timer. If one
-  is protected, it still counts in the verdict and the exit code.
+None.
 
 ## Rules that must always hold
 
@@ -35,6 +28,7 @@
 12. A timer that the change moves, or that is protected, is never left out of Timers.
 13. With `--protect`, the exit code is never 0 if something protected has a row under Unknown, or if
     the leeway ended before the search did.
+14. Unknown is the same in a brief report as in the full one.
 
 ## Other rules
 

@@ -116,7 +116,7 @@ even if an alarm would end it.
 1. *Unsafe*, if a protected timer is harmed at its worst instant, or two of them lose their order.
    Being only early or late is allowed in a step, but not in a sleep.
 2. *Unknown*, if a protected timer is spent or may fire during the leeway, or a protected process or
-   descriptor has a row under Unknown in the full report.
+   descriptor has a row under Unknown.
 3. *Safe*.
 
 Without `--at`, the proposed leeway begins when the timers are read, and a long search can outlast
@@ -138,18 +138,15 @@ Protecting every timer makes the search take about twice as long.
 
 ## A brief report
 
-With `--brief`, the report is the heading, Timers and the quietest moment. Timers leaves out each
-timer whose whole EFFECT is "on time", and counts them. The heading, the quietest moment and the exit
-code still weigh every timer. `--firings` is checked, but has nothing to list.
+With `--brief`, the report is the heading, Timers, the quietest moment and the whole of Unknown.
+Timers leaves out each timer whose whole EFFECT is "on time", and counts them. The heading, the
+quietest moment and the exit code still weigh every timer. `--firings` is checked, but has nothing to
+list.
 
     Timers
       TIMER         CLOCK  NEXT DUE      EVERY  EFFECT
       news[3708]:3  wall   06:15:01.000  30m    1m early
       3 timers that are on time are left out.
-
-If a process has no pending timer, or a timer is spent at the change, a brief report still ends with
-its row under Unknown, so that it isn't taken as undisturbed. The other rows of Unknown, such as a
-descriptor that is waiting to be read or couldn't be read, are only in the full report.
 
 ## What is proved, and what is tested
 
@@ -174,16 +171,16 @@ timer that its program sets again. Proved, for any run that doesn't panic:
 - **Every swap with a row of a lower number is found, and none is made up.** The row that is picked
   to be named is the one that had been due last. That it's judged by the right uncertainty, and
   written as "was ahead of", is only tested.
-- **Every process that was asked for is in the full report,** if one is printed. Each pending timer
-  has a row under Timers, and each unread or unreadable descriptor has one under Unknown. A process
-  with no pending timer has a row under Unknown, and so has one with POSIX timers, even with
-  `--brief`.
+- **Every process that was asked for is fully accounted for, in whichever report is printed.** Each
+  pending timer has a row under Timers, or else the report is brief and the number left out includes
+  it. Each unread or unreadable descriptor has a row under Unknown. So has a process with no pending
+  timer, and one with POSIX timers has a row that counts them.
 - **`--brief` never leaves out a pending timer that is protected, or that the change moves.** If an
   alarm cuts a sleep short, it also keeps each timer that the whole sleep would move, except other
-  alarms. It has no row for a timer that is waiting to be read, even one that is protected.
-- **The brief table is the full one, less the rows that say just "on time".** If the two reports are
-  ready at the same time, they have the same verdict, and so the same exit code. That the rest is
-  the same, refusals included, is only tested, as is the count.
+  alarms.
+- **The brief table is the full one, less the rows that say just "on time", and Unknown is the same
+  in both reports.** If the two are ready at the same time, they have the same verdict, and so the
+  same exit code. That the rest is the same, refusals included, is only tested.
 - **A timer that is spent at the change has a row under Unknown.** The quietest moment has the row
   "Unknown by then" exactly when a timer is spent by its end. The names in that row are only tested.
 - **Without `--at`, the quietest moment is at least 30s after the report's now.** The search begins

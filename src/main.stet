@@ -89,6 +89,8 @@ fn Options.change(self, now: Nanos) -> Change {
 
 // The report accounts for every process and counts every timer, brief or not.
 spec fn Options.is_answered_by(self, written: Report, found: Sample, made: Forecast) -> Bool {
+  opaque
+
   written.adds_up_to(found.processes.sum(process => process.pending.size))
     and every process in found.processes { written.accounts_for(process, made, @brief) }
 }
@@ -104,6 +106,14 @@ fn write_report(
     any Forecast.new(_, _) returned made {
       made.proposed.at == options.change_at(face.now)
         and options.is_answered_by(result, found, made)
+    }
+  }
+
+  // Unknown depends only on what was found, and on when the change is.
+  claim if succeeds {
+    match report.unknown(found, options.change_at(face.now)) {
+      some(section) => result.unknown() == [section]
+      none => result.unknown().size == 0
     }
   }
 
@@ -184,9 +194,7 @@ fn write_report(
     }
   }
 
-  if report.unknown(found, forecast.proposed.at, options.brief) is some(unknown) {
-    sections.push(unknown)
-  }
+  if report.unknown(found, forecast.proposed.at) is some(unknown) { sections.push(unknown) }
 
   Report { heading: report.heading(forecast, face), sections, verdict }
 }

@@ -556,11 +556,12 @@ test "a brief report still lists a process with no timers, and a spent timer" wi
   })
 }
 
-test "a brief report names an unknown descriptor only in a verdict" with scenarios {
+test "a brief report lists an unknown descriptor, and names it in a verdict" with scenarios {
   on_a_usual_day(() => {
     write_file("/proc/31/fdinfo/4", file_of(:strange_timer))
     run = run_at_t("--brief --step 45s --protect news:4 --protect news:9")
-    expect run.exit_code == 5 and titles(run.stdout) == ["Timers", quietest_title]
+    expect run.exit_code == 5 and titles(run.stdout) == ["Timers", quietest_title, "Unknown"]
+    expect printed_rows(run.stdout, "Unknown").map(row => row[0]) == ["news[31]:4", "news[31]:9"]
     expect printed_rows(run.stdout, quietest_title)
       .has(["Protected as proposed", "unknown: news[31]:4, news[31]:9"])
   })

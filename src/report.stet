@@ -65,15 +65,11 @@ pub spec fn Report.has_timer(self, name: [u8]) -> Bool {
 }
 
 pub spec fn Section.has_unknowns_of(self, process: ProcessSample, change_at: Nanos) -> Bool {
-  @has_main_unknowns_of(process, change_at)
-    and (every fd in process.unread { @names(process.shown_fd(fd)) })
-    and every fd in process.unreadable { @names(process.shown_fd(fd)) }
-}
-
-pub spec fn Section.has_main_unknowns_of(self, process: ProcessSample, change_at: Nanos) -> Bool {
   @title == "Unknown"
     and (if process.pending.is_empty() { @names(process.shown()) })
     and (if process.posix_timers > 0 { @counts_posix_timers_of(process) })
+    and (every fd in process.unread { @names(process.shown_fd(fd)) })
+    and (every fd in process.unreadable { @names(process.shown_fd(fd)) })
     and every pending in process.pending {
       if pending.timer.is_over_at(change_at) { @names(process.shown_fd(pending.fd)) }
     }
@@ -205,6 +201,8 @@ fn shift(delay: Nanos) -> Text {
 }
 
 pub fn firing_order(title: Str, listing: Listing, forecast: Forecast, face: ClockFace) -> Section {
+  claim result.title == title
+
   // Below the header, each firing is printed in its turn, with its own place, time and timer.
   claim result.rows.size == 1 + listing.rows.size
   claim every index, row in listing.rows {
@@ -278,6 +276,7 @@ pub fn quietest_moment(
   ready_at: Nanos,
   face: ClockFace,
 ) -> Section {
+  claim result.title == "Quietest moment, for the timers above"
   claim result.names("Unknown by then")
     == any timer in forecast.timers { timer.is_over_at(advice.end) }
 
@@ -343,55 +342,46 @@ fn summary(total: Harm) -> Text {
   if parts.is_empty() { "no known timer is disturbed" } else { parts.join(", ") }
 }
 
-// Lists all that the forecast can't speak for, or returns none if there's nothing. A brief report
-// only has the main unknowns.
-pub fn unknown(sample: Sample, change_at: Nanos, is_brief: Bool = false) -> Section? {
+// Lists all that the forecast can't speak for, or returns none if there's nothing.
+pub fn unknown(sample: Sample, change_at: Nanos) -> Section? {
+  claim if result is some(section) { section.title == "Unknown" }
   claim every process in sample.processes {
-    if process.has_unknowns(change_at) and not is_brief {
+    if process.has_unknowns(change_at) {
       result is some(section) and section.has_unknowns_of(process, change_at)
     }
   }
 
-  claim every process in sample.processes {
-    if process.has_main_unknowns(change_at) {
-      result is some(section) and section.has_main_unknowns_of(process, change_at)
-    }
-  }
-
-  rows = sample.processes.flat_map(process => unknown_rows(process, change_at, is_brief))
+  rows = sample.processes.flat_map(process => unknown_rows(process, change_at))
   if rows.is_empty() { none } else { Section { title: "Unknown", rows } }
 }
 
-fn unknown_rows(process: ProcessSample, change_at: Nanos, is_brief: Bool) -> List<List<Text>> {
-  claim Section { title: "Unknown", rows: result }.has_main_unknowns_of(process, change_at)
-  claim is_brief or Section { title: "Unknown", rows: result }.has_unknowns_of(process, change_at)
+fn unknown_rows(process: ProcessSample, change_at: Nanos) -> List<List<Text>> {
+  claim Section { title: "Unknown", rows: result }.has_unknowns_of(process, change_at)
 
   name = forecast.label(process)
   var rows = List<List<Text>>()
   if process.pending.is_empty() { rows.push([name, why_unknown(process)]) }
   if process.posix_timers > 0 { rows.push([name, has_posix_timers(process.posix_timers)]) }
-  for pending in process.pending {
-    if pending.timer.is_spent_at(change_at) {
-      rows.push(["{name}:{pending.fd}", "fires before the change; its program may set it again"])
-    }
-  }
-
-  // Those are the main unknowns, which no report may go without.
-  if is_brief { return rows }
-
-  for fd in process.unread {
-    rows.push(["{name}:{fd}", "has no next time: it's waiting to be read, or was stopped"])
-  }
-
-  for fd in process.unreadable {
-    rows.push(["{name}:{fd}", "couldn't be read, and may be a timer"])
-  }
-
-  for fd in process.absent_fds() {
-    rows.push(["{name}:{fd}", "protected, but not a pending timer"])
-  }
-
+  spent = process.pending
+    .filter(pending => pending.timer.is_spent_at(change_at))
+    .map(pending => pending.fd)
   rows
+    + descriptor_rows(process, spent, "fires before the change; its program may set it again")
+    + descriptor_rows(
+      process,
+      process.unread,
+      "has no next time: it's waiting to be read, or was stopped",
+    )
+    + descriptor_rows(process, process.unreadable, "couldn't be read, and may be a timer")
+    + descriptor_rows(process, process.absent_fds(), "protected, but not a pending timer")
+}
+
+fn descriptor_rows(process: ProcessSample, fds: [Int], reason: Str) -> List<List<Text>> {
+  claim every fd in fds {
+    Section { title: "Unknown", rows: result }.names(process.shown_fd(fd))
+  }
+
+  fds.map(fd => ["{forecast.label(process)}:{fd}", reason])
 }
 
 fn why_unknown(process: ProcessSample) -> Text {
@@ -404,6 +394,8 @@ fn why_unknown(process: ProcessSample) -> Text {
 }
 
 fn has_posix_timers(count: Size) -> Text {
+  claim result.starts_with("has {count} POSIX timer")
+
   if count == 1 {
     return "has 1 POSIX timer, whose next time Linux doesn't show"
   }

@@ -43,12 +43,9 @@ pub fn ProcessSample.absent_fds(self) -> List<Int> {
 }
 
 pub spec fn ProcessSample.has_unknowns(self, change_at: Nanos) -> Bool {
-  @has_main_unknowns(change_at) or not @unread.is_empty() or not @unreadable.is_empty()
-}
-
-// No report may go without these, by rules 3 and 7 in NOTES.md.
-pub spec fn ProcessSample.has_main_unknowns(self, change_at: Nanos) -> Bool {
   @pending.is_empty()
+    or not @unread.is_empty()
+    or not @unreadable.is_empty()
     or @posix_timers > 0
     or any pending in @pending { pending.timer.is_over_at(change_at) }
 }
