@@ -16,19 +16,22 @@ import ./timer { Timer }
 // timers.
 fn at_the_station(scene: fn()) {
   sim.set_max_delay(0ms)  // Reading takes no time, so the report's times are exact.
-  news = timer_file(0, "01", "130, 0", "1800, 0")
-  song = timer_file(1, "00", "100, 0")
-  files: List<(Str, [u8])> = [
-    ("/proc/7/comm", "news\n"),
-    ("/proc/7/fdinfo/3", news),
-    ("/proc/8/comm", "music\n"),
-    ("/proc/8/fdinfo/0", plain_file),
-    ("/proc/8/fdinfo/4", song),
-    ("/proc/9/comm", "shell\n"),
-    ("/proc/9/fdinfo/0", plain_file),
-  ]
+  scenarios.run(main, autostart: false, settings: ["TZ=UTC"], () => {
+    for (pid, name) in [(7, "news"), (8, "music"), (9, "shell")] {
+      write_file("/proc/{pid}/comm", "{name}\n")
+    }
 
-  scenarios.run(main, autostart: false, settings: ["TZ=UTC"], files: files, scene)
+    hold(7, 3, timer_file(0, "01", "130, 0", "1800, 0"))
+    hold(8, 0, plain_file)
+    hold(8, 4, timer_file(1, "00", "100, 0"))
+    hold(9, 0, plain_file)
+    scene()
+  })
+}
+
+// Has a process hold a descriptor, which fdinfo shows as this file.
+fn hold(pid: Int, fd: Int, file: Str) {
+  main_host().edit_disk(disk => samples.add_descriptor(edit disk, pid, fd, file))
 }
 
 const step_report = """
@@ -152,7 +155,7 @@ fn timespec(left: Duration) -> Text { "{left.seconds()}, {left.ms() % 1000 * 1_0
 
 // The timers become descriptors 3, 4 and so on of process 20.
 fn set_timers(files: [Text]) {
-  for index, file in files { write_file("/proc/20/fdinfo/{3 + index}", file) }
+  for index, file in files { hold(20, 3 + index, file) }
 }
 
 test "a moment after the last timers have fired isn't an all-clear" with scenarios {
@@ -266,8 +269,8 @@ fn on_air(news: [Text], music: [Text], chores: [Text], scene: fn()) {
   at_the_station(() => {
     for (pid, name, timers) in [(31, "news", news), (32, "music", music), (33, "chores", chores)] {
       write_file("/proc/{pid}/comm", "{name}\n")
-      write_file("/proc/{pid}/fdinfo/0", plain_file)
-      for index, file in timers { write_file("/proc/{pid}/fdinfo/{3 + index}", file) }
+      hold(pid, 0, plain_file)
+      for index, file in timers { hold(pid, 3 + index, file) }
     }
 
     scene()
@@ -558,7 +561,7 @@ test "a brief report still lists a process with no timers, and a spent timer" wi
 
 test "a brief report lists an unknown descriptor, and names it in a verdict" with scenarios {
   on_a_usual_day(() => {
-    write_file("/proc/31/fdinfo/4", file_of(:strange_timer))
+    hold(31, 4, file_of(:strange_timer))
     run = run_at_t("--brief --step 45s --protect news:4 --protect news:9")
     expect run.exit_code == 5 and titles(run.stdout) == ["Timers", quietest_title, "Unknown"]
     expect printed_rows(run.stdout, "Unknown").map(row => row[0]) == ["news[31]:4", "news[31]:9"]
@@ -657,7 +660,7 @@ test "the printed orders are those of a machine that runs tick by tick" (
 ) with scenarios {
   timers = drawn.filter(timer => timer.due > 0)  // With no time left, a timer isn't pending.
   at_the_station(() => {
-    for fd, timer in timers { write_file("/proc/20/fdinfo/{fd}", file_for(timer)) }
+    for fd, timer in timers { hold(20, fd, file_for(timer)) }
     report = run_command(match action {
       :step(amount) => "--step {amount}s --firings 3 20"
       :sleep(length) => "--sleep {length}s --firings 3 20"
@@ -943,7 +946,7 @@ table PosixClock     | id: Int | is_cpu_time: Bool {
 data DrawnProcess { holdings: List<Holding>, posix_timers: List<PosixClock>?, is_denied: Bool }
 
 fn DrawnProcess.start_as(self, pid: Int) {
-  for fd, holding in @holdings { write_file("/proc/{pid}/fdinfo/{fd}", file_of(holding)) }
+  for fd, holding in @holdings { hold(pid, fd, file_of(holding)) }
   if @posix_timers is some(clocks) {
     write_file("/proc/{pid}/timers", clocks.map(clock => posix_timer(clock.id)).join(""))
   }
@@ -988,7 +991,7 @@ test "a protected process is safe just if each timer that Linux lists for it was
   process: DrawnProcess,
 ) with scenarios {
   with_even_clock(() => {
-    write_file("/proc/7/fdinfo/3", file_of(:timer))
+    hold(7, 3, file_of(:timer))
     process.start_as(1000)
     run = run_command("--step 1s --within 0s --protect 1000 7 1000")
     is_all_forecast = not process.is_denied
@@ -1010,7 +1013,7 @@ test "a verdict names just the protected rows of Unknown, in their order, and ea
   processes: List<(DrawnProcess, Bool, List<SmallFd>)>,
 ) with scenarios {
   with_even_clock(() => {
-    write_file("/proc/7/fdinfo/3", file_of(:timer))
+    hold(7, 3, file_of(:timer))
     var command = "--step 1s --within 0s --protect 7 7", asked_for = List<Text>()
     for index, (process, is_whole, fds) in processes {
       pid = 1000 + index
@@ -1041,8 +1044,8 @@ test "a verdict names just the protected rows of Unknown, in their order, and ea
 test "a brief report doesn't hide a timer that is waiting to be read" with scenarios {
   with_even_clock(() => {
     write_file("/proc/31/comm", "news\n")
-    write_file("/proc/31/fdinfo/3", timer_file(0, "01", "0, 0", "3600, 0", ticks: 1))
-    write_file("/proc/31/fdinfo/4", chore(2.5s, 5s))
+    hold(31, 3, timer_file(0, "01", "0, 0", "3600, 0", ticks: 1))
+    hold(31, 4, chore(2.5s, 5s))
     unread = "Unknown\n  news[31]:3  has no next time: it's waiting to be read, or was stopped\n"
     run = run_command("--brief --step 45s {at_t} 31")
     expect run.exit_code == 0 and run.stdout.ends_with(unread)
@@ -1055,8 +1058,8 @@ test "a brief report doesn't hide a timer that is waiting to be read" with scena
 
 test "a repeating timer that is caught as it fires isn't left out" with scenarios {
   with_even_clock(() => {
-    write_file("/proc/7/fdinfo/3", file_of(:timer))
-    write_file("/proc/7/fdinfo/4", timer_file(1, "00", "0, 0", "0, 5000"))
+    hold(7, 3, file_of(:timer))
+    hold(7, 4, timer_file(1, "00", "0, 0", "0, 5000"))
     expect printed_rows(run_command("--sleep 1m 7").stdout, "Unknown").map(row => row[0])
       == ["[7]:4"]
   })
@@ -1065,8 +1068,8 @@ test "a repeating timer that is caught as it fires isn't left out" with scenario
 test "nothing is printed if the clock jumps while the timers are read" with scenarios {
   jump = each(0s, 1ms, -1ms, 1h, -1h)
   with_even_clock(() => {
-    write_file("/proc/7/fdinfo/3", file_of(:timer))
-    write_file("/proc/7/fdinfo/4", file_of(:unread_timer))  // This keeps main reading for 7ms.
+    hold(7, 3, file_of(:timer))
+    hold(7, 4, file_of(:unread_timer))  // This keeps main reading for 7ms.
     run = start_command("--step 1m 7")
     wait(3ms)
     move_clock(jump)
@@ -1083,8 +1086,8 @@ test "nothing is printed if the clock jumps while the timers are read" with scen
 test "a report that nobody reads is lost output, with timers or without" with scenarios {
   holding = each(Holding.timer, Holding.file)
   with_even_clock(() => {
-    write_file("/proc/7/fdinfo/3", file_of(holding))
-    write_file("/proc/7/fdinfo/4", file_of(:unread_timer))
+    hold(7, 3, file_of(holding))
+    hold(7, 4, file_of(:unread_timer))
     run = start_command("--step 1m 7")
     run.close_output()
     expect run.wait_for_exit(1s) == 3

@@ -1,22 +1,18 @@
 import sim
 import system { FakeDisk }
 import unix { FakeProcess }
-import ./samples { plain_file, timer_file }
+import ./samples { add_descriptor, plain_file, timer_file }
 
 fn machine() -> FakeDisk {
   var disk = FakeDisk.new()
-  for (path, text) in [
-    ("/proc/7/comm", "playout\n"),
-    ("/proc/7/fdinfo/0", plain_file),
-    ("/proc/7/fdinfo/10", timer_file(1, "00", "5, 0")),
-    ("/proc/7/fdinfo/9", timer_file(0, "01", "60, 0")),
-    ("/proc/8/fdinfo/3", timer_file(1, "00", "5, 0", "5, 0")),
-    ("/proc/9/fdinfo/3", timer_file(1, "00", "0, 0", "5, 0", ticks: 1)),
-    ("/proc/9/fdinfo/4", timer_file(1, "00", "0, 0")),
-    ("/proc/9/fdinfo/5", timer_file(99, "00", "1, 0")),
-  ] {
-    disk.files[path] = copy text.bytes
-  }
+  disk.files["/proc/7/comm"] = copy "playout\n".bytes
+  add_descriptor(edit disk, 7, 0, plain_file)
+  add_descriptor(edit disk, 7, 10, timer_file(1, "00", "5, 0"))
+  add_descriptor(edit disk, 7, 9, timer_file(0, "01", "60, 0"))
+  add_descriptor(edit disk, 8, 3, timer_file(1, "00", "5, 0", "5, 0"))
+  add_descriptor(edit disk, 9, 3, timer_file(1, "00", "0, 0", "5, 0", ticks: 1))
+  add_descriptor(edit disk, 9, 4, timer_file(1, "00", "0, 0"))
+  add_descriptor(edit disk, 9, 5, timer_file(99, "00", "1, 0"))
 
   disk
 }

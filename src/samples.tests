@@ -1,4 +1,6 @@
 // Text as Linux writes it in /proc/PID/fdinfo and /proc/PID/timers.
+import file_details
+import system { FakeDisk }
 
 pub const plain_file = "pos:\t0\nflags:\t02\nmnt_id:\t21\nino:\t2054\n"
 
@@ -16,4 +18,14 @@ pub fn timer_file(
 // One entry of the list of a process's POSIX timers.
 pub fn posix_timer(clock_id: Int) -> Text {
   "ID: 0\nsignal: 14/0000000000000000\nnotify: signal/pid.31\nClockID: {clock_id}\n"
+}
+
+// Gives a process a descriptor, with its file in fdinfo and its link in fd.
+pub fn add_descriptor(edit disk: FakeDisk, pid: Int, fd: Int, file: Str, link: Path? = none) {
+  usual: Path = if file.contains("clockid:") { "anon_inode:[timerfd]" } else { "/dev/null" }
+  disk.write_file("/proc/{pid}/fdinfo/{fd}", file)
+  disk.folders["/proc/{pid}/fd"] = true
+  with Fs, Disk, FileInfo, FileControl = edit disk {
+    file_details.make_symlink(link else usual, "/proc/{pid}/fd/{fd}")
+  }
 }
