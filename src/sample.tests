@@ -114,3 +114,29 @@ test "the time after a sample keeps up with the clock" {
   _ = tasks.sleep(3s)
   expect sample.time_now() - sample.finished_at == 3_000_000_000
 }
+
+// What a descriptor's link in /proc/PID/fd says. Linux writes the fdinfo of several of these under
+// a lock that their program needs, and takes longer the more that they watch.
+table Kind            | link: Path {
+  timer               | "anon_inode:[timerfd]"
+  epoll               | "anon_inode:[eventpoll]"
+  inotify             | "anon_inode:inotify"
+  io_uring            | "anon_inode:[io_uring]"
+  socket              | "socket:[4711]"
+  file_named_as_timer | "/tmp/anon_inode:[timerfd]"
+}
+
+test "nothing of a process is read but its name and its timers" (kinds: List<Kind>) {
+  var disk = FakeDisk.new(), timers = List<Int>()
+  for fd, kind in kinds {
+    file = if kind is :timer { timer_file(1, "00", "5, 0") } else { plain_file }
+    add_descriptor(edit disk, 7, fd, file, kind.link)
+    if kind is :timer { timers.push(fd) }
+  }
+
+  with Fs, Disk, FileInfo, FileControl = edit disk {
+    process = read_processes([7]).processes[0]
+    expect process.pending.map(found => found.fd) == timers and process.unreadable.is_empty()
+    expect Fs.read.calls.size == ["comm", "timers"].size + timers.size
+  }
+}
