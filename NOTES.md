@@ -2,7 +2,10 @@
 
 ## Open questions about the spec
 
-None.
+- May the program run `/bin/ls`? It ran nothing before. To keep rule 4 it has to tell a timer from an
+  epoll set without reading either, and only their links in /proc/PID/fd say which is which. Stet's
+  own calls won't read those links. The other way is to link C code, which no limit would cover. So
+  package.stet allows `/bin/ls -lnq`, for src/links.stet alone.
 
 ## Rules that must always hold
 
@@ -41,6 +44,9 @@ None.
   every timer counts the same. Order is only weighed between protected timers, in the verdict.
 - An alarm is trusted to end a sleep, with a warning, though it may have been stopped or be over by
   then. The other timers' effects also say what the whole sleep would do, but there's no third order.
+- If `ls` can't be run, or can't open a process's /proc/PID/fd, none of its descriptors is read, by
+  rule 4. Its row says "couldn't list its descriptors with /bin/ls". A single descriptor whose link
+  can't be read is still looked at, since it may be a timer.
 - A process whose first thread has exited is unknown.
 - Under Unknown, a process's own rows come first, and that for POSIX timers is the later of the two.
   Then come its spent timers, and then its unread and unreadable descriptors.

@@ -4,7 +4,8 @@ Reads the pending timers of running Linux programs, and works out on paper what 
 sleep would do to them: which fire early, late or twice as close together, in what order, and when
 the change would disturb the least. It never changes the clock.
 
-Build it with `stet release -o out/clockchange`. Run it as the programs' user, or as root.
+Build it with `stet release -o out/clockchange`. Run it as the programs' user, or as root. It needs
+/bin/ls, which it runs once for each process.
 
     out/clockchange --step 1m $(pgrep -x 'news|music')      # set the clock forward by a minute
     out/clockchange --step -2.5s $(pgrep -x 'news|music')   # or back
@@ -88,6 +89,10 @@ or a `poll` timeout, or that sets a new timer later, may be disturbed too. An al
 has been stopped still looks pending, so where an alarm ends the sleep, EFFECT also says what happens
 if none does. A process whose first thread has exited is unknown, unless you give the id of another
 of its threads. The search takes about a second for a day of 100 timers, and grows with both.
+
+Reading a descriptor that watches many others, such as an epoll set, would hold up its program. So
+`ls` shows which descriptors are something other than timers, and those are never read. That takes
+about 2ms for each process. If `ls` can't list them, the process is unknown.
 
 Linux lists a process's POSIX timers (`timer_create`), but not their next times. So a process that
 has any, set or not, gets a row under Unknown that counts them. Those on CPU time don't count.
@@ -216,6 +221,8 @@ the tables, and for the quietest moment at its times, counts and verdicts. The r
   is within the uncertainty of the sampled one. Scripts try these on the kernel's own timers, and
   check the order against known deadlines. The one for alarms is skipped without `CAP_WAKE_ALARM`,
   and the one for POSIX timers where Linux has no list of them.
+- That looking doesn't disturb a program. No descriptor that is known to be something other than a
+  timer is read, and a script times a real server that waits on 19,000 sockets.
 - That the table of clocks and the kinds of harm match a model machine that runs tick by tick. The
   printed orders are compared with it too. No test steps or suspends a real clock, so both the
   proofs and the model rest on how Linux is documented and known to behave.
@@ -228,5 +235,5 @@ the tables, and for the quietest moment at its times, counts and verdicts. The r
 - The other exit codes. A clock that jumps is simulated, and a full disk and a closed pipe are real.
 
 Enforced by the limits in package.stet, and by the list of ports on `main`: the program can read
-only /proc and time zone files, which is also checked at run time. It can't write a file, or run or
-signal a program, and it has no call that sets a clock.
+only /proc and time zone files, and run only `/bin/ls -lnq`, which is also checked at run time. It
+can't write a file, and it has no call that sets a clock. The limits don't cover what ls itself does.

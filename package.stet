@@ -3,6 +3,6 @@ stet 55 sha384:26ddffcae810c9e652173bd82c143449b901fbec22662ef3d37be99e9c436ea6b
 // All that this program may access. If its code needs more, stet check says what to add.
 limits src/main.stet
   may read /proc, /etc/localtime, /usr/share/zoneinfo
-  may run nothing
-  only src/main, src/sample may use ports
-  nobody may use programs
+  may run /bin/ls -lnq *
+  only src/main, src/sample, src/links may use ports
+  only src/links may use programs

@@ -7,6 +7,7 @@ import unix { Process }
 import zone
 import ./change { Action, Change }
 import ./forecast { Extent, Forecast }
+import ./links { Links }
 import ./nanos { Nanos }
 import ./protect
 import ./report { Report, Section }
@@ -228,8 +229,8 @@ spec fn is_help_asked_for() -> Bool {
   any cli.parse<Options>(_, _) failed e { e.reason is :help }
 }
 
-// Nothing in this list can set a clock or disturb another program.
-fn main() -> u8 uses files.read, Process.read_clock, Clock, tasks, settings, Stdout, Log {
+// Nothing in this list can set a clock or change another program.
+fn main() -> u8 uses files.read, Links, Process.read_clock, Clock, tasks, settings, Stdout, Log {
   // Every process that was asked for is in the report that is printed.
   claim if result is not 2 | 3 and not is_help_asked_for() {
     any cli.parse<Options>(_, _) returned options {

@@ -8,7 +8,7 @@ import ./harm { Harm }
 import ./machine { SmallAction, SmallTimer, Tick, Wakeup }
 import ./nanos { Nanos, second }
 import ./sample { Pending, ProcessSample }
-import ./samples { plain_file, posix_timer, timer_file }
+import ./samples { LinksOnDisk, plain_file, posix_timer, timer_file }
 import ./timer { Timer }
 
 // A command runs a little after 09:00:00.001.
@@ -16,17 +16,22 @@ import ./timer { Timer }
 // timers.
 fn at_the_station(scene: fn()) {
   sim.set_max_delay(0ms)  // Reading takes no time, so the report's times are exact.
-  scenarios.run(main, autostart: false, settings: ["TZ=UTC"], () => {
-    for (pid, name) in [(7, "news"), (8, "music"), (9, "shell")] {
-      write_file("/proc/{pid}/comm", "{name}\n")
-    }
+  scenarios.run(
+    () => with Links = LinksOnDisk {} { main() },
+    autostart: false,
+    settings: ["TZ=UTC"],
+    () => {
+      for (pid, name) in [(7, "news"), (8, "music"), (9, "shell")] {
+        write_file("/proc/{pid}/comm", "{name}\n")
+      }
 
-    hold(7, 3, timer_file(0, "01", "130, 0", "1800, 0"))
-    hold(8, 0, plain_file)
-    hold(8, 4, timer_file(1, "00", "100, 0"))
-    hold(9, 0, plain_file)
-    scene()
-  })
+      hold(7, 3, timer_file(0, "01", "130, 0", "1800, 0"))
+      hold(8, 0, plain_file)
+      hold(8, 4, timer_file(1, "00", "100, 0"))
+      hold(9, 0, plain_file)
+      scene()
+    },
+  )
 }
 
 // Has a process hold a descriptor, which fdinfo shows as this file.
@@ -907,7 +912,7 @@ EvenClock is Process {
 fn with_even_clock(scene: fn()) {
   sim.set_max_delay(0ms)
   scenarios.run(
-    () => with Process = EvenClock {} { main() },
+    () => with Process = EvenClock {}, Links = LinksOnDisk {} { main() },
     autostart: false,
     settings: ["TZ=UTC"],
     scene,

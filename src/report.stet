@@ -389,6 +389,7 @@ fn why_unknown(process: ProcessSample) -> Text {
     none => "no pending timer could be read; it may keep time in another way"
     some(:missing) => "no such process"
     some(:denied) => "not allowed to read its descriptors"
+    some(:unsupported) => "couldn't list its descriptors with /bin/ls"
     some(reason) => "couldn't list its descriptors: {reason}"
   }
 }

@@ -233,6 +233,7 @@ test "each kind of unknown has its reason, and a name can't control the terminal
     ProcessSample { pid: 1, name: "init", failure: :denied, posix_timers: 2 },
     ProcessSample { pid: 2, failure: :missing },
     ProcessSample { pid: 3, name: "a\nb", unread: [4], unreadable: [5], posix_timers: 1 },
+    ProcessSample { pid: 4, failure: :unsupported },
   ]
 
   expect unknown(Sample { processes, finished_at: 0 }, 0)?.text() == """
@@ -244,6 +245,7 @@ test "each kind of unknown has its reason, and a name can't control the terminal
       a�b[3]    has 1 POSIX timer, whose next time Linux doesn't show
       a�b[3]:4  has no next time: it's waiting to be read, or was stopped
       a�b[3]:5  couldn't be read, and may be a timer
+      [4]       couldn't list its descriptors with /bin/ls
 
     """
 }

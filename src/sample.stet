@@ -4,6 +4,7 @@ import system { FsError }
 import tasks
 import unix { Process }
 import ./fdinfo { Descriptor }
+import ./links { Links }
 import ./nanos { Nanos, Span }
 import ./posix_timers
 import ./timer { Timer }
@@ -17,7 +18,7 @@ pub data Pending { fd: Int, timer: Timer, uncertainty: Span }
 pub data ProcessSample {
   pid: Pid,
   name: Text? = none,
-  failure: FsError? = none,  // Why its descriptors couldn't be listed.
+  failure: FsError? = none,  // Why its descriptors couldn't be listed. :unsupported is for ls.
   pending: List<Pending> = [],
   unread: List<Int> = [],  // Repeating timers that have no next time.
   unreadable: List<Int> = [],  // Descriptors that may be timers, and couldn't be read or parsed.
@@ -137,6 +138,9 @@ fn Reading.is_settled(self) -> Bool {
 fn read_process(pid: Pid) -> ProcessSample {
   claim if succeeds { result.pid == pid }
 
+  // The links come first, so that a process that exits meanwhile is found to be missing.
+  linked = Links.targets(pid)
+
   // The name is only a label, so the timers are worth reading without it.
   comm: List<u8>? = io.read("/proc/{pid}/comm") catch _ { none }
   var process = ProcessSample { pid, name: comm.map(bytes => bytes.trim_end().utf8_lossy()) }
@@ -149,7 +153,14 @@ fn read_process(pid: Pid) -> ProcessSample {
     return process
   }
 
-  fds = names.filter_map(name => name.to_int()).sorted()
+  :ok(targets) = linked else {
+    if not names.is_empty() { process.failure = :unsupported }
+    return process
+  }
+
+  // Only what may be a timer is read. Linux writes the fdinfo of an epoll set, among others, under
+  // a lock that its program needs, and takes longer the more that it watches.
+  fds = names.filter_map(name => name.to_int()).filter(fd => may_be_timer(targets.get(fd))).sorted()
   for reading in read_until_settled(pid, fds) {
     fd = reading.fd
     match reading.descriptor {
@@ -162,6 +173,8 @@ fn read_process(pid: Pid) -> ProcessSample {
 
   process
 }
+
+fn may_be_timer(link_target: Str?) -> Bool { link_target is none | some("anon_inode:[timerfd]") }
 
 fn read_until_settled(pid: Pid, fds: [Int]) -> List<Reading> {
   var readings = fds.map(fd => read_descriptor(pid, fd))

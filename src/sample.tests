@@ -1,7 +1,7 @@
 import sim
 import system { FakeDisk }
 import unix { FakeProcess }
-import ./samples { add_descriptor, plain_file, timer_file }
+import ./samples { LinksOnDisk, add_descriptor, plain_file, timer_file }
 
 fn machine() -> FakeDisk {
   var disk = FakeDisk.new()
@@ -17,7 +17,9 @@ fn machine() -> FakeDisk {
   disk
 }
 
-with Fs, Disk, FileInfo, FileControl = machine(), Process = FakeProcess.new()
+with Fs, Disk, FileInfo, FileControl = machine(),
+  Process = FakeProcess.new(),
+  Links = LinksOnDisk {}
 
 test "pending timers are found, in the order of their descriptors" {
   sim.set_max_delay(0ms)  // Reading takes no time, so the deadlines are exact.
@@ -127,6 +129,7 @@ table Kind            | link: Path {
 }
 
 test "nothing of a process is read but its name and its timers" (kinds: List<Kind>) {
+  sim.set_max_delay(0ms)  // A slow reading would be taken again.
   var disk = FakeDisk.new(), timers = List<Int>()
   for fd, kind in kinds {
     file = if kind is :timer { timer_file(1, "00", "5, 0") } else { plain_file }
@@ -134,9 +137,20 @@ test "nothing of a process is read but its name and its timers" (kinds: List<Kin
     if kind is :timer { timers.push(fd) }
   }
 
-  with Fs, Disk, FileInfo, FileControl = edit disk {
+  with Fs, Disk, FileInfo, FileControl = edit disk, Links = LinksOnDisk {} {
     process = read_processes([7]).processes[0]
     expect process.pending.map(found => found.fd) == timers and process.unreadable.is_empty()
     expect Fs.read.calls.size == ["comm", "timers"].size + timers.size
   }
+}
+
+test "a descriptor whose link isn't known may be a timer" {
+  Links.targets.answer_next(:ok(Map.of_pairs([(0, "/dev/null")])))
+  expect read_process(7).pending.map(found => found.fd) == [9, 10]
+}
+
+test "with no links at all, no descriptor is read, and the process says why" {
+  Links.targets.answer_next(:failed)
+  expect read_process(7) == ProcessSample { pid: 7, name: "playout", failure: :unsupported }
+  expect Fs.read.calls.size == ["comm", "timers"].size
 }

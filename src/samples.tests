@@ -1,6 +1,8 @@
 // Text as Linux writes it in /proc/PID/fdinfo and /proc/PID/timers.
 import file_details
+import io
 import system { FakeDisk }
+import ./links { Links }
 
 pub const plain_file = "pos:\t0\nflags:\t02\nmnt_id:\t21\nino:\t2054\n"
 
@@ -27,5 +29,22 @@ pub fn add_descriptor(edit disk: FakeDisk, pid: Int, fd: Int, file: Str, link: P
   disk.folders["/proc/{pid}/fd"] = true
   with Fs, Disk, FileInfo, FileControl = edit disk {
     file_details.make_symlink(link else usual, "/proc/{pid}/fd/{fd}")
+  }
+}
+
+// Stands in for ls, and takes no time.
+pub data LinksOnDisk {}
+
+pub LinksOnDisk is Links {
+  fn targets(self, pid: Int) -> Links.targets {
+    names = io.list_names("/proc/{pid}/fd") catch _ { return :failed }
+    var targets = Map<Int, Text>()
+    for fd in names.filter_map(name => name.to_int()) {
+      targets[fd] = file_details.link_target("/proc/{pid}/fd/{fd}").utf8_lossy() catch _ {
+        continue
+      }
+    }
+
+    :ok(targets)
   }
 }

@@ -4,6 +4,7 @@ import os
 import select
 import struct
 import sys
+import tempfile
 import time
 
 sys.dont_write_bytecode = True
@@ -23,6 +24,19 @@ boot = make_timer(BOOTTIME, 1300 * SECOND)
 watcher = make_timer(REALTIME, 2**63 - 1, flags=ABSOLUTE | CANCEL_ON_SET)  # As systemd has.
 unread = make_timer(MONOTONIC, 1, interval=5000 * SECOND)
 select.select([unread], [], [], 10)
+
+# Neither a name that looks like a line of ls, nor a path too long for a link, changes the report.
+top = os.getcwd()
+with tempfile.TemporaryDirectory() as folder:
+    os.chdir(folder)
+    odd_files = [open(f"a\nlrwx------ 1 0 0 64 Jan  8 16:20 {wall} -> b", "w")]
+    for _ in range(30):
+        os.mkdir("x" * 200)
+        os.chdir("x" * 200)
+    odd_files.append(open("deep", "w"))
+    os.chdir(top)
+
+os.environ.update(QUOTING_STYLE="c", TIME_STYLE="+3 -> x")  # These would change what ls prints.
 
 told = "; its program is told, and may set it again"
 steady = {relative: "on time", monotonic: "on time", boot: "on time"}
