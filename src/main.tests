@@ -819,6 +819,45 @@ test "a slow search changes only a protected \"safe\" as proposed, once its leew
   }
 }
 
+// The hourly news is first due at 02:30:00+01:00 on the night that summer time ends in Berlin.
+fn report_for_the_autumn(local: zone.Zone) -> Text {
+  now = nanos.of_moment(moment_of("2027-03-01T09:00:00Z"))
+  due = nanos.of_moment(moment_of("2027-10-31T02:30:00+01:00")) + 5000
+  news = Pending {
+    fd: 3,
+    timer: Timer { clock: :wall, due, interval: 3600 * second },
+    uncertainty: 9000,
+  }
+
+  found = Sample { processes: [ProcessSample { pid: 31, pending: [news] }], finished_at: now }
+  at = moment_of("2027-10-31T02:50:00+02:00")
+  options = Options { pids: [31], step: none, sleep: 20m, at, within: 2h }
+  write_report(options, found, ClockFace { zone: local, now }, () => now).text()
+}
+
+fn moment_of(text: Str) -> Moment { time.parse(text) else panic("it's a valid time") }
+
+test "a time in the hour that repeats has its offset, and no other time does" {
+  berlin = zone.parse_posix("CET-1CEST,M3.5.0,M10.5.0/3") else panic("it's a valid rule")
+  (local, firings, window) = each(
+    (
+      berlin,
+      ["02:30:00.000+01:00", "03:30:00.000"],
+      "02:50:00+02:00 until 2027-10-31 02:09:59+01:00",
+    ),
+    (zone.Zone.new_utc(), ["01:30:00.000", "02:30:00.000"], "00:50:00 until 2027-10-31 01:09:59"),
+  )
+
+  report = report_for_the_autumn(local)
+  expect printed_rows(report, "Timers")[1][2] == "2027-10-31 {firings[0]}"
+  for title in ["Order without the change", "Order with the change"] {
+    expect printed_rows(report, title)[1..].map(row => row[2])
+      == firings.map(time => "2027-10-31 {time}")
+  }
+
+  expect printed_rows(report, quietest_title)[0][1].starts_with("2027-10-31 {window}, in ")
+}
+
 // Returns the seconds after midnight at which the printed window begins and ends.
 fn printed_window(report: Str) -> List<Int> {
   printed_rows(report, quietest_title)[0][1]
