@@ -61,8 +61,11 @@ Time zones under right/, which count leap seconds, are refused.
       bash[1421]  no pending timer could be read; it may keep time in another way
 
 A timer is named `program[pid]:descriptor`. IN is time that really passes, and early and late are
-measured by it. Firings that share a number are unordered. Times are local. A row says "was ahead
-of" if it has swapped with any row of a lower number, and names the one that had been due last.
+measured by it. Firings that share a number are unordered. A row says "was ahead of" if it has
+swapped with any row of a lower number, and names the one that had been due last.
+
+Times are local. One that occurs twice, as when summer time ends, is followed by its offset from UTC,
+as in `02:30:00.000+01:00`.
 
 "Twice as close" is a gap that is halved or less. It's only noted within one timer, or between
 neighbors in the order, so two firings with another number between them get no such note.

@@ -40,19 +40,25 @@ fn decimal(span: Span, unit: Int) -> Text {
   text.trim_suffix(".")
 }
 
-// Shows local times, with the date unless it's that of `now`.
+// Shows local times, with the date unless it's that of `now`. One that occurs twice, as when
+// daylight saving time ends, has its offset from UTC too.
 pub data ClockFace { zone: Zone, now: Nanos }
 
 pub fn ClockFace.to_the_second(self, moment: Nanos) -> Text { @format("%T", moment) }
 pub fn ClockFace.to_the_millisecond(self, moment: Nanos) -> Text { @format("%T%.3f", moment) }
 
-// Has the offset from UTC, so it's unambiguous when daylight saving time ends.
+// Always has the date and the offset from UTC.
 pub fn ClockFace.timestamp(self, moment: Nanos) -> Text {
   @zone.format("%FT%T%:z", nanos.to_moment(moment))
 }
 
 fn ClockFace.format(self, pattern: Str, moment: Nanos) -> Text {
-  time = @zone.format(pattern, nanos.to_moment(moment))
-  date = @zone.format("%F", nanos.to_moment(moment))
+  instant = nanos.to_moment(moment)
+  var time = @zone.format(pattern, instant)
+  if @zone.to_moment(@zone.to_local(instant)) is :ambiguous(_, _) {
+    time.add(@zone.format("%:z", instant))
+  }
+
+  date = @zone.format("%F", instant)
   if date == @zone.format("%F", nanos.to_moment(@now)) { time } else { "{date} {time}" }
 }
