@@ -187,7 +187,8 @@ fn write_report(
 
   prove every process in found.processes {
     every pending in process.pending {
-      if process.is_protected or process.protected_fds.has(pending.fd) {
+      is_protected = process.is_protected or process.protected_fds.has(pending.fd)
+      if not options.brief or is_protected or forecast.may_move(pending.timer) {
         sections.size > 0
           and sections[0].title == "Timers"
           and sections[0].names(process.shown_fd(pending.fd))
@@ -195,9 +196,15 @@ fn write_report(
     }
   }
 
+  prove forecast.timers.size == 0
+    or (sections[0].title == "Timers" and sections[0].adds_up_to(forecast.timers.size))
   if report.unknown(found, forecast.proposed.at) is some(unknown) { sections.push(unknown) }
 
-  Report { heading: report.heading(forecast, face), sections, verdict }
+  written = Report { heading: report.heading(forecast, face), sections, verdict }
+  prove written.adds_up_to(found.processes.sum(process => process.pending.size))
+  prove every process in found.processes { written.accounts_for(process, forecast, options.brief) }
+  prove options.is_answered_by(written, found, forecast)
+  written
 }
 
 // A brief report has the verdict of a full one that is ready as soon, and so its exit code. It has
