@@ -88,10 +88,10 @@ disturbed".
 | wall alarm, boot alarm | as wall and boot | is ended by it |
 
 Only timer descriptors (timerfd) are forecast, as they are set now. A program that waits in `sleep`
-or a `poll` timeout, or that sets a new timer later, may be disturbed too. An alarm that
-has been stopped still looks pending, so where an alarm ends the sleep, EFFECT also says what happens
-if none does. A process whose first thread has exited is unknown, unless you give the id of another
-of its threads. The search takes about a second for a day of 100 timers, and grows with both.
+or a `poll` timeout, or that sets a new timer later, may be disturbed too. An alarm that has been
+stopped still looks pending, so where an alarm ends the sleep, EFFECT also says what happens if none
+does. A process whose first thread has exited is unknown, unless you give the id of another of its
+threads. The search takes about a second for a day of 100 timers, and grows with both.
 
 Reading a descriptor that watches many others, such as an epoll set, would hold up its program. So
 `ls` shows which descriptors are something other than timers, and those are never read. That takes
@@ -202,10 +202,10 @@ timer that its program sets again. Proved, for any run that doesn't panic:
   one. That's so wherever the real deadlines are within the uncertainty, even if an alarm ends the
   sleep.
 - **Each verdict follows the three rules above,** except that a "safe" as proposed becomes "unknown"
-  once its leeway is over. Its row says "safe" exactly if it is, and the exit
-  code is that of the verdict as proposed. A protected process or descriptor that has no pending
-  timer or couldn't be read is never safe, and nor is a protected process with POSIX timers. That
-  nothing else is counted as such is only tested.
+  once its leeway is over. Its row says "safe" exactly if it is, and the exit code is that of the
+  verdict as proposed. A protected process or descriptor that has no pending timer or couldn't be
+  read is never safe, and nor is a protected process with POSIX timers. That nothing else is counted
+  as such is only tested.
 - **"Safe" holds at every instant of the proposed leeway, or of the window.** No protected timer is
   spent, or harmed in a way that isn't allowed. Their next firings keep their order, though they may
   come much closer together, and later ones may swap. This too allows for the uncertainty and for
@@ -224,8 +224,8 @@ the tables, and for the quietest moment at its times, counts and verdicts. The r
   is within the uncertainty of the sampled one. Scripts try these on the kernel's own timers, and
   check the order against known deadlines. The one for alarms is skipped without `CAP_WAKE_ALARM`,
   and the one for POSIX timers where Linux has no list of them.
-- That looking doesn't disturb a program. No descriptor that is known to be something other than a
-  timer is read, and a script times a real server that waits on 19,000 sockets.
+- That looking doesn't disturb a program. One test counts the files that are read, and a script
+  times a real server that waits on 19,000 sockets.
 - That the table of clocks and the kinds of harm match a model machine that runs tick by tick. The
   printed orders are compared with it too. No test steps or suspends a real clock, so both the
   proofs and the model rest on how Linux is documented and known to behave.

@@ -1,5 +1,7 @@
 # Reviews
 
+The second review's bug, and gaps 1, 4, 9 and 11, have since been fixed. The other gaps stand.
+
 ## 2027-01-08, after --brief
 
 **No bug was found.** All was tried on the kernel's own timers. No real clock was stepped or slept.
