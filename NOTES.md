@@ -1,37 +1,28 @@
 # Notes
 
-## Open questions about the spec
-
-- May the program run `/bin/ls`? It ran nothing before. To keep rule 4 it has to tell a timer from an
-  epoll set without reading either, and only their links in /proc/PID/fd say which is which. Stet's
-  own calls won't read those links. The other way is to link C code, which no limit would cover. So
-  package.stet allows `/bin/ls -lnq`, for src/links.stet alone.
-
 ## Rules that must always hold
 
 1. A timer on a steady clock never moves when only the wall clock is stepped.
 2. Two firings that are closer together than the sampling uncertainty are never shown in an order.
-3. A process with no readable timers is listed as unknown, and never passed off as undisturbed.
-4. The real clock is never changed, and the programs that are looked at aren't disturbed.
+3. What can't be forecast is reported as unknown, and never passed off as undisturbed. That's so for
+   a process with no readable timers, and for a timer that's spent at the proposed change or by the
+   end of the suggested window.
+4. The real clock is never changed, and the programs that are looked at aren't disturbed. The only
+   program that is run is `/bin/ls -lnq` on a process's descriptors, from src/links.stet.
 5. No firing goes missing on paper: each one is delivered, alone or merged, and never before the
    change that moved it.
-6. The suggested moment is the earliest of the best whole seconds that were searched, and making the
+6. A row says "was ahead of" if and only if it has swapped with a listed row of a lower number.
+7. The suggested moment is the earliest of the best whole seconds that were searched. So it's safe
+   if any of them is, and no amount of harm to other timers outweighs a protected one. Making the
    change anywhere in it is no worse than the report says. Without `--at`, it's at least 30 seconds
    after the report's now, however long the search takes.
-7. A timer that's spent at the proposed change, or by the end of the suggested window, is always
-   reported as unknown there.
-8. A row says "was ahead of" if and only if it has swapped with a listed row of a lower number.
-9. If the verdict is "safe", then at no instant of that leeway or window would the change do a
+8. If the verdict is "safe", then at no instant of that leeway or window would the change do a
    protected timer harm that isn't allowed, or cost two their order, and nothing protected is
-   unknown.
-10. If any second that was searched is safe, so is the suggested moment. No amount of harm to other
-    timers outweighs a protected one.
-11. A row in a brief report says just what it says in the full one, and the exit code is the same,
-    if the two are ready at the same time.
-12. A timer that the change moves, or that is protected, is never left out of Timers.
-13. With `--protect`, the exit code is never 0 if something protected has a row under Unknown, or if
-    the leeway ended before the search did.
-14. Unknown is the same in a brief report as in the full one.
+   unknown. With `--protect`, the exit code is never 0 if something protected has a row under
+   Unknown, or if the leeway ended before the search did.
+9. A brief report never leaves a timer that the change moves, or that is protected, out of Timers,
+   and it has the same Unknown as the full one. Each of its rows says just what it says in the full
+   one, and the exit code is the same, if the two are ready at the same time.
 
 ## Other rules
 
