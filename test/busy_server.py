@@ -1,21 +1,20 @@
 #!/usr/bin/env python3
 """Checks that looking at a server that waits on many sockets doesn't cost it firings."""
 import os
-import resource
 import select
 import socket
 import statistics
 import struct
-import subprocess
 import sys
 import time
 
 sys.dont_write_bytecode = True
-from timerfds import *
+from harness import raise_file_limit, run
+from reports import rows, titles
+from timers import MONOTONIC, make_timer
 
 TICK = 2_500_000
-_, most_files = resource.getrlimit(resource.RLIMIT_NOFILE)
-resource.setrlimit(resource.RLIMIT_NOFILE, (most_files, most_files))
+most_files = raise_file_limit()
 
 
 def serve(control):
@@ -60,18 +59,17 @@ looked_at, left_alone = [], []
 since_last_asked()
 for _ in range(10):
     began = time.monotonic()
-    command = [os.environ["PROGRAM"], "--step", "45s", str(server)]
-    ran = subprocess.run(command, stdout=subprocess.PIPE, text=True)
+    ran = run("--step", "45s", server)
     lost, longest_wait = since_last_asked()
     looked_at.append(lost)
     time.sleep(time.monotonic() - began)
     left_alone.append(since_last_asked()[0])
 
     # A server that gets no CPU leaves its timer unread, and the report rightly says so.
-    if longest_wait < TICK or "\nUnknown\n" not in ran.stdout:
+    if longest_wait < TICK or "Unknown" not in titles(ran.stdout):
         [timer] = rows(ran.stdout, "Timers")[1:]
         assert timer[4].split("; ")[0] == "on time" and ran.returncode == 0, ran
-        assert "\nUnknown\n" not in ran.stdout, ran
+        assert "Unknown" not in titles(ran.stdout), ran
 
 control.close()
 os.waitpid(server, 0)

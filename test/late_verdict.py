@@ -3,13 +3,14 @@
 import os
 import resource
 import signal
-import subprocess
 import sys
 import time
 
 sys.dont_write_bytecode = True
-from programs import *
-from timerfds import *
+from harness import at, finish, launch
+from programs import T, start, stop_all
+from reports import verdicts
+from timers import MONOTONIC, REALTIME
 
 TOO_LATE = "unknown: the leeway ended before the report was ready"
 
@@ -20,18 +21,14 @@ def start_station(news_due_in):
     return [start("news", (REALTIME, now + news_due_in, 3600)), start("chores", *chores)]
 
 
-def command(options, station):
-    return [os.environ["PROGRAM"], "--step", "45s", *options.split(), *map(str, station)]
+def search(options, station):
+    return launch("--step", "45s", *options.split(), *station)
 
 
-def verdicts(report):
-    found = dict(rows(report, "Quietest moment"))
-    return found.get("Protected then"), found.get("Protected as proposed")
-
-
-def run(options, station):
-    ran = subprocess.run(command(options, station), stdout=subprocess.PIPE, text=True)
-    return *verdicts(ran.stdout), ran.returncode
+def outcome(process):
+    """Waits for the search, and returns its verdicts and its exit code."""
+    ran = finish(process)
+    return verdicts(ran.stdout), ran.returncode
 
 
 def cpu_seconds_so_far():
@@ -47,39 +44,38 @@ def cpu_seconds_of(pid):
 for days in [2**n for n in range(1, 10)]:
     slow = f"--within {days}d"
     before = cpu_seconds_so_far()
-    found = run(f"--protect news {slow}", start_station(1000))
+    found = outcome(search(f"--protect news {slow}", start_station(1000)))
     if cpu_seconds_so_far() - before > 2:
         break
 
-assert found == ("safe", TOO_LATE, 5), found
-found = run(f"--protect news {slow} --leeway 1m", start_station(1000))
-assert found == ("safe", "safe", 0), found
-found = run(slow, start_station(20))
-assert found == (None, None, 0), found
+assert found == (["safe", TOO_LATE], 5), found
+found = outcome(search(f"--protect news {slow} --leeway 1m", start_station(1000)))
+assert found == (["safe", "safe"], 0), found
+found = outcome(search(slow, start_station(20)))
+assert found == ([], 0), found
 news, chores = start_station(20)
-found = run(f"--protect news {slow}", [news, chores])
-assert found == ("safe", f"unsafe: news[{news}]:3", 4), found
+found = outcome(search(f"--protect news {slow}", [news, chores]))
+assert found == (["safe", f"unsafe: news[{news}]:3"], 4), found
 
 # A short search is in time, unless the machine stalls for the whole second.
 for _ in range(10):
     station, began = start_station(1000), time.monotonic()
-    found = run("--protect news --within 1m", station)
+    found = outcome(search("--protect news --within 1m", station))
     if time.monotonic() - began < 1:
         break
 
-assert found == ("safe", "safe", 0), found
+assert found == (["safe", "safe"], 0), found
 
 # With --at, a search that began in time is held up until the leeway is over.
-station, at = start_station(1000), int(time.time()) + 4
-options = f"--protect news {slow} --brief --at {time.strftime('%FT%TZ', time.gmtime(at))}"
-with subprocess.Popen(command(options, station), stdout=subprocess.PIPE, text=True) as search:
-    while search.poll() is None and cpu_seconds_of(search.pid) < 0.3:
+station, change_at = start_station(1000), int(time.time()) + 4
+with search(f"--protect news {slow} --brief {at(change_at)}", station) as held_up:
+    while held_up.poll() is None and cpu_seconds_of(held_up.pid) < 0.3:
         time.sleep(0.05)
-    search.send_signal(signal.SIGSTOP)
-    time.sleep(max(at + 1 - time.time(), 0))
-    search.send_signal(signal.SIGCONT)
-    found = *verdicts(search.stdout.read()), search.wait()
+    held_up.send_signal(signal.SIGSTOP)
+    time.sleep(max(change_at + 1 - time.time(), 0))
+    held_up.send_signal(signal.SIGCONT)
+    found = outcome(held_up)
 
-assert found == ("safe", TOO_LATE, 5), found
+assert found == (["safe", TOO_LATE], 5), found
 
 stop_all()

@@ -1,11 +1,12 @@
 """Starts programs that have names, and real timers that are due around the moment T."""
 import os
-import subprocess
 import time
 
-from timerfds import *
+from harness import at
+from timers import ABSOLUTE, MONOTONIC, SECOND, make_posix_timer, make_timer
 
 T = time.time_ns() // SECOND + 300
+AT_T = at(T)
 until_exit, still_running = os.pipe()
 started = []
 
@@ -43,13 +44,6 @@ def stop_all():
     os.close(still_running)
     for pid in started:
         os.waitpid(pid, 0)
-
-
-def run_at_t(*arguments, stdout=subprocess.PIPE):
-    at = time.strftime("%FT%TZ", time.gmtime(T))
-    command = [os.environ["PROGRAM"], "--at", at, *map(str, arguments)]
-    env = {**os.environ, "TZ": "UTC"}
-    return subprocess.run(command, stdout=stdout, stderr=subprocess.PIPE, text=True, env=env)
 
 
 def clock_times(*seconds_after_t):

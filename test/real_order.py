@@ -5,7 +5,9 @@ import sys
 import time
 
 sys.dont_write_bytecode = True
-from timerfds import *
+from harness import own_report
+from reports import fd_of, rows
+from timers import ABSOLUTE, REALTIME, SECOND, make_timer
 
 # The gaps run from nothing to well past any sampling uncertainty.
 deadlines = [time.time_ns() + 600 * SECOND]
@@ -15,7 +17,7 @@ for gap in [0, 0, 1, 10, 10**3, 10**4, 10**5, 10**6, 10**7] * 10 + [100 * SECOND
 random.Random(1).shuffle(deadlines)
 deadline_of = {make_timer(REALTIME, deadline, flags=ABSOLUTE): deadline for deadline in deadlines}
 
-report = forecast("--step", "30s")
+report = own_report("--step", "30s")
 for title in ["Order without the change", "Order with the change"]:
     placed = [(int(row[0]), deadline_of[fd_of(row[3])]) for row in rows(report, title)[1:]]
     assert sorted(deadline for _, deadline in placed) == sorted(deadlines), report

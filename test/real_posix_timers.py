@@ -1,17 +1,16 @@
 #!/usr/bin/env python3
 """Runs the built program on programs that have the kernel's own POSIX timers."""
 import os
-import re
 import sys
 
 sys.dont_write_bytecode = True
-from programs import *
-from timerfds import *
+from harness import run, skip
+from programs import AT_T, T, start, stop_all
+from reports import rows, titles, verdicts
+from timers import MONOTONIC, PROCESS_CPUTIME, REALTIME, SECOND, THREAD_CPUTIME
 
 if not os.path.exists("/proc/self/timers"):
-    with open(os.environ["SKIP_FILE"], "w") as reason:
-        reason.write("this kernel doesn't list POSIX timers")
-    sys.exit()
+    skip("this kernel doesn't list POSIX timers")
 
 TICK = (MONOTONIC, 2.5, 5)
 HOURLY = (REALTIME, (T + 20) * SECOND, 3600 * SECOND)
@@ -23,11 +22,12 @@ NONE_PENDING = "no pending timer could be read; it may keep time in another way"
 
 def expect(pid, options, reasons, verdict, exit_code):
     for brief in [[], ["--brief"]]:
-        ran = run_at_t("--step", "45s", *options.split(), *brief, pid)
-        unknown = rows(ran.stdout, "Unknown") if "\nUnknown\n" in ran.stdout else []
+        ran = run(AT_T, "--step", "45s", *options.split(), *brief, pid)
+        unknown = rows(ran.stdout, "Unknown") if "Unknown" in titles(ran.stdout) else []
         assert unknown == [[f"news[{pid}]", reason] for reason in reasons], ran
-        verdicts = re.findall(r"Protected (?:then|as proposed) +(.*)", ran.stdout)
-        assert (verdicts, ran.returncode) == ([verdict] * 2 if verdict else [], exit_code), ran
+        found = verdicts(ran.stdout) if "Protected" in ran.stdout else []
+        assert found == ([verdict] * 2 if verdict else []), ran
+        assert ran.returncode == exit_code, ran
 
 
 news = start("news", TICK, posix_timers=[HOURLY])

@@ -8,7 +8,9 @@ import tempfile
 import time
 
 sys.dont_write_bytecode = True
-from timerfds import *
+from harness import own_report
+from reports import effects, fd_of, rows
+from timers import ABSOLUTE, BOOTTIME, CANCEL_ON_SET, MONOTONIC, REALTIME, SECOND, make_timer
 
 
 def wall_clock_offset():
@@ -40,15 +42,15 @@ os.environ.update(QUOTING_STYLE="c", TIME_STYLE="+3 -> x")  # These would change
 
 told = "; its program is told, and may set it again"
 steady = {relative: "on time", monotonic: "on time", boot: "on time"}
-found = effects("--step", "30s")
+found = effects(own_report("--step", "30s"))
 assert found == {wall: "30s early", watcher: "30s early" + told, **steady}, found
-found = effects("--step", "-30s")
+found = effects(own_report("--step", "-30s"))
 assert found == {wall: "30s late", watcher: "30s late" + told, **steady}, found
-found = effects("--sleep", "30s")
+found = effects(own_report("--sleep", "30s"))
 paused = {relative: "30s late", monotonic: "30s late"}
 assert found == {wall: "on time", watcher: "on time" + told, boot: "on time", **paused}, found
 
-report = forecast("--step", "30s")
+report = own_report("--step", "30s")
 [shown] = [row[2] for row in rows(report, "Timers")[1:] if fd_of(row[0]) == wall]
 assert time.strftime("%T.", time.gmtime(deadline // SECOND)) in shown, report
 assert [fd_of(row[0]) for row in rows(report, "Unknown")] == [unread], report
