@@ -1,4 +1,4 @@
-import ./samples { plain_file, timer_file }
+import ./fake_proc { plain_file, timer_file }
 
 fn timer_on(clock_id: Int, flags: Str) -> Timer {
   :pending(timer) = parse(timer_file(clock_id, flags, "1, 0"), 0) else panic("it isn't pending")

@@ -8,7 +8,7 @@ import ./harm { Harm }
 import ./machine { SmallAction, SmallTimer, Tick, Wakeup }
 import ./nanos { Nanos, second }
 import ./sample { Pending, ProcessSample }
-import ./samples { LinksOnDisk, plain_file, posix_timer, timer_file }
+import ./fake_proc { LinksOnDisk, plain_file, posix_timer, timer_file }
 import ./timer { Timer }
 
 // A command runs a little after 09:00:00.001.
@@ -36,7 +36,7 @@ fn at_the_station(scene: fn()) {
 
 // Has a process hold a descriptor, which fdinfo shows as this file.
 fn hold(pid: Int, fd: Int, file: Str) {
-  main_host().edit_disk(disk => samples.add_descriptor(edit disk, pid, fd, file))
+  main_host().edit_disk(disk => fake_proc.add_descriptor(edit disk, pid, fd, file))
 }
 
 const step_report = """

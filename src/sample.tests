@@ -1,7 +1,7 @@
 import sim
 import system { FakeDisk }
 import unix { FakeProcess }
-import ./samples { LinksOnDisk, add_descriptor, plain_file, timer_file }
+import ./fake_proc { LinksOnDisk, add_descriptor, plain_file, timer_file }
 
 fn machine() -> FakeDisk {
   var disk = FakeDisk.new()
