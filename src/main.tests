@@ -11,27 +11,43 @@ import ./sample { Pending, ProcessSample }
 import ./fake_proc { LinksOnDisk, plain_file, posix_timer, timer_file }
 import ./timer { Timer }
 
-// A command runs a little after 09:00:00.001.
-// Process 7 starts the news by the wall clock, and 8 the next song by a steady one. 9 has no
-// timers.
-fn at_the_station(scene: fn()) {
+// Plays the scene on a machine that has no processes yet, and whose clock reads just after
+// 09:00:00.001.
+fn on_a_machine(scene: fn()) {
   sim.set_max_delay(0ms)  // Reading takes no time, so the report's times are exact.
   scenarios.run(
-    () => with Links = LinksOnDisk {} { main() },
+    () => with Process = EvenClock {}, Links = LinksOnDisk {} { main() },
     autostart: false,
     settings: ["TZ=UTC"],
-    () => {
-      for (pid, name) in [(7, "news"), (8, "music"), (9, "shell")] {
-        write_file("/proc/{pid}/comm", "{name}\n")
-      }
-
-      hold(7, 3, timer_file(0, "01", "130, 0", "1800, 0"))
-      hold(8, 0, plain_file)
-      hold(8, 4, timer_file(1, "00", "100, 0"))
-      hold(9, 0, plain_file)
-      scene()
-    },
+    scene,
   )
+}
+
+// The simulated wall clock wanders within the millisecond that the monotonic one shows. Across a
+// pause that looks like a small step. Linux's two clocks keep together, and so do these: the
+// wall clock stands at the middle of each millisecond.
+data EvenClock {}
+
+EvenClock is Process {
+  forward pid, user, group, identity, groups, is_alive, resource_limit, priority, host_name
+  forward program_name, program_path, system, uname, cpu_count, cpus, resource_usage
+
+  fn read_clock(self, which: SystemClock) -> Int {
+    Process.read_clock(which) / 1_000_000 * 1_000_000 + 500_000
+  }
+}
+
+// Process 7 starts the news by the wall clock, and 8 the next song by a steady one. 9 has no
+// timers.
+fn start_news_and_song() {
+  for (pid, name) in [(7, "news"), (8, "music"), (9, "shell")] {
+    write_file("/proc/{pid}/comm", "{name}\n")
+  }
+
+  hold(7, 3, timer_file(0, "01", "130, 0", "1800, 0"))
+  hold(8, 0, plain_file)
+  hold(8, 4, timer_file(1, "00", "100, 0"))
+  hold(9, 0, plain_file)
 }
 
 // Has a process hold a descriptor, which fdinfo shows as this file.
@@ -72,13 +88,15 @@ const step_report = """
   """
 
 test "the whole report for a step" with scenarios {
-  at_the_station(() => {
+  on_a_machine(() => {
+    start_news_and_song()
     expect run_command("--step 1m 7 8 9 7") == CommandResult { stdout: step_report }
   })
 }
 
 test "a step back that is planned for later" with scenarios {
-  at_the_station(() => {
+  on_a_machine(() => {
+    start_news_and_song()
     report = run_command("--step -90s --at 2027-03-01T10:05:00+01:00 7 8").stdout
     expect report.contains("back by 1m30s, in 4m59.998s (2027-03-01T09:05:00+00:00)")
     expect report.contains("09:32:10.001  30m    1m30s late")
@@ -87,7 +105,8 @@ test "a step back that is planned for later" with scenarios {
 }
 
 test "a sleep waits until the song has started and the news is over" with scenarios {
-  at_the_station(() => {
+  on_a_machine(() => {
+    start_news_and_song()
     expect run_command("--sleep 10m 7 8").stdout.ends_with("""
       Quietest moment, for the timers above
         From                  09:02:11 until 09:22:10, in 2m10.998s
@@ -104,7 +123,8 @@ test "a sleep waits until the song has started and the news is over" with scenar
 }
 
 test "the search keeps to --within and --leeway" with scenarios {
-  at_the_station(() => {
+  on_a_machine(() => {
+    start_news_and_song()
     expect run_command("--sleep 10m --within 2m 8").stdout
       .contains("09:01:41 until at least 09:02:32")
     expect run_command("--sleep 10m --leeway 25m 7").stdout
@@ -113,13 +133,15 @@ test "the search keeps to --within and --leeway" with scenarios {
 }
 
 test "any number of firings can be asked for" with scenarios {
-  at_the_station(() => {
+  on_a_machine(() => {
+    start_news_and_song()
     expect run_command("--step 1m --firings {Int.max_value()} 7 8 9").stdout.count("1m early") == 3
   })
 }
 
 test "with no timers at all, there's no forecast" with scenarios {
-  at_the_station(() => {
+  on_a_machine(() => {
+    start_news_and_song()
     run = run_command("--sleep 1m 9 404")
     expect run.exit_code == 1
     expect run.stdout.ends_with("""
@@ -143,7 +165,8 @@ fn printed_rows(report: Str, title: Str) -> List<List<Text>> {
 
 test "a song that is put off past --within is listed after the news that now comes first"
     with scenarios {
-  at_the_station(() => {
+  on_a_machine(() => {
+    start_news_and_song()
     report = run_command("--sleep 1m --within 1m 7 8").stdout
     expect printed_rows(report, "Order with the change")[1..].map(row => "{row[1]} {row[3]}")
       == ["2m10s news[7]:3", "2m40s music[8]:4"]
@@ -164,7 +187,7 @@ fn set_timers(files: [Text]) {
 }
 
 test "a moment after the last timers have fired isn't an all-clear" with scenarios {
-  at_the_station(() => {
+  on_a_machine(() => {
     set_timers([wall_timer(100.5s), steady_timer(200.5s)])
     report = run_command("--sleep 10m --at 2027-03-01T09:05:00Z 20").stdout
     rows = printed_rows(report, quietest_title)
@@ -176,7 +199,7 @@ test "a moment after the last timers have fired isn't an all-clear" with scenari
 }
 
 test "a timer that is spent at the change is under both Timers and Unknown" with scenarios {
-  at_the_station(() => {
+  on_a_machine(() => {
     set_timers([wall_timer(100.5s), steady_timer(200.5s)])
     between = run_command("--sleep 10m --at 2027-03-01T09:07:30Z 20").stdout
     expect printed_rows(between, "Timers")[1..].map(row => row[4])
@@ -192,7 +215,7 @@ test "a timer that is spent at the change is under both Timers and Unknown" with
 
 test "five spent timers are named, and the rest are counted" with scenarios {
   (count, rest) = each((5, ""), (6, " and 1 more"), (7, " and 2 more"))
-  at_the_station(() => {
+  on_a_machine(() => {
     set_timers(List.filled_by(count, index => wall_timer(10.5s + index * 10s)))
     report = run_command("--step 5s --at 2027-03-01T09:05:00Z 20").stdout
     rows = printed_rows(report, quietest_title)
@@ -206,7 +229,7 @@ test "five spent timers are named, and the rest are counted" with scenarios {
 fn hourly_news(left: Duration) -> Text { timer_file(0, "01", timespec(left), "3600, 0") }
 
 test "there's time to type the suggested moment" with scenarios {
-  at_the_station(() => {
+  on_a_machine(() => {
     set_timers([hourly_news(1000s)])
     report = run_command("--step 5s 20").stdout
     expect report.starts_with("Change: step the wall clock forward by 5s, now (")
@@ -219,7 +242,7 @@ test "there's time to type the suggested moment" with scenarios {
 }
 
 test "with --at, the search begins then, however soon that is" with scenarios {
-  at_the_station(() => {
+  on_a_machine(() => {
     set_timers([hourly_news(1000s)])
     report = run_command("--step 5s --at 2027-03-01T09:00:05Z 20").stdout
     expect printed_rows(report, quietest_title)[0][1].starts_with("09:00:05 until")
@@ -227,7 +250,7 @@ test "with --at, the search begins then, however soon that is" with scenarios {
 }
 
 test "a quiet moment that is too soon is passed over" with scenarios {
-  at_the_station(() => {
+  on_a_machine(() => {
     set_timers([hourly_news(35.5s)])
     rows = printed_rows(run_command("--step 10s 20").stdout, quietest_title)
     expect rows[0][1].starts_with("09:00:36 until")
@@ -242,7 +265,7 @@ fn printed_notes(report: Str, title: Str) -> List<Text> {
 }
 
 test "each song that the news jumps says so" with scenarios {
-  at_the_station(() => {
+  on_a_machine(() => {
     set_timers([wall_timer(130s), steady_timer(100s), steady_timer(110s), steady_timer(120s)])
     report = run_command("--step 1m --at 2027-03-01T09:05:00Z 20").stdout
     expect printed_notes(report, "Order with the change") == [
@@ -255,7 +278,7 @@ test "each song that the news jumps says so" with scenarios {
 }
 
 test "a song names the one that was due last of those that jump it" with scenarios {
-  at_the_station(() => {
+  on_a_machine(() => {
     songs = [100s, 110s, 135s, 150s].map(steady_timer)
     set_timers([130s, 140s].map(wall_timer) + songs)
     report = run_command("--step 1m --at 2027-03-01T09:05:00Z 20").stdout
@@ -269,17 +292,14 @@ test "a song names the one that was due last of those that jump it" with scenari
   })
 }
 
-// The ticket's programs. Their timers become descriptors 3, 4 and so on, and T is 09:05:00.
-fn on_air(news: [Text], music: [Text], chores: [Text], scene: fn()) {
-  at_the_station(() => {
-    for (pid, name, timers) in [(31, "news", news), (32, "music", music), (33, "chores", chores)] {
-      write_file("/proc/{pid}/comm", "{name}\n")
-      hold(pid, 0, plain_file)
-      for index, file in timers { hold(pid, 3 + index, file) }
-    }
-
-    scene()
-  })
+// Starts programs with these names, as processes 31, 32 and 33. Each one's timers become its
+// descriptors 3, 4 and so on.
+fn start_station(news: [Text] = [], music: [Text] = [], chores: [Text] = []) {
+  for (pid, name, timers) in [(31, "news", news), (32, "music", music), (33, "chores", chores)] {
+    write_file("/proc/{pid}/comm", "{name}\n")
+    hold(pid, 0, plain_file)
+    for index, file in timers { hold(pid, 3 + index, file) }
+  }
 }
 
 fn hourly(due: Duration) -> Text { hourly_news(5m + due) }
@@ -292,7 +312,8 @@ fn run_at_t(options: Str) -> CommandResult {
 fn effects(report: Str) -> List<Text> { printed_rows(report, "Timers")[1..].map(row => row[4]) }
 
 test "only a protected timer's effect has the mark" with scenarios {
-  on_air([hourly(120.5s)], [every_3m(100.5s), steady_timer(-1s)], [], () => {
+  on_a_machine(() => {
+    start_station(news: [hourly(120.5s)], music: [every_3m(100.5s), steady_timer(-1s)])
     expect effects(run_at_t("--step 45s --protect news").stdout)
       == ["45s early; protected", "on time", "fires before the change"]
     expect effects(run_at_t("--step 45s --protect 32:4").stdout)
@@ -302,7 +323,9 @@ test "only a protected timer's effect has the mark" with scenarios {
 
 test "a --protect that is empty or matches no given process is refused" with scenarios {
   (what, shown) = each(("new", "new"), ("", `""`), ("7", "7"))
-  on_air([hourly(1000.5s)], [], [], () => {
+  on_a_machine(() => {
+    start_station(news: [hourly(1000.5s)])
+    start_news_and_song()  // Process 7 is running, but isn't given.
     stderr = "clockchange: --protect {shown} matches no given process\n"
     expect run_at_t("--step 5s --protect={what}") == CommandResult { exit_code: 2, stderr }
   })
@@ -329,7 +352,8 @@ const both = "--protect news --protect music"
 const out_of_turn = "unsafe: news[31]:3, music[32]:3"
 
 test "the news isn't started ahead of the last song" with scenarios {
-  on_air([hourly(120.5s)], [every_3m(100.5s)], [], () => {
+  on_a_machine(() => {
+    start_station(news: [hourly(120.5s)], music: [every_3m(100.5s)])
     expect judged("--step 45s {both}")
       == Judged { window: (121, 280), then: "safe", proposed: out_of_turn, exit_code: 4 }
     expect judged("--step 45s --protect news")
@@ -338,7 +362,8 @@ test "the news isn't started ahead of the last song" with scenarios {
 }
 
 test "the news isn't slept through to spare two chores" with scenarios {
-  on_air([hourly(70.5s)], [], [wall_timer(10.5s), wall_timer(20.5s)], () => {
+  on_a_machine(() => {
+    start_station(news: [hourly(70.5s)], chores: [wall_timer(10.5s), wall_timer(20.5s)])
     plain = run_at_t("--sleep 1m --within 1m").stdout
     expect printed_rows(plain, quietest_title)[0][1].starts_with("09:05:21 until")
     expect not plain.lower_ascii().contains("protected")
@@ -358,7 +383,8 @@ test "the news isn't slept through to spare two chores" with scenarios {
 }
 
 test "a safe moment is preferred to one when the news is spent" with scenarios {
-  on_air([wall_timer(100.5s)], [], [], () => {
+  on_a_machine(() => {
+    start_station(news: [wall_timer(100.5s)])
     expect printed_rows(run_at_t("--step 5s").stdout, quietest_title)[0][1]
       .starts_with("09:06:41 until")
     expect judged("--step 5s --protect news")
@@ -374,7 +400,8 @@ test "a safe moment is preferred to one when the news is spent" with scenarios {
 }
 
 test "an unknown moment is preferred to one that makes the song late" with scenarios {
-  on_air([hourly(1000.5s)], [steady_timer(200.5s)], [], () => {
+  on_a_machine(() => {
+    start_station(news: [hourly(1000.5s)], music: [steady_timer(200.5s)])
     expect judged("--sleep 10m {both}") == Judged {
       window: (201, 400),
       then: "unknown: music[32]:3",
@@ -385,14 +412,16 @@ test "an unknown moment is preferred to one that makes the song late" with scena
 }
 
 test "a song that may start during the leeway is unknown" with scenarios {
-  on_air([hourly(1000.5s)], [every_3m(10.5s)], [], () => {
+  on_a_machine(() => {
+    start_station(news: [hourly(1000.5s)], music: [every_3m(10.5s)])
     expect judged("--step 5s --leeway 30s {both}")
       == Judged { window: (11, 190), then: "safe", proposed: "unknown: music[32]:3", exit_code: 5 }
   })
 }
 
 test "a step back may not put the news after the song, or level with it" with scenarios {
-  on_air([hourly(100.5s)], [every_3m(110.5s)], [], () => {
+  on_a_machine(() => {
+    start_station(news: [hourly(100.5s)], music: [every_3m(110.5s)])
     for step in ["-30s", "-10s"] {
       expect judged("--step {step} {both}")
         == Judged { window: (101, 110), then: "safe", proposed: out_of_turn, exit_code: 4 }
@@ -412,7 +441,8 @@ test "a protected process or descriptor with no pending timer is unknown" with s
     ("news:9", "unknown: news[31]:9", 5),
   )
 
-  on_air([hourly(1000.5s)], [], [], () => {
+  on_a_machine(() => {
+    start_station(news: [hourly(1000.5s)])
     found = judged("--step 5s --protect {what}")
     expect (found.then, found.proposed, found.exit_code) == (verdict, verdict, exit_code)
     expect printed_rows(run_at_t("--step 5s --protect {what}").stdout, "Unknown")
@@ -422,7 +452,8 @@ test "a protected process or descriptor with no pending timer is unknown" with s
 }
 
 test "with no pending timer at all, there's no verdict" with scenarios {
-  on_air([hourly(1000.5s)], [], [], () => {
+  on_a_machine(() => {
+    start_station(news: [hourly(1000.5s)])
     run = run_command("--step 5s --protect chores 33")
     expect run.exit_code == 1 and not run.stdout.contains("Protected")
     expect run_command("--step 5s --protect news 33").exit_code == 2
@@ -430,7 +461,8 @@ test "with no pending timer at all, there's no verdict" with scenarios {
 }
 
 test "a verdict names timers first, each once, and five at most" with scenarios {
-  on_air([], [steady_timer(-1s), steady_timer(0.5s), steady_timer(9s)], [], () => {
+  on_a_machine(() => {
+    start_station(music: [steady_timer(-1s), steady_timer(0.5s), steady_timer(9s)])
     expect judged(
       "--step 5s {both} --protect 32:3 --protect 32:8 --protect 32:7 --protect chores"
     ).proposed == "unknown: music[32]:3, music[32]:4, news[31], music[32]:7, music[32]:8 and 1 more"
@@ -445,8 +477,11 @@ fn chore(due: Duration, every: Duration) -> Text {
   timer_file(1, "00", timespec(5m + due), timespec(every))
 }
 
-fn on_a_usual_day(scene: fn()) {
-  on_air([hourly(120.5s)], [every_3m(100.5s)], [chore(2.5s, 5s), chore(20.5s, 30s)], scene)
+fn start_usual_station() {
+  start_station(news: [hourly(120.5s)], music: [every_3m(100.5s)], chores: [
+    chore(2.5s, 5s),
+    chore(20.5s, 30s),
+  ])
 }
 
 const brief_report = """
@@ -467,7 +502,8 @@ const brief_report = """
   """
 
 test "the whole brief report, with columns only as wide as it needs" with scenarios {
-  on_a_usual_day(() => {
+  on_a_machine(() => {
+    start_usual_station()
     expect run_at_t("--brief --step 45s") == CommandResult { stdout: brief_report }
   })
 }
@@ -481,7 +517,8 @@ fn brief_lines(report: Str) -> List<Text> {
 const one_left_out = "1 timer that is on time is left out."
 
 test "a protected timer stays in a brief report, though it's on time" with scenarios {
-  on_a_usual_day(() => {
+  on_a_machine(() => {
+    start_usual_station()
     expect judged("--brief --step 45s {both}")
       == Judged { window: (121, 280), then: "safe", proposed: out_of_turn, exit_code: 4 }
     expect brief_lines(run_at_t("--brief --step 45s {both}").stdout) == [
@@ -494,7 +531,8 @@ test "a protected timer stays in a brief report, though it's on time" with scena
 }
 
 test "a brief report of a sleep has the timers that it makes late" with scenarios {
-  on_a_usual_day(() => {
+  on_a_machine(() => {
+    start_usual_station()
     report = run_at_t("--brief --sleep 10s").stdout
     expect brief_lines(report) == [
       "TIMER EFFECT",
@@ -513,7 +551,8 @@ test "a brief report of a sleep has the timers that it makes late" with scenario
 const at_t = "--at 2027-03-01T09:05:00Z"
 
 test "if every timer is left out, the count stands alone" with scenarios {
-  on_a_usual_day(() => {
+  on_a_machine(() => {
+    start_usual_station()
     run = run_command("--brief --step 45s {at_t} 32")
     expect run.exit_code == 0 and run.stdout.contains("\n\nTimers\n  {one_left_out}\n\nQuietest")
     expect printed_rows(run.stdout, quietest_title)[1]
@@ -522,7 +561,8 @@ test "if every timer is left out, the count stands alone" with scenarios {
 }
 
 test "if no timer is left out, Timers is as in the full report" with scenarios {
-  on_a_usual_day(() => {
+  on_a_machine(() => {
+    start_usual_station()
     brief = run_command("--brief --step 45s {at_t} 31").stdout
     full = run_command("--step 45s {at_t} 31").stdout
     expect brief_lines(brief) == ["TIMER EFFECT", "news[31]:3 45s early"]
@@ -531,14 +571,16 @@ test "if no timer is left out, Timers is as in the full report" with scenarios {
 }
 
 test "a timer that is told of the change stays in a brief report" with scenarios {
-  on_air([timer_file(0, "03", timespec(5m + 120.5s), "3600, 0")], [], [], () => {
+  on_a_machine(() => {
+    start_station(news: [timer_file(0, "03", timespec(5m + 120.5s), "3600, 0")])
     expect brief_lines(run_command("--brief --sleep 10s {at_t} 31").stdout)
       == ["TIMER EFFECT", "news[31]:3 on time; its program is told, and may set it again"]
   })
 }
 
 test "a brief report has no orders, though --firings is still checked" with scenarios {
-  on_a_usual_day(() => {
+  on_a_machine(() => {
+    start_usual_station()
     for firings in ["", " --firings 1"] {
       run = run_at_t("--brief --step 45s{firings}")
       expect run.exit_code == 0 and titles(run.stdout) == ["Timers", quietest_title]
@@ -550,7 +592,8 @@ test "a brief report has no orders, though --firings is still checked" with scen
 }
 
 test "a brief report still lists a process with no timers, and a spent timer" with scenarios {
-  on_air([], [every_3m(100.5s), steady_timer(-1s)], [chore(2.5s, 5s)], () => {
+  on_a_machine(() => {
+    start_station(music: [every_3m(100.5s), steady_timer(-1s)], chores: [chore(2.5s, 5s)])
     run = run_at_t("--brief --step 45s")
     expect titles(run.stdout) == ["Timers", quietest_title, "Unknown"]
     expect printed_rows(run.stdout, "Unknown") == [
@@ -565,7 +608,8 @@ test "a brief report still lists a process with no timers, and a spent timer" wi
 }
 
 test "a brief report lists an unknown descriptor, and names it in a verdict" with scenarios {
-  on_a_usual_day(() => {
+  on_a_machine(() => {
+    start_usual_station()
     hold(31, 4, file_of(:strange_timer))
     run = run_at_t("--brief --step 45s --protect news:4 --protect news:9")
     expect run.exit_code == 5 and titles(run.stdout) == ["Timers", quietest_title, "Unknown"]
@@ -580,7 +624,8 @@ const one_posix_timer = "has 1 POSIX timer, whose next time Linux doesn't show"
 
 test "a program that has a POSIX timer isn't called safe" with scenarios {
   brief = each("", " --brief")
-  on_air([chore(2.5s, 5s)], [], [], () => {
+  on_a_machine(() => {
+    start_station(news: [chore(2.5s, 5s)])
     write_file("/proc/31/timers", posix_timer(0))
     for (protection, verdicts, exit_code) in [
       (" --protect news", "unknown: news[31], unknown: news[31]", 5),
@@ -602,7 +647,8 @@ fn printed_verdicts(report: Str) -> List<Text> {
 }
 
 test "POSIX timers are counted, except those on CPU time" with scenarios {
-  on_air([chore(2.5s, 5s)], [], [], () => {
+  on_a_machine(() => {
+    start_station(news: [chore(2.5s, 5s)])
     write_file("/proc/31/timers", [0, 1, -6].map(id => posix_timer(id)).join(""))
     expect printed_rows(run_command("--step 45s {at_t} 31").stdout, "Unknown")
       == [["news[31]", "has 2 POSIX timers, whose next times Linux doesn't show"]]
@@ -616,7 +662,8 @@ test "POSIX timers are counted, except those on CPU time" with scenarios {
 
 test "a POSIX timer alone gives no forecast, and its row follows the other" with scenarios {
   protection = each("", " --protect news")
-  on_air([], [], [], () => {
+  on_a_machine(() => {
+    start_station()
     write_file("/proc/31/timers", posix_timer(0))
     run = run_command("--step 45s {at_t}{protection} 31")
     expect run.exit_code == 1
@@ -664,7 +711,7 @@ test "the printed orders are those of a machine that runs tick by tick" (
   action: SmallAction,
 ) with scenarios {
   timers = drawn.filter(timer => timer.due > 0)  // With no time left, a timer isn't pending.
-  at_the_station(() => {
+  on_a_machine(() => {
     for fd, timer in timers { hold(20, fd, file_for(timer)) }
     report = run_command(match action {
       :step(amount) => "--step {amount}s --firings 3 20"
@@ -934,30 +981,6 @@ fn harm_in_second(timers: [SmallTimer], small: SmallAction, tick: Int) -> Harm {
   total
 }
 
-// The simulated wall clock wanders within the millisecond that the monotonic one shows. Across a
-// pause that looks like a small step. Linux's two clocks keep together, and so do these.
-data EvenClock {}
-
-EvenClock is Process {
-  forward pid, user, group, identity, groups, is_alive, resource_limit, priority, host_name
-  forward program_name, program_path, system, uname, cpu_count, cpus, resource_usage
-
-  fn read_clock(self, which: SystemClock) -> Int {
-    Process.read_clock(which) / 1_000_000 * 1_000_000
-  }
-}
-
-// An empty machine, on which main can pause to read a timer again.
-fn with_even_clock(scene: fn()) {
-  sim.set_max_delay(0ms)
-  scenarios.run(
-    () => with Process = EvenClock {}, Links = LinksOnDisk {} { main() },
-    autostart: false,
-    settings: ["TZ=UTC"],
-    scene,
-  )
-}
-
 type Holding = file | timer | stopped_timer | unread_timer | strange_timer
 
 table file_of(holding: Holding) -> Text {
@@ -1008,7 +1031,7 @@ fn DrawnProcess.posix_timers_at_risk(self) -> Int {
 test "each process is printed under Timers or Unknown, and nothing else is" (
   processes: List<DrawnProcess>,
 ) with scenarios {
-  with_even_clock(() => {
+  on_a_machine(() => {
     var command = "--sleep 1m 404", timers = List<Text>(), unknown: List<Text> = ["[404]"]
     for index, process in processes {
       pid = 1000 + index
@@ -1034,7 +1057,7 @@ test "each process is printed under Timers or Unknown, and nothing else is" (
 test "a protected process is safe just if each timer that Linux lists for it was forecast" (
   process: DrawnProcess,
 ) with scenarios {
-  with_even_clock(() => {
+  on_a_machine(() => {
     hold(7, 3, file_of(:timer))
     process.start_as(1000)
     run = run_command("--step 1s --within 0s --protect 1000 7 1000")
@@ -1056,7 +1079,7 @@ type SmallFd = Int where 0 <= it <= 5
 test "a verdict names just the protected rows of Unknown, in their order, and each name once" (
   processes: List<(DrawnProcess, Bool, List<SmallFd>)>,
 ) with scenarios {
-  with_even_clock(() => {
+  on_a_machine(() => {
     hold(7, 3, file_of(:timer))
     var command = "--step 1s --within 0s --protect 7 7", asked_for = List<Text>()
     for index, (process, is_whole, fds) in processes {
@@ -1086,7 +1109,7 @@ test "a verdict names just the protected rows of Unknown, in their order, and ea
 }
 
 test "a brief report doesn't hide a timer that is waiting to be read" with scenarios {
-  with_even_clock(() => {
+  on_a_machine(() => {
     write_file("/proc/31/comm", "news\n")
     hold(31, 3, timer_file(0, "01", "0, 0", "3600, 0", ticks: 1))
     hold(31, 4, chore(2.5s, 5s))
@@ -1101,7 +1124,7 @@ test "a brief report doesn't hide a timer that is waiting to be read" with scena
 }
 
 test "a repeating timer that is caught as it fires isn't left out" with scenarios {
-  with_even_clock(() => {
+  on_a_machine(() => {
     hold(7, 3, file_of(:timer))
     hold(7, 4, timer_file(1, "00", "0, 0", "0, 5000"))
     expect printed_rows(run_command("--sleep 1m 7").stdout, "Unknown").map(row => row[0])
@@ -1111,7 +1134,7 @@ test "a repeating timer that is caught as it fires isn't left out" with scenario
 
 test "nothing is printed if the clock jumps while the timers are read" with scenarios {
   jump = each(0s, 1ms, -1ms, 1h, -1h)
-  with_even_clock(() => {
+  on_a_machine(() => {
     hold(7, 3, file_of(:timer))
     hold(7, 4, file_of(:unread_timer))  // This keeps main reading for 7ms.
     run = start_command("--step 1m 7")
@@ -1129,7 +1152,7 @@ test "nothing is printed if the clock jumps while the timers are read" with scen
 
 test "a report that nobody reads is lost output, with timers or without" with scenarios {
   holding = each(Holding.timer, Holding.file)
-  with_even_clock(() => {
+  on_a_machine(() => {
     hold(7, 3, file_of(holding))
     hold(7, 4, file_of(:unread_timer))
     run = start_command("--step 1m 7")
@@ -1140,7 +1163,7 @@ test "a report that nobody reads is lost output, with timers or without" with sc
 }
 
 test "--help prints the usage" with scenarios {
-  at_the_station(() => {
+  on_a_machine(() => {
     run = run_command("--help")
     expect run.exit_code == 0 and run.stderr == ""
     expect run.stdout.starts_with("usage: clockchange [options] PID...\nWorks out what")
@@ -1150,7 +1173,7 @@ test "--help prints the usage" with scenarios {
 }
 
 test "a mistyped option points to --help" with scenarios {
-  at_the_station(() => {
+  on_a_machine(() => {
     stderr = "clockchange: unknown option --version (see --help)\n"
     expect run_command("--version") == CommandResult { exit_code: 2, stderr }
   })
@@ -1177,19 +1200,21 @@ table BadCommand  | arguments: Str                          | message: Str {
 
 test "the time to act counts toward the end of the clock's range" with scenarios {
   step = "--step 7419476820s"  // An hour and 16s later, the clock runs out.
-  at_the_station(() => {
+  on_a_machine(() => {
+    start_news_and_song()
     expect run_command("{step} --at 2027-03-01T09:00:05Z 7").exit_code == 0
     expect run_command("{step} 7").stderr.contains("1970 to 2262")
   })
 }
 
 test "a bad command is refused" with scenarios {
-  at_the_station(
-    () => for command in BadCommand.all {
+  on_a_machine(() => {
+    start_news_and_song()
+    for command in BadCommand.all {
       run = run_command(command.arguments)
       expect run.exit_code == 2 and run.stdout == ""
       expect run.stderr.contains(command.message)
       expect run_command("--brief {command.arguments}") == run
     }
-  )
+  })
 }
