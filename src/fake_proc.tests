@@ -1,8 +1,9 @@
-// Text as Linux writes it in /proc/PID/fdinfo and /proc/PID/timers.
+// Makes what Linux shows of a process in /proc, on a fake disk.
 import file_details
 import io
 import system { FakeDisk }
 import ./links { Links }
+import ./timer { TimerClock }
 
 pub const plain_file = "pos:\t0\nflags:\t02\nmnt_id:\t21\nino:\t2054\n"
 
@@ -16,6 +17,27 @@ pub fn timer_file(
   "{plain_file}clockid: {clock_id}\nticks: {ticks}\nsettime flags: {flags}\n"
     + "it_value: ({remaining})\nit_interval: ({interval})\n"
 }
+
+// The file of a pending timer, which fires once unless it has an interval. It shows the same time
+// left whenever it's read.
+pub fn timer_due_in(
+  left: Duration,
+  clock: TimerClock,
+  every: Duration = 0s,
+  is_told: Bool = false,
+) -> Text {
+  timer_file(clock_id_of(clock), if is_told { "03" } else { "01" }, timespec(left), timespec(every))
+}
+
+table clock_id_of(clock: TimerClock) -> Int {
+  :wall       => 0
+  :monotonic  => 1
+  :boot       => 7
+  :wall_alarm => 8
+  :boot_alarm => 9
+}
+
+fn timespec(length: Duration) -> Text { "{length.seconds()}, {length.ms() % 1000 * 1_000_000}" }
 
 // One entry of the list of a process's POSIX timers.
 pub fn posix_timer(clock_id: Int) -> Text {

@@ -8,7 +8,7 @@ import ./harm { Harm }
 import ./machine { SmallAction, SmallTimer, Tick, Wakeup }
 import ./nanos { Nanos, second }
 import ./sample { Pending, ProcessSample }
-import ./fake_proc { LinksOnDisk, plain_file, posix_timer, timer_file }
+import ./fake_proc { LinksOnDisk, plain_file, posix_timer, timer_due_in, timer_file }
 import ./timer { Timer }
 
 // Plays the scene on a machine that has no processes yet, and whose clock reads just after
@@ -44,9 +44,9 @@ fn start_news_and_song() {
     write_file("/proc/{pid}/comm", "{name}\n")
   }
 
-  hold(7, 3, timer_file(0, "01", "130, 0", "1800, 0"))
+  hold(7, 3, timer_due_in(130s, :wall, every: 30m))
   hold(8, 0, plain_file)
-  hold(8, 4, timer_file(1, "00", "100, 0"))
+  hold(8, 4, timer_due_in(100s, :monotonic))
   hold(9, 0, plain_file)
 }
 
@@ -176,10 +176,17 @@ test "a song that is put off past --within is listed after the news that now com
 const quietest_title = "Quietest moment, for the timers above"
 const may_be_set_again = "fires before the change; its program may set it again"
 
-// These timers fire once, this long after 09:05:00.
-fn wall_timer(due: Duration) -> Text { timer_file(0, "01", timespec(5m + due)) }
-fn steady_timer(due: Duration) -> Text { timer_file(1, "00", timespec(5m + due)) }
-fn timespec(left: Duration) -> Text { "{left.seconds()}, {left.ms() % 1000 * 1_000_000}" }
+// When a scene begins, and when its timers are read.
+const opening = Moment.from_seconds(1_803_891_600)  // 2027-03-01T09:00:00Z
+
+// Most scenes plan their change for T, which is this long after the opening: 09:05:00.
+const t = 5m
+
+// Plans the change for this long after the opening.
+fn run_at(planned: Duration, options: Str, pids: [Int] = [31, 32, 33]) -> CommandResult {
+  operands = pids.map(pid => "{pid}").join(" ")
+  run_command("{options} --at {time.format(opening + planned)} {operands}")
+}
 
 // The timers become descriptors 3, 4 and so on of process 20.
 fn set_timers(files: [Text]) {
@@ -188,8 +195,8 @@ fn set_timers(files: [Text]) {
 
 test "a moment after the last timers have fired isn't an all-clear" with scenarios {
   on_a_machine(() => {
-    set_timers([wall_timer(100.5s), steady_timer(200.5s)])
-    report = run_command("--sleep 10m --at 2027-03-01T09:05:00Z 20").stdout
+    set_timers([timer_due_in(t + 100.5s, :wall), timer_due_in(t + 200.5s, :monotonic)])
+    report = run_at(t, "--sleep 10m", [20]).stdout
     rows = printed_rows(report, quietest_title)
     expect rows[0][1].starts_with("09:08:21 until")
     expect rows[1] == ["At worst then", "no known timer is disturbed"]
@@ -200,13 +207,13 @@ test "a moment after the last timers have fired isn't an all-clear" with scenari
 
 test "a timer that is spent at the change is under both Timers and Unknown" with scenarios {
   on_a_machine(() => {
-    set_timers([wall_timer(100.5s), steady_timer(200.5s)])
-    between = run_command("--sleep 10m --at 2027-03-01T09:07:30Z 20").stdout
+    set_timers([timer_due_in(t + 100.5s, :wall), timer_due_in(t + 200.5s, :monotonic)])
+    between = run_at(t + 150s, "--sleep 10m", [20]).stdout
     expect printed_rows(between, "Timers")[1..].map(row => row[4])
       == ["fires before the change", "10m late"]
     expect printed_rows(between, "Unknown") == [["[20]:3", may_be_set_again]]
 
-    after_both = run_command("--sleep 10m --at 2027-03-01T09:08:21Z 20")
+    after_both = run_at(t + 201s, "--sleep 10m", [20])
     expect after_both.exit_code == 0
     expect printed_rows(after_both.stdout, "Unknown")
       == [["[20]:3", may_be_set_again], ["[20]:4", may_be_set_again]]
@@ -216,21 +223,17 @@ test "a timer that is spent at the change is under both Timers and Unknown" with
 test "five spent timers are named, and the rest are counted" with scenarios {
   (count, rest) = each((5, ""), (6, " and 1 more"), (7, " and 2 more"))
   on_a_machine(() => {
-    set_timers(List.filled_by(count, index => wall_timer(10.5s + index * 10s)))
-    report = run_command("--step 5s --at 2027-03-01T09:05:00Z 20").stdout
+    set_timers(List.filled_by(count, index => timer_due_in(t + 10.5s + index * 10s, :wall)))
+    report = run_at(t, "--step 5s", [20]).stdout
     rows = printed_rows(report, quietest_title)
     expect rows[2] == ["Unknown by then", "[20]:3, [20]:4, [20]:5, [20]:6, [20]:7{rest}"]
-    expect time.parse(rows[4][1].trim_prefix("--at "))
-      == time.parse("2027-03-01T09:05:01Z").map(start => start + count * 10s)
+    expect time.parse(rows[4][1].trim_prefix("--at ")) == opening + t + 1s + count * 10s
   })
 }
 
-// The hourly news is next due this long from now.
-fn hourly_news(left: Duration) -> Text { timer_file(0, "01", timespec(left), "3600, 0") }
-
 test "there's time to type the suggested moment" with scenarios {
   on_a_machine(() => {
-    set_timers([hourly_news(1000s)])
+    set_timers([timer_due_in(1000s, :wall, every: 1h)])
     report = run_command("--step 5s 20").stdout
     expect report.starts_with("Change: step the wall clock forward by 5s, now (")
     rows = printed_rows(report, quietest_title)
@@ -243,15 +246,15 @@ test "there's time to type the suggested moment" with scenarios {
 
 test "with --at, the search begins then, however soon that is" with scenarios {
   on_a_machine(() => {
-    set_timers([hourly_news(1000s)])
-    report = run_command("--step 5s --at 2027-03-01T09:00:05Z 20").stdout
+    set_timers([timer_due_in(1000s, :wall, every: 1h)])
+    report = run_at(5s, "--step 5s", [20]).stdout
     expect printed_rows(report, quietest_title)[0][1].starts_with("09:00:05 until")
   })
 }
 
 test "a quiet moment that is too soon is passed over" with scenarios {
   on_a_machine(() => {
-    set_timers([hourly_news(35.5s)])
+    set_timers([timer_due_in(35.5s, :wall, every: 1h)])
     rows = printed_rows(run_command("--step 10s 20").stdout, quietest_title)
     expect rows[0][1].starts_with("09:00:36 until")
     expect rows[1] == ["At worst then", "1 timer is early or late"]
@@ -266,8 +269,13 @@ fn printed_notes(report: Str, title: Str) -> List<Text> {
 
 test "each song that the news jumps says so" with scenarios {
   on_a_machine(() => {
-    set_timers([wall_timer(130s), steady_timer(100s), steady_timer(110s), steady_timer(120s)])
-    report = run_command("--step 1m --at 2027-03-01T09:05:00Z 20").stdout
+    set_timers([
+      timer_due_in(t + 130s, :wall),
+      timer_due_in(t + 100s, :monotonic),
+      timer_due_in(t + 110s, :monotonic),
+      timer_due_in(t + 120s, :monotonic),
+    ])
+    report = run_at(t, "--step 1m", [20]).stdout
     expect printed_notes(report, "Order with the change") == [
       "[20]:3 1m early",
       "[20]:4 was ahead of [20]:3",
@@ -279,9 +287,9 @@ test "each song that the news jumps says so" with scenarios {
 
 test "a song names the one that was due last of those that jump it" with scenarios {
   on_a_machine(() => {
-    songs = [100s, 110s, 135s, 150s].map(steady_timer)
-    set_timers([130s, 140s].map(wall_timer) + songs)
-    report = run_command("--step 1m --at 2027-03-01T09:05:00Z 20").stdout
+    songs = [100s, 110s, 135s, 150s].map(due => timer_due_in(t + due, :monotonic))
+    set_timers([130s, 140s].map(due => timer_due_in(t + due, :wall)) + songs)
+    report = run_at(t, "--step 1m", [20]).stdout
     expect printed_notes(report, "Order with the change")[2..5] == [
       "[20]:5 was ahead of [20]:4; twice as close to [20]:4: 20s, was 40s",
       "[20]:6 was ahead of [20]:4",
@@ -302,21 +310,17 @@ fn start_station(news: [Text] = [], music: [Text] = [], chores: [Text] = []) {
   }
 }
 
-fn hourly(due: Duration) -> Text { hourly_news(5m + due) }
-fn every_3m(due: Duration) -> Text { timer_file(1, "00", timespec(5m + due), "180, 0") }
-
-fn run_at_t(options: Str) -> CommandResult {
-  run_command("{options} --at 2027-03-01T09:05:00Z 31 32 33")
-}
-
 fn effects(report: Str) -> List<Text> { printed_rows(report, "Timers")[1..].map(row => row[4]) }
 
 test "only a protected timer's effect has the mark" with scenarios {
   on_a_machine(() => {
-    start_station(news: [hourly(120.5s)], music: [every_3m(100.5s), steady_timer(-1s)])
-    expect effects(run_at_t("--step 45s --protect news").stdout)
+    start_station(news: [timer_due_in(t + 120.5s, :wall, every: 1h)], music: [
+      timer_due_in(t + 100.5s, :monotonic, every: 3m),
+      timer_due_in(t - 1s, :monotonic),
+    ])
+    expect effects(run_at(t, "--step 45s --protect news").stdout)
       == ["45s early; protected", "on time", "fires before the change"]
-    expect effects(run_at_t("--step 45s --protect 32:4").stdout)
+    expect effects(run_at(t, "--step 45s --protect 32:4").stdout)
       == ["45s early", "on time", "fires before the change; protected"]
   })
 }
@@ -324,10 +328,10 @@ test "only a protected timer's effect has the mark" with scenarios {
 test "a --protect that is empty or matches no given process is refused" with scenarios {
   (what, shown) = each(("new", "new"), ("", `""`), ("7", "7"))
   on_a_machine(() => {
-    start_station(news: [hourly(1000.5s)])
+    start_station(news: [timer_due_in(t + 1000.5s, :wall, every: 1h)])
     start_news_and_song()  // Process 7 is running, but isn't given.
     stderr = "clockchange: --protect {shown} matches no given process\n"
-    expect run_at_t("--step 5s --protect={what}") == CommandResult { exit_code: 2, stderr }
+    expect run_at(t, "--step 5s --protect={what}") == CommandResult { exit_code: 2, stderr }
   })
 }
 
@@ -335,11 +339,11 @@ test "a --protect that is empty or matches no given process is refused" with sce
 data Judged { window: (Int, Int), then: Text, proposed: Text, exit_code: Int }
 
 fn judged(options: Str) -> Judged {
-  run = run_at_t(options)
+  run = run_at(t, options)
   rows = printed_rows(run.stdout, quietest_title)
   last = rows.last_items(3)
   expect last.map(row => row[0]) == ["Protected then", "Protected as proposed", "To see it, add"]
-  times = printed_window(run.stdout).map(time => time - (9h + 5m).seconds())
+  times = printed_window(run.stdout).map(time => time - (9h + t).seconds())
   Judged {
     window: (times[0], times[1]),
     then: last[0][1],
@@ -353,7 +357,9 @@ const out_of_turn = "unsafe: news[31]:3, music[32]:3"
 
 test "the news isn't started ahead of the last song" with scenarios {
   on_a_machine(() => {
-    start_station(news: [hourly(120.5s)], music: [every_3m(100.5s)])
+    start_station(news: [timer_due_in(t + 120.5s, :wall, every: 1h)], music: [
+      timer_due_in(t + 100.5s, :monotonic, every: 3m),
+    ])
     expect judged("--step 45s {both}")
       == Judged { window: (121, 280), then: "safe", proposed: out_of_turn, exit_code: 4 }
     expect judged("--step 45s --protect news")
@@ -363,12 +369,15 @@ test "the news isn't started ahead of the last song" with scenarios {
 
 test "the news isn't slept through to spare two chores" with scenarios {
   on_a_machine(() => {
-    start_station(news: [hourly(70.5s)], chores: [wall_timer(10.5s), wall_timer(20.5s)])
-    plain = run_at_t("--sleep 1m --within 1m").stdout
+    start_station(news: [timer_due_in(t + 70.5s, :wall, every: 1h)], chores: [
+      timer_due_in(t + 10.5s, :wall),
+      timer_due_in(t + 20.5s, :wall),
+    ])
+    plain = run_at(t, "--sleep 1m --within 1m").stdout
     expect printed_rows(plain, quietest_title)[0][1].starts_with("09:05:21 until")
     expect not plain.lower_ascii().contains("protected")
 
-    run = run_at_t("--sleep 1m --within 1m --protect news")
+    run = run_at(t, "--sleep 1m --within 1m --protect news")
     expect run.exit_code == 0 and run.stdout.contains("""
       Quietest moment, for the timers above
         From                   09:05:00 until 09:05:10, in 4m59.998s
@@ -384,13 +393,13 @@ test "the news isn't slept through to spare two chores" with scenarios {
 
 test "a safe moment is preferred to one when the news is spent" with scenarios {
   on_a_machine(() => {
-    start_station(news: [wall_timer(100.5s)])
-    expect printed_rows(run_at_t("--step 5s").stdout, quietest_title)[0][1]
+    start_station(news: [timer_due_in(t + 100.5s, :wall)])
+    expect printed_rows(run_at(t, "--step 5s").stdout, quietest_title)[0][1]
       .starts_with("09:06:41 until")
     expect judged("--step 5s --protect news")
       == Judged { window: (0, 95), then: "safe", proposed: "safe", exit_code: 0 }
 
-    later = run_command("--step 5s --protect news --at 2027-03-01T09:06:41Z 31 32 33")
+    later = run_at(t + 101s, "--step 5s --protect news")
     expect later.exit_code == 5
     expect printed_rows(later.stdout, quietest_title)[4..6] == [
       ["Protected then", "unknown: news[31]:3"],
@@ -401,7 +410,9 @@ test "a safe moment is preferred to one when the news is spent" with scenarios {
 
 test "an unknown moment is preferred to one that makes the song late" with scenarios {
   on_a_machine(() => {
-    start_station(news: [hourly(1000.5s)], music: [steady_timer(200.5s)])
+    start_station(news: [timer_due_in(t + 1000.5s, :wall, every: 1h)], music: [
+      timer_due_in(t + 200.5s, :monotonic),
+    ])
     expect judged("--sleep 10m {both}") == Judged {
       window: (201, 400),
       then: "unknown: music[32]:3",
@@ -413,7 +424,9 @@ test "an unknown moment is preferred to one that makes the song late" with scena
 
 test "a song that may start during the leeway is unknown" with scenarios {
   on_a_machine(() => {
-    start_station(news: [hourly(1000.5s)], music: [every_3m(10.5s)])
+    start_station(news: [timer_due_in(t + 1000.5s, :wall, every: 1h)], music: [
+      timer_due_in(t + 10.5s, :monotonic, every: 3m),
+    ])
     expect judged("--step 5s --leeway 30s {both}")
       == Judged { window: (11, 190), then: "safe", proposed: "unknown: music[32]:3", exit_code: 5 }
   })
@@ -421,7 +434,9 @@ test "a song that may start during the leeway is unknown" with scenarios {
 
 test "a step back may not put the news after the song, or level with it" with scenarios {
   on_a_machine(() => {
-    start_station(news: [hourly(100.5s)], music: [every_3m(110.5s)])
+    start_station(news: [timer_due_in(t + 100.5s, :wall, every: 1h)], music: [
+      timer_due_in(t + 110.5s, :monotonic, every: 3m),
+    ])
     for step in ["-30s", "-10s"] {
       expect judged("--step {step} {both}")
         == Judged { window: (101, 110), then: "safe", proposed: out_of_turn, exit_code: 4 }
@@ -442,10 +457,10 @@ test "a protected process or descriptor with no pending timer is unknown" with s
   )
 
   on_a_machine(() => {
-    start_station(news: [hourly(1000.5s)])
+    start_station(news: [timer_due_in(t + 1000.5s, :wall, every: 1h)])
     found = judged("--step 5s --protect {what}")
     expect (found.then, found.proposed, found.exit_code) == (verdict, verdict, exit_code)
-    expect printed_rows(run_at_t("--step 5s --protect {what}").stdout, "Unknown")
+    expect printed_rows(run_at(t, "--step 5s --protect {what}").stdout, "Unknown")
         .has(["news[31]:9", "protected, but not a pending timer"])
       == (what == "news:9")
   })
@@ -453,7 +468,7 @@ test "a protected process or descriptor with no pending timer is unknown" with s
 
 test "with no pending timer at all, there's no verdict" with scenarios {
   on_a_machine(() => {
-    start_station(news: [hourly(1000.5s)])
+    start_station(news: [timer_due_in(t + 1000.5s, :wall, every: 1h)])
     run = run_command("--step 5s --protect chores 33")
     expect run.exit_code == 1 and not run.stdout.contains("Protected")
     expect run_command("--step 5s --protect news 33").exit_code == 2
@@ -462,7 +477,11 @@ test "with no pending timer at all, there's no verdict" with scenarios {
 
 test "a verdict names timers first, each once, and five at most" with scenarios {
   on_a_machine(() => {
-    start_station(music: [steady_timer(-1s), steady_timer(0.5s), steady_timer(9s)])
+    start_station(music: [
+      timer_due_in(t - 1s, :monotonic),
+      timer_due_in(t + 0.5s, :monotonic),
+      timer_due_in(t + 9s, :monotonic),
+    ])
     expect judged(
       "--step 5s {both} --protect 32:3 --protect 32:8 --protect 32:7 --protect chores"
     ).proposed == "unknown: music[32]:3, music[32]:4, news[31], music[32]:7, music[32]:8 and 1 more"
@@ -473,15 +492,15 @@ fn titles(report: Str) -> List<Text> {
   report.split_text("\n\n").map(part => "{part.lines()[0]}")[1..]
 }
 
-fn chore(due: Duration, every: Duration) -> Text {
-  timer_file(1, "00", timespec(5m + due), timespec(every))
-}
-
 fn start_usual_station() {
-  start_station(news: [hourly(120.5s)], music: [every_3m(100.5s)], chores: [
-    chore(2.5s, 5s),
-    chore(20.5s, 30s),
-  ])
+  start_station(
+    news: [timer_due_in(t + 120.5s, :wall, every: 1h)],
+    music: [timer_due_in(t + 100.5s, :monotonic, every: 3m)],
+    chores: [
+      timer_due_in(t + 2.5s, :monotonic, every: 5s),
+      timer_due_in(t + 20.5s, :monotonic, every: 30s),
+    ],
+  )
 }
 
 const brief_report = """
@@ -504,7 +523,7 @@ const brief_report = """
 test "the whole brief report, with columns only as wide as it needs" with scenarios {
   on_a_machine(() => {
     start_usual_station()
-    expect run_at_t("--brief --step 45s") == CommandResult { stdout: brief_report }
+    expect run_at(t, "--brief --step 45s") == CommandResult { stdout: brief_report }
   })
 }
 
@@ -521,7 +540,7 @@ test "a protected timer stays in a brief report, though it's on time" with scena
     start_usual_station()
     expect judged("--brief --step 45s {both}")
       == Judged { window: (121, 280), then: "safe", proposed: out_of_turn, exit_code: 4 }
-    expect brief_lines(run_at_t("--brief --step 45s {both}").stdout) == [
+    expect brief_lines(run_at(t, "--brief --step 45s {both}").stdout) == [
       "TIMER EFFECT",
       "news[31]:3 45s early; protected",
       "music[32]:3 on time; protected",
@@ -533,7 +552,7 @@ test "a protected timer stays in a brief report, though it's on time" with scena
 test "a brief report of a sleep has the timers that it makes late" with scenarios {
   on_a_machine(() => {
     start_usual_station()
-    report = run_at_t("--brief --sleep 10s").stdout
+    report = run_at(t, "--brief --sleep 10s").stdout
     expect brief_lines(report) == [
       "TIMER EFFECT",
       "music[32]:3 10s late",
@@ -548,12 +567,10 @@ test "a brief report of a sleep has the timers that it makes late" with scenario
   })
 }
 
-const at_t = "--at 2027-03-01T09:05:00Z"
-
 test "if every timer is left out, the count stands alone" with scenarios {
   on_a_machine(() => {
     start_usual_station()
-    run = run_command("--brief --step 45s {at_t} 32")
+    run = run_at(t, "--brief --step 45s", [32])
     expect run.exit_code == 0 and run.stdout.contains("\n\nTimers\n  {one_left_out}\n\nQuietest")
     expect printed_rows(run.stdout, quietest_title)[1]
       == ["At worst then", "no known timer is disturbed"]
@@ -563,8 +580,8 @@ test "if every timer is left out, the count stands alone" with scenarios {
 test "if no timer is left out, Timers is as in the full report" with scenarios {
   on_a_machine(() => {
     start_usual_station()
-    brief = run_command("--brief --step 45s {at_t} 31").stdout
-    full = run_command("--step 45s {at_t} 31").stdout
+    brief = run_at(t, "--brief --step 45s", [31]).stdout
+    full = run_at(t, "--step 45s", [31]).stdout
     expect brief_lines(brief) == ["TIMER EFFECT", "news[31]:3 45s early"]
     expect brief.split_text("\n\n").get(1) == full.split_text("\n\n").get(1)
   })
@@ -572,8 +589,8 @@ test "if no timer is left out, Timers is as in the full report" with scenarios {
 
 test "a timer that is told of the change stays in a brief report" with scenarios {
   on_a_machine(() => {
-    start_station(news: [timer_file(0, "03", timespec(5m + 120.5s), "3600, 0")])
-    expect brief_lines(run_command("--brief --sleep 10s {at_t} 31").stdout)
+    start_station(news: [timer_due_in(t + 120.5s, :wall, every: 1h, is_told: true)])
+    expect brief_lines(run_at(t, "--brief --sleep 10s", [31]).stdout)
       == ["TIMER EFFECT", "news[31]:3 on time; its program is told, and may set it again"]
   })
 }
@@ -582,19 +599,22 @@ test "a brief report has no orders, though --firings is still checked" with scen
   on_a_machine(() => {
     start_usual_station()
     for firings in ["", " --firings 1"] {
-      run = run_at_t("--brief --step 45s{firings}")
+      run = run_at(t, "--brief --step 45s{firings}")
       expect run.exit_code == 0 and titles(run.stdout) == ["Timers", quietest_title]
     }
 
-    refused = run_at_t("--brief --step 45s --firings 0")
+    refused = run_at(t, "--brief --step 45s --firings 0")
     expect refused.exit_code == 2 and refused.stdout == "" and refused.stderr.contains("--firings")
   })
 }
 
 test "a brief report still lists a process with no timers, and a spent timer" with scenarios {
   on_a_machine(() => {
-    start_station(music: [every_3m(100.5s), steady_timer(-1s)], chores: [chore(2.5s, 5s)])
-    run = run_at_t("--brief --step 45s")
+    start_station(
+      music: [timer_due_in(t + 100.5s, :monotonic, every: 3m), timer_due_in(t - 1s, :monotonic)],
+      chores: [timer_due_in(t + 2.5s, :monotonic, every: 5s)],
+    )
+    run = run_at(t, "--brief --step 45s")
     expect titles(run.stdout) == ["Timers", quietest_title, "Unknown"]
     expect printed_rows(run.stdout, "Unknown") == [
       ["news[31]", "no pending timer could be read; it may keep time in another way"],
@@ -611,7 +631,7 @@ test "a brief report lists an unknown descriptor, and names it in a verdict" wit
   on_a_machine(() => {
     start_usual_station()
     hold(31, 4, file_of(:strange_timer))
-    run = run_at_t("--brief --step 45s --protect news:4 --protect news:9")
+    run = run_at(t, "--brief --step 45s --protect news:4 --protect news:9")
     expect run.exit_code == 5 and titles(run.stdout) == ["Timers", quietest_title, "Unknown"]
     expect printed_rows(run.stdout, "Unknown").map(row => row[0]) == ["news[31]:4", "news[31]:9"]
     expect printed_rows(run.stdout, quietest_title)
@@ -625,14 +645,14 @@ const one_posix_timer = "has 1 POSIX timer, whose next time Linux doesn't show"
 test "a program that has a POSIX timer isn't called safe" with scenarios {
   brief = each("", " --brief")
   on_a_machine(() => {
-    start_station(news: [chore(2.5s, 5s)])
+    start_station(news: [timer_due_in(t + 2.5s, :monotonic, every: 5s)])
     write_file("/proc/31/timers", posix_timer(0))
     for (protection, verdicts, exit_code) in [
       (" --protect news", "unknown: news[31], unknown: news[31]", 5),
       (" --protect news:3", "safe, safe", 0),
       ("", "", 0),
     ] {
-      run = run_command("--step 45s {at_t}{protection}{brief} 31")
+      run = run_at(t, "--step 45s{protection}{brief}", [31])
       expect printed_rows(run.stdout, "Unknown") == [["news[31]", one_posix_timer]]
       expect printed_verdicts(run.stdout).join(", ") == verdicts and run.exit_code == exit_code
     }
@@ -648,13 +668,13 @@ fn printed_verdicts(report: Str) -> List<Text> {
 
 test "POSIX timers are counted, except those on CPU time" with scenarios {
   on_a_machine(() => {
-    start_station(news: [chore(2.5s, 5s)])
+    start_station(news: [timer_due_in(t + 2.5s, :monotonic, every: 5s)])
     write_file("/proc/31/timers", [0, 1, -6].map(id => posix_timer(id)).join(""))
-    expect printed_rows(run_command("--step 45s {at_t} 31").stdout, "Unknown")
+    expect printed_rows(run_at(t, "--step 45s", [31]).stdout, "Unknown")
       == [["news[31]", "has 2 POSIX timers, whose next times Linux doesn't show"]]
 
     write_file("/proc/31/timers", posix_timer(-6))
-    run = run_command("--step 45s {at_t} --protect news 31")
+    run = run_at(t, "--step 45s --protect news", [31])
     expect not titles(run.stdout).has("Unknown")
     expect printed_verdicts(run.stdout) == ["safe", "safe"] and run.exit_code == 0
   })
@@ -665,24 +685,11 @@ test "a POSIX timer alone gives no forecast, and its row follows the other" with
   on_a_machine(() => {
     start_station()
     write_file("/proc/31/timers", posix_timer(0))
-    run = run_command("--step 45s {at_t}{protection} 31")
+    run = run_at(t, "--step 45s{protection}", [31])
     expect run.exit_code == 1
     expect printed_rows(run.stdout, "Unknown")
       == [["news[31]", no_pending_timer], ["news[31]", one_posix_timer]]
   })
-}
-
-// A tick of the model machine is a second here.
-fn file_for(timer: SmallTimer) -> Text {
-  clock_id = match timer.clock {
-    :wall => 0
-    :monotonic => 1
-    :boot => 7
-    :wall_alarm => 8
-    :boot_alarm => 9
-  }
-
-  timer_file(clock_id, "01", "{timer.due}, 0", "{timer.interval}, 0")
 }
 
 // The rows have to be each timer's first three wakeups, with a new place for each new moment.
@@ -699,20 +706,23 @@ fn expect_printed(rows: [List<Text>], wakeups: [List<Wakeup>], step: Int) {
     row = firings[index]
     expect row[0].to_int() == moments.count(moment => moment <= at)
     expect time.parse_duration(row[1]) == at * 1s
-    expect time.parse("2027-03-01T{row[2]}Z")
-      == time.parse("2027-03-01T09:00:00.001Z").map(start => start + (at + step) * 1s)
+    expect time.parse("2027-03-01T{row[2]}Z") == opening + 1ms + (at + step) * 1s
     expect row[3] == "[20]:{fd}"
     expect row.join(" ").contains(" {count} firings in one") == (count > 1)
   }
 }
 
+// A tick of the model machine is a second here.
 test "the printed orders are those of a machine that runs tick by tick" (
   drawn: List<SmallTimer>,
   action: SmallAction,
 ) with scenarios {
   timers = drawn.filter(timer => timer.due > 0)  // With no time left, a timer isn't pending.
   on_a_machine(() => {
-    for fd, timer in timers { hold(20, fd, file_for(timer)) }
+    for fd, timer in timers {
+      hold(20, fd, timer_due_in(timer.due * 1s, timer.clock, every: timer.interval * 1s))
+    }
+
     report = run_command(match action {
       :step(amount) => "--step {amount}s --firings 3 20"
       :sleep(length) => "--sleep {length}s --firings 3 20"
@@ -1112,12 +1122,12 @@ test "a brief report doesn't hide a timer that is waiting to be read" with scena
   on_a_machine(() => {
     write_file("/proc/31/comm", "news\n")
     hold(31, 3, timer_file(0, "01", "0, 0", "3600, 0", ticks: 1))
-    hold(31, 4, chore(2.5s, 5s))
+    hold(31, 4, timer_due_in(t + 2.5s, :monotonic, every: 5s))
     unread = "Unknown\n  news[31]:3  has no next time: it's waiting to be read, or was stopped\n"
-    run = run_command("--brief --step 45s {at_t} 31")
+    run = run_at(t, "--brief --step 45s", [31])
     expect run.exit_code == 0 and run.stdout.ends_with(unread)
 
-    protected = run_command("--brief --step 45s {at_t} --protect news:9 31")
+    protected = run_at(t, "--brief --step 45s --protect news:9", [31])
     expect protected.exit_code == 5
     expect protected.stdout.ends_with("{unread}  news[31]:9  protected, but not a pending timer\n")
   })
@@ -1202,7 +1212,7 @@ test "the time to act counts toward the end of the clock's range" with scenarios
   step = "--step 7419476820s"  // An hour and 16s later, the clock runs out.
   on_a_machine(() => {
     start_news_and_song()
-    expect run_command("{step} --at 2027-03-01T09:00:05Z 7").exit_code == 0
+    expect run_at(5s, step, [7]).exit_code == 0
     expect run_command("{step} 7").stderr.contains("1970 to 2262")
   })
 }
