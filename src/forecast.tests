@@ -1,14 +1,7 @@
 import ./change { Action }
+import ./fixtures { forecast_for }
 import ./harm { harm_to }
 import ./machine { SmallAction, SmallTimer, Tick, Wakeup }
-import ./sample { Pending }
-
-fn forecast_for(timers: [Timer], action: Action, at: Nanos, uncertainty: Span) -> Forecast {
-  pending = List.filled_by(timers.size, fd => Pending { fd, timer: timers[fd], uncertainty })
-  protected_fds = Set.of(pending.map(found => found.fd).filter(fd => timers[fd].is_protected))
-  processes: List<ProcessSample> = [ProcessSample { pid: 7, pending, protected_fds }]
-  Forecast(Sample { processes, finished_at: 0 }, Change { action, at })
-}
 
 // Returns the rows of each timer.
 fn listed_wakeups(listing: Listing, timers: Size) -> List<List<Wakeup>> {
@@ -53,7 +46,7 @@ type SamplingError = Int where 0 <= it <= sampling_error
 // Samples each timer too late by its error, and checks that the first firings come on the machine
 // in any order that is shown for them. The change is made at 0, and each timer is due after that.
 fn expect_real_order(timers: [(SmallTimer, SamplingError)], action: SmallAction) {
-  sampled = timers.map(((timer, error)) => Timer { ..timer.real(), due: timer.due + error })
+  sampled = timers.map(((timer, error)) => timer.real(delay: error))
   rows = forecast_for(sampled, action.real(), 0, sampling_error)
     .order_with_change(Extent { within: 1000, firings: 1 }).rows
 
@@ -83,10 +76,6 @@ test "that holds for an alarm that is due about when the sleep ends" {
 // Several ticks fit in each second that the search tries.
 const tick = second / 2
 
-fn in_nanos(timer: SmallTimer, error: Int) -> Timer {
-  Timer { clock: timer.clock, due: (timer.due + error) * tick, interval: timer.interval * tick }
-}
-
 // The harm as the report would show it for this very moment, with the sleep that an alarm leaves.
 fn harm_done(timers: [Timer], action: Action, at: Nanos) -> Harm {
   forecast = forecast_for(timers, action, at, 0)
@@ -109,13 +98,9 @@ test "no instant of the advice is worse than it says, even if an alarm ends the 
   within: Tick,
   leeway: LeewayTicks,
 ) {
-  action: Action = match small {
-    :step(amount) => :step(amount * tick)
-    :sleep(length) => :sleep(length * tick)
-  }
-
-  sampled = timers.map(((timer, error)) => in_nanos(timer, error))
-  real = timers.map(((timer, _)) => in_nanos(timer, 0))
+  action = small.real(tick)
+  sampled = timers.map(((timer, error)) => timer.real(tick, error))
+  real = timers.map(((timer, _)) => timer.real(tick))
   advice = forecast_for(sampled, action, at * tick, sampling_error * tick)
     .advice(at * tick, within * tick, leeway * tick)
   expect advice.start >= at * tick and advice.end - advice.start >= leeway * tick
@@ -176,24 +161,14 @@ test "no instant that is called safe harms a protected timer, whatever the real 
   within: Tick,
   leeway: LeewayTicks,
 ) {
-  action: Action = match small {
-    :step(amount) => :step(amount * tick)
-    :sleep(length) => :sleep(length * tick)
-  }
+  action = small.real(tick)
 
   // They are spread out, or few moments would be safe.
-  real = timers.map(((timer, _, is_protected)) => {
-    Timer {
-      clock: timer.clock,
-      due: 5 * timer.due * tick,
-      interval: 5 * timer.interval * tick,
-      is_protected,
-    }
-  })
-
+  real = timers.map(((timer, _, is_protected)) => Timer { ..timer.real(5 * tick), is_protected })
   sampled =
     List.filled_by(real.size, i => Timer { ..real[i], due: real[i].due + timers[i].1 * tick })
-  advice = forecast_for(sampled, action, at * tick, sampling_error * tick)
+  protected = List.filled_by(timers.size, i => Int(i)).filter(i => timers[i].2)
+  advice = forecast_for(sampled, action, at * tick, sampling_error * tick, protected)
     .advice(at * tick, within * tick, leeway * tick)
   if advice.rating.verdict is :safe {
     for moment in Int(advice.start)..=Int(advice.end) by tick {

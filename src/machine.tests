@@ -1,6 +1,7 @@
 // A slow model of a machine, which runs its three clocks one tick at a time. It's written from
 // timerfd_create(2), and calls none of the code that it checks.
 import ./change { Action, Change }
+import ./nanos { Span }
 import ./timer { Timer, TimerClock }
 
 // Small values, so that firings and changes often coincide.
@@ -9,12 +10,15 @@ pub type Jump = Int where -20 <= it <= 20
 pub data SmallTimer { clock: TimerClock, due: Tick, interval: Tick }
 pub type SmallAction = step(Jump) | sleep(Tick)
 
-pub fn SmallTimer.real(self) -> Timer { Timer { clock: @clock, due: @due, interval: @interval } }
+// A `tick` lasts this many nanoseconds, and the timer is put off by `delay` ticks.
+pub fn SmallTimer.real(self, tick: Span = 1, delay: Int = 0) -> Timer {
+  Timer { clock: @clock, due: (@due + delay) * tick, interval: @interval * tick }
+}
 
-pub fn SmallAction.real(self) -> Action {
+pub fn SmallAction.real(self, tick: Span = 1) -> Action {
   match self {
-    :step(amount) => :step(amount)
-    :sleep(length) => :sleep(length)
+    :step(amount) => :step(amount * tick)
+    :sleep(length) => :sleep(length * tick)
   }
 }
 

@@ -4,6 +4,7 @@ import unix { Process, SystemClock }
 import server/scenarios {
   CommandResult, main_host, move_clock, run_command, start_command, wait, write_file,
 }
+import ./fixtures { label_at, process_with }
 import ./harm { Harm }
 import ./machine { SmallAction, SmallTimer, Tick, Wakeup }
 import ./nanos { Nanos, second }
@@ -739,23 +740,13 @@ test "the printed orders are those of a machine that runs tick by tick" (
 const midnight = 86_400  // In seconds. It's a day into 1970, so that the clock can be set back.
 
 // A tick is a second here too.
-fn after_midnight(timer: SmallTimer) -> Timer {
-  due = (midnight + timer.due) * second
-  Timer { clock: timer.clock, due, interval: timer.interval * second }
-}
-
-// The timers are descriptors 0, 1 and so on of process 20.
-fn process_with(timers: [SmallTimer]) -> ProcessSample {
-  pending = List.filled_by(timers.size, fd => {
-    Pending { fd, timer: after_midnight(timers[fd]), uncertainty: 0 }
-  })
-
-  ProcessSample { pid: 20, pending }
+fn after_midnight(timers: [SmallTimer]) -> List<Timer> {
+  timers.map(timer => timer.real(second, delay: midnight))
 }
 
 fn options_for(action: SmallAction, at: Tick?, within: Tick) -> Options {
   Options {
-    pids: [20],
+    pids: [7],
     step: if action is :step(amount) { Step { amount: amount * 1s } } else { none },
     sleep: if action is :sleep(length) { length * 1s } else { none },
     at: at.map(tick => Moment.from_seconds(midnight + tick)),
@@ -775,7 +766,7 @@ fn report_at_midnight(options: Options, process: ProcessSample, search_takes: Na
 }
 
 fn report_on(timers: [SmallTimer], action: SmallAction, at: Tick?, within: Tick) -> Text {
-  report_at_midnight(options_for(action, at, within), process_with(timers)).text()
+  report_at_midnight(options_for(action, at, within), process_with(after_midnight(timers))).text()
 }
 
 test "a brief report is the full one, less the orders and the timers that are on time" (
@@ -786,12 +777,12 @@ test "a brief report is the full one, less the orders and the timers that are on
   at: Tick?,
   within: Tick,
 ) {
-  protected_fds = Set.of(protected.map(fd => Int(fd)))
+  radio = process_with(after_midnight(timers), protected: protected.map(fd => Int(fd)))
   process = ProcessSample {
     ..drawn,
     name: none,
-    pending: process_with(timers).pending,
-    protected_fds,
+    pending: radio.pending,
+    protected_fds: radio.protected_fds,
   }
 
   options = options_for(action, at, within)
@@ -825,14 +816,16 @@ test "a brief report has each timer that the machine moves, even if no alarm end
   at: Tick,
 ) {
   options = Options { ..options_for(action, at, 0), brief: true }
-  report = report_at_midnight(options, process_with(timers)).text()
+  report = report_at_midnight(options, process_with(after_midnight(timers))).text()
   names = printed_rows(report, "Timers").map(row => row[0])
   usual = machine.wakeups(timers, :step(0), at)
   changed = machine.wakeups(timers, action, at)
-  for fd, timer in timers {
+  for index, timer in timers {
     alone = machine.wakeups([timer], action, at)[0]
-    if [changed[fd], alone].any(wakeups => wakeups.first_items(4) != usual[fd].first_items(4)) {
-      expect names.has("[20]:{fd}")
+    if [changed[index], alone].any(
+      wakeups => wakeups.first_items(4) != usual[index].first_items(4)
+    ) {
+      expect names.has(label_at(index))
     }
   }
 }
@@ -841,7 +834,7 @@ const too_late = "unknown: the leeway ended before the report was ready"
 
 test "a leeway is over from its last instant on" {
   news = ProcessSample {
-    ..process_with([SmallTimer { clock: :boot, due: 9, interval: 0 }]),
+    ..process_with(after_midnight([SmallTimer { clock: :boot, due: 9, interval: 0 }])),
     is_protected: true,
   }
 
@@ -859,11 +852,7 @@ test "a slow search changes only a protected \"safe\" as proposed, once its leew
   brief: Bool,
   search_takes: Tick,
 ) {
-  process = ProcessSample {
-    ..process_with(timers),
-    protected_fds: Set.of(protected.map(fd => Int(fd))),
-  }
-
+  process = process_with(after_midnight(timers), protected: protected.map(fd => Int(fd)))
   options = Options { ..options_for(action, at, 3), leeway: (1 + more_leeway) * 1s, brief }
   quick = report_at_midnight(options, process)
   slow = report_at_midnight(options, process, search_takes * second)
@@ -951,8 +940,8 @@ test "a timer is unknown at the change, and by the window's end, just if it neve
 // Names the timers that the model machine doesn't fire after this tick.
 fn silent_after(timers: [SmallTimer], tick: Int) -> List<Text> {
   var names = List<Text>()
-  for fd, wakeups in machine.wakeups(timers, :step(0), tick) {
-    if wakeups.is_empty() { names.push("[20]:{fd}") }
+  for index, wakeups in machine.wakeups(timers, :step(0), tick) {
+    if wakeups.is_empty() { names.push(label_at(index)) }
   }
 
   names
@@ -976,16 +965,11 @@ test "the window is the earliest of the quietest seconds from --at, or else from
   expect printed_window(report_on(timers, action, at, within))[0] == best
 }
 
-fn harm_in_second(timers: [SmallTimer], small: SmallAction, tick: Int) -> Harm {
-  action: Action = match small {
-    :step(amount) => :step(amount * second)
-    :sleep(length) => :sleep(length * second)
-  }
-
+fn harm_in_second(timers: [SmallTimer], action: SmallAction, tick: Int) -> Harm {
   start = (midnight + tick) * second
   var total = Harm {}
-  for timer in timers {
-    total = total.plus(harm.worst_harm_to(after_midnight(timer), action, start, start + second))
+  for timer in after_midnight(timers) {
+    total = total.plus(harm.worst_harm_to(timer, action.real(second), start, start + second))
   }
 
   total

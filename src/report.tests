@@ -1,21 +1,13 @@
 import zone { Zone }
-import ./change { Change }
+import ./fixtures { forecast_for }
 import ./forecast { Extent }
 import ./machine { SmallAction, SmallTimer, Tick }
-import ./nanos { Span, second }
+import ./nanos { second }
 import ./sample { Pending }
 
 fn face() -> ClockFace { ClockFace { zone: Zone.new_utc(), now: 0 } }
 
-// The timers are descriptors 3, 4 and so on of one process.
-fn forecast_for(action: Action, found: [Timer]) -> Forecast {
-  pending =
-    List.filled_by(found.size, i => Pending { fd: 3 + i, timer: found[i], uncertainty: 1000 })
-  process = ProcessSample { pid: 7, name: "radio", pending }
-  Forecast(Sample { processes: [process], finished_at: 0 }, Change { action, at: 0 })
-}
-
-fn effect_of(action: Action, timer: Timer) -> Text { effect(forecast_for(action, [timer]), timer) }
+fn effect_of(action: Action, timer: Timer) -> Text { effect(forecast_for([timer], action), timer) }
 
 test "each effect of a step is named" {
   minutely = Timer { clock: :wall, due: 50 * second, interval: 60 * second }
@@ -36,13 +28,14 @@ test "what isn't certain is said" {
 }
 
 test "an alarm shortens the sleep for every timer" {
-  found = forecast_for(:sleep(600 * second), [
+  sampled = [
     Timer { clock: :wall_alarm, due: 90 * second },
     Timer { clock: :boot_alarm, due: 100 * second },
     Timer { clock: :wall, due: 30 * second },
     Timer { clock: :monotonic, due: 30 * second, interval: 5 * second },
-  ])
+  ]
 
+  found = forecast_for(sampled, :sleep(600 * second))
   expect heading(found, face()) + timers(found, face()).text() == """
     Change: sleep for 10m, now (1970-01-01T00:00:00+00:00)
     An alarm wakes the machine after only 1m30s.
@@ -62,7 +55,7 @@ test "the news isn't promised to be on time because of an alarm that may not com
   // The first is set for the very start of the sleep, and sampled late. The second may be stopped.
   alarm = Timer { clock: :wall_alarm, due: each(500, 60 * second) }
   news = Timer { clock: :wall, due: 300 * second }
-  expect effect(forecast_for(:sleep(600 * second), [alarm, news]), news)
+  expect effect(forecast_for([alarm, news], :sleep(600 * second)), news)
     == "on time; if no alarm ends the sleep: 5m late, on waking"
 }
 
@@ -70,7 +63,7 @@ test "the worst that an effect names is what the machine does if no alarm comes"
   small: List<SmallTimer>,
   action: SmallAction,
 ) {
-  forecast = forecast_for(action.real(), small.map(timer => timer.real()))
+  forecast = forecast_for(small.map(timer => timer.real()), action.real())
   for timer in small.filter(timer => timer.clock is :wall | :monotonic | :boot) {
     usual = machine.wakeups([timer], :step(0), 0)[0].first() else continue
     real = machine.wakeups([timer], action, 0)[0][0]
@@ -84,7 +77,7 @@ test "the worst that an effect names is what the machine does if no alarm comes"
 }
 
 fn order_after(action: Action, found: [Timer]) -> Text {
-  forecast = forecast_for(action, found)
+  forecast = forecast_for(found, action)
   listing = forecast.order_with_change(Extent { within: 3600 * second, firings: 2 })
   firing_order("Order", listing, forecast, face()).text()
 }
@@ -127,19 +120,13 @@ test "a firing is compared with all of a tie, whichever of them is printed last"
 
 type SmallUncertainty = Int where 0 <= it <= 3
 
-fn small_forecast(small: [SmallTimer], action: SmallAction, uncertainty: Span) -> Forecast {
-  pending = List.filled_by(small.size, fd => Pending { fd, timer: small[fd].real(), uncertainty })
-  sample = Sample { processes: [ProcessSample { pid: 7, pending }], finished_at: 0 }
-  Forecast(sample, Change { action: action.real(), at: 0 })
-}
-
 test "a row was ahead of the last due of all the lower numbers that it has swapped with" (
   small: List<SmallTimer>,
   action: SmallAction,
   uncertainty: SmallUncertainty,
   more_firings: Tick,
 ) {
-  forecast = small_forecast(small, action, uncertainty)
+  forecast = forecast_for(small.map(timer => timer.real()), action.real(), 0, uncertainty)
   extent = Extent { within: 20, firings: 1 + more_firings }
   for listing in [forecast.order_without_change(extent), forecast.order_with_change(extent)] {
     printed = firing_order("Order", listing, forecast, face()).rows
@@ -164,7 +151,7 @@ test "a row notes any halved gap with the place ahead of it" (
   small: List<SmallTimer>,
   action: SmallAction,
 ) {
-  forecast = small_forecast(small, action, 1)
+  forecast = forecast_for(small.map(timer => timer.real()), action.real(), 0, 1)
   listing = forecast.order_with_change(Extent { within: 20, firings: 1000 })
   printed = firing_order("Order", listing, forecast, face()).rows
   for index, row in listing.rows {
