@@ -8,6 +8,10 @@ import ./fixtures { label_at, process_with }
 import ./harm { Harm }
 import ./machine { SmallAction, SmallTimer, Tick, Wakeup }
 import ./nanos { Nanos, second }
+import ./printed {
+  brief_lines, effects, may_be_set_again, no_pending_timer, one_left_out, one_posix_timer,
+  printed_notes, printed_rows, printed_verdicts, printed_window, quietest_title, titles, too_late,
+}
 import ./sample { Pending, ProcessSample }
 import ./fake_proc { LinksOnDisk, plain_file, posix_timer, timer_due_in, timer_file }
 import ./timer { Timer }
@@ -156,14 +160,6 @@ test "with no timers at all, there's no forecast" with scenarios {
   })
 }
 
-// Returns the cells of each line below a title, or nothing if there's no such section.
-fn printed_rows(report: Str, title: Str) -> List<List<Text>> {
-  (_, some(rest)) = report.cut_text("\n\n{title}\n") else return []
-  rest.cut_text("\n\n").0.lines().map(line => {
-    line.split_text("  ").filter(cell => not cell.is_blank()).map(cell => "{cell.trim()}")
-  })
-}
-
 test "a song that is put off past --within is listed after the news that now comes first"
     with scenarios {
   on_a_machine(() => {
@@ -173,9 +169,6 @@ test "a song that is put off past --within is listed after the news that now com
       == ["2m10s news[7]:3", "2m40s music[8]:4"]
   })
 }
-
-const quietest_title = "Quietest moment, for the timers above"
-const may_be_set_again = "fires before the change; its program may set it again"
 
 // When a scene begins, and when its timers are read.
 const opening = Moment.from_seconds(1_803_891_600)  // 2027-03-01T09:00:00Z
@@ -263,11 +256,6 @@ test "a quiet moment that is too soon is passed over" with scenarios {
   })
 }
 
-// Returns each row's timer and notes.
-fn printed_notes(report: Str, title: Str) -> List<Text> {
-  printed_rows(report, title)[1..].map(row => row[3..].join(" "))
-}
-
 test "each song that the news jumps says so" with scenarios {
   on_a_machine(() => {
     set_timers([
@@ -310,8 +298,6 @@ fn start_station(news: [Text] = [], music: [Text] = [], chores: [Text] = []) {
     for index, file in timers { hold(pid, 3 + index, file) }
   }
 }
-
-fn effects(report: Str) -> List<Text> { printed_rows(report, "Timers")[1..].map(row => row[4]) }
 
 test "only a protected timer's effect has the mark" with scenarios {
   on_a_machine(() => {
@@ -489,10 +475,6 @@ test "a verdict names timers first, each once, and five at most" with scenarios 
   })
 }
 
-fn titles(report: Str) -> List<Text> {
-  report.split_text("\n\n").map(part => "{part.lines()[0]}")[1..]
-}
-
 fn start_usual_station() {
   start_station(
     news: [timer_due_in(t + 120.5s, :wall, every: 1h)],
@@ -527,14 +509,6 @@ test "the whole brief report, with columns only as wide as it needs" with scenar
     expect run_at(t, "--brief --step 45s") == CommandResult { stdout: brief_report }
   })
 }
-
-// Returns each line under Timers, with just the name and the effect of a row.
-fn brief_lines(report: Str) -> List<Text> {
-  printed_rows(report, "Timers")
-    .map(row => if row.size == 1 { row[0] } else { "{row[0]} {row[4]}" })
-}
-
-const one_left_out = "1 timer that is on time is left out."
 
 test "a protected timer stays in a brief report, though it's on time" with scenarios {
   on_a_machine(() => {
@@ -640,9 +614,6 @@ test "a brief report lists an unknown descriptor, and names it in a verdict" wit
   })
 }
 
-const no_pending_timer = "no pending timer could be read; it may keep time in another way"
-const one_posix_timer = "has 1 POSIX timer, whose next time Linux doesn't show"
-
 test "a program that has a POSIX timer isn't called safe" with scenarios {
   brief = each("", " --brief")
   on_a_machine(() => {
@@ -658,13 +629,6 @@ test "a program that has a POSIX timer isn't called safe" with scenarios {
       expect printed_verdicts(run.stdout).join(", ") == verdicts and run.exit_code == exit_code
     }
   })
-}
-
-// Returns what "Protected then" and "Protected as proposed" say, if the report has them.
-fn printed_verdicts(report: Str) -> List<Text> {
-  printed_rows(report, quietest_title)
-    .filter(row => row[0].starts_with("Protected"))
-    .map(row => row[1])
 }
 
 test "POSIX timers are counted, except those on CPU time" with scenarios {
@@ -830,8 +794,6 @@ test "a brief report has each timer that the machine moves, even if no alarm end
   }
 }
 
-const too_late = "unknown: the leeway ended before the report was ready"
-
 test "a leeway is over from its last instant on" {
   news = ProcessSample {
     ..process_with(after_midnight([SmallTimer { clock: :boot, due: 9, interval: 0 }])),
@@ -902,14 +864,6 @@ test "a time in the hour that repeats has its offset, and no other time does" {
   }
 
   expect printed_rows(report, quietest_title)[0][1].starts_with("2027-10-31 {window}, in ")
-}
-
-// Returns the seconds after midnight at which the printed window begins and ends.
-fn printed_window(report: Str) -> List<Int> {
-  printed_rows(report, quietest_title)[0][1]
-    .replace(",", "")
-    .words()
-    .filter_map(word => time.parse("1970-01-01T{word}Z")?.seconds())
 }
 
 test "a timer is unknown at the change, and by the window's end, just if it never fires again" (
