@@ -1,9 +1,11 @@
 // These tests run the real main on a simulated machine, whose /proc is made of plain files.
 import sim
+import time
 import unix { Process, SystemClock }
 import server/scenarios {
   CommandResult, main_host, move_clock, run_command, start_command, wait, write_file,
 }
+import ./command { Step }
 import ./fixtures { label_at, process_with }
 import ./harm { Harm }
 import ./machine { SmallAction, SmallTimer, Tick, Wakeup }
