@@ -1,20 +1,22 @@
 // These tests run the real main on a simulated machine, whose /proc is made of plain files.
 import sim
-import time
 import unix { Process, SystemClock }
 import server/scenarios {
   CommandResult, main_host, move_clock, run_command, start_command, wait, write_file,
 }
-import ./machine { SmallAction, SmallTimer, Wakeup }
+import ./fake_proc { LinksOnDisk, posix_timer, timer_due_in, timer_file }
 import ./printed {
   brief_lines, effects, may_be_set_again, no_pending_timer, one_left_out, one_posix_timer,
-  printed_notes, printed_rows, printed_verdicts, printed_window, quietest_title, titles,
+  printed_rows, printed_verdicts, quietest_title, titles,
 }
-import ./fake_proc { LinksOnDisk, plain_file, posix_timer, timer_due_in, timer_file }
+import ./scenes/station {
+  Holding, Judged, both, file_of, hold, judged, out_of_turn, run_at, set_timers,
+  start_news_and_song, start_station, t,
+}
 
 // Plays the scene on a machine that has no processes yet, and whose clock reads just after
 // 09:00:00.001.
-fn on_a_machine(scene: fn()) {
+pub fn on_a_machine(scene: fn()) {
   sim.set_max_delay(0ms)  // Reading takes no time, so the report's times are exact.
   scenarios.run(
     () => with Process = EvenClock {}, Links = LinksOnDisk {} { main() },
@@ -36,24 +38,6 @@ EvenClock is Process {
   fn read_clock(self, which: SystemClock) -> Int {
     Process.read_clock(which) / 1_000_000 * 1_000_000 + 500_000
   }
-}
-
-// Process 7 starts the news by the wall clock, and 8 the next song by a steady one. 9 has no
-// timers.
-fn start_news_and_song() {
-  for (pid, name) in [(7, "news"), (8, "music"), (9, "shell")] {
-    write_file("/proc/{pid}/comm", "{name}\n")
-  }
-
-  hold(7, 3, timer_due_in(130s, :wall, every: 30m))
-  hold(8, 0, plain_file)
-  hold(8, 4, timer_due_in(100s, :monotonic))
-  hold(9, 0, plain_file)
-}
-
-// Has a process hold a descriptor, which fdinfo shows as this file.
-fn hold(pid: Int, fd: Int, file: Str) {
-  main_host().edit_disk(disk => fake_proc.add_descriptor(edit disk, pid, fd, file))
 }
 
 const step_report = """
@@ -105,41 +89,6 @@ test "a step back that is planned for later" with scenarios {
   })
 }
 
-test "a sleep waits until the song has started and the news is over" with scenarios {
-  on_a_machine(() => {
-    start_news_and_song()
-    expect run_command("--sleep 10m 7 8").stdout.ends_with("""
-      Quietest moment, for the timers above
-        From                  09:02:11 until 09:22:10, in 2m10.998s
-        At worst then         no known timer is disturbed
-        Unknown by then       music[8]:4
-        At worst as proposed  1 timer comes due in the change, 1 timer is early or late
-        To see it, add        --at 2027-03-01T09:02:11+00:00
-
-      """)
-
-    then = run_command("--sleep 10m --at 2027-03-01T09:02:11+00:00 7 8").stdout
-    expect then.contains("At worst as proposed  no known timer is disturbed")
-  })
-}
-
-test "the search keeps to --within and --leeway" with scenarios {
-  on_a_machine(() => {
-    start_news_and_song()
-    expect run_command("--sleep 10m --within 2m 8").stdout
-      .contains("09:01:41 until at least 09:02:32")
-    expect run_command("--sleep 10m --leeway 25m 7").stdout
-      .contains("At worst then         1 timer comes due in the change")
-  })
-}
-
-test "any number of firings can be asked for" with scenarios {
-  on_a_machine(() => {
-    start_news_and_song()
-    expect run_command("--step 1m --firings {Int.max_value()} 7 8 9").stdout.count("1m early") == 3
-  })
-}
-
 test "with no timers at all, there's no forecast" with scenarios {
   on_a_machine(() => {
     start_news_and_song()
@@ -156,45 +105,6 @@ test "with no timers at all, there's no forecast" with scenarios {
   })
 }
 
-test "a song that is put off past --within is listed after the news that now comes first"
-    with scenarios {
-  on_a_machine(() => {
-    start_news_and_song()
-    report = run_command("--sleep 1m --within 1m 7 8").stdout
-    expect printed_rows(report, "Order with the change")[1..].map(row => "{row[1]} {row[3]}")
-      == ["2m10s news[7]:3", "2m40s music[8]:4"]
-  })
-}
-
-// When a scene begins, and when its timers are read.
-const opening = Moment.from_seconds(1_803_891_600)  // 2027-03-01T09:00:00Z
-
-// Most scenes plan their change for T, which is this long after the opening: 09:05:00.
-const t = 5m
-
-// Plans the change for this long after the opening.
-fn run_at(planned: Duration, options: Str, pids: [Int] = [31, 32, 33]) -> CommandResult {
-  operands = pids.map(pid => "{pid}").join(" ")
-  run_command("{options} --at {time.format(opening + planned)} {operands}")
-}
-
-// The timers become descriptors 3, 4 and so on of process 20.
-fn set_timers(files: [Text]) {
-  for index, file in files { hold(20, 3 + index, file) }
-}
-
-test "a moment after the last timers have fired isn't an all-clear" with scenarios {
-  on_a_machine(() => {
-    set_timers([timer_due_in(t + 100.5s, :wall), timer_due_in(t + 200.5s, :monotonic)])
-    report = run_at(t, "--sleep 10m", [20]).stdout
-    rows = printed_rows(report, quietest_title)
-    expect rows[0][1].starts_with("09:08:21 until")
-    expect rows[1] == ["At worst then", "no known timer is disturbed"]
-    expect rows[2] == ["Unknown by then", "[20]:3, [20]:4"]
-    expect printed_rows(report, "Unknown").is_empty()
-  })
-}
-
 test "a timer that is spent at the change is under both Timers and Unknown" with scenarios {
   on_a_machine(() => {
     set_timers([timer_due_in(t + 100.5s, :wall), timer_due_in(t + 200.5s, :monotonic)])
@@ -208,91 +118,6 @@ test "a timer that is spent at the change is under both Timers and Unknown" with
     expect printed_rows(after_both.stdout, "Unknown")
       == [["[20]:3", may_be_set_again], ["[20]:4", may_be_set_again]]
   })
-}
-
-test "five spent timers are named, and the rest are counted" with scenarios {
-  (count, rest) = each((5, ""), (6, " and 1 more"), (7, " and 2 more"))
-  on_a_machine(() => {
-    set_timers(List.filled_by(count, index => timer_due_in(t + 10.5s + index * 10s, :wall)))
-    report = run_at(t, "--step 5s", [20]).stdout
-    rows = printed_rows(report, quietest_title)
-    expect rows[2] == ["Unknown by then", "[20]:3, [20]:4, [20]:5, [20]:6, [20]:7{rest}"]
-    expect time.parse(rows[4][1].trim_prefix("--at ")) == opening + t + 1s + count * 10s
-  })
-}
-
-test "there's time to type the suggested moment" with scenarios {
-  on_a_machine(() => {
-    set_timers([timer_due_in(1000s, :wall, every: 1h)])
-    report = run_command("--step 5s 20").stdout
-    expect report.starts_with("Change: step the wall clock forward by 5s, now (")
-    rows = printed_rows(report, quietest_title)
-    expect not report.contains("Unknown by then")
-    wait(2s)
-    expect run_command("--step 5s {rows[3][1]} 20").exit_code == 0
-    expect rows[0][1].starts_with("09:00:31 until") and rows[0][1].ends_with("in 30.998s")
-  })
-}
-
-test "with --at, the search begins then, however soon that is" with scenarios {
-  on_a_machine(() => {
-    set_timers([timer_due_in(1000s, :wall, every: 1h)])
-    report = run_at(5s, "--step 5s", [20]).stdout
-    expect printed_rows(report, quietest_title)[0][1].starts_with("09:00:05 until")
-  })
-}
-
-test "a quiet moment that is too soon is passed over" with scenarios {
-  on_a_machine(() => {
-    set_timers([timer_due_in(35.5s, :wall, every: 1h)])
-    rows = printed_rows(run_command("--step 10s 20").stdout, quietest_title)
-    expect rows[0][1].starts_with("09:00:36 until")
-    expect rows[1] == ["At worst then", "1 timer is early or late"]
-    expect rows[2] == ["At worst as proposed", "1 timer is early or late"]
-  })
-}
-
-test "each song that the news jumps says so" with scenarios {
-  on_a_machine(() => {
-    set_timers([
-      timer_due_in(t + 130s, :wall),
-      timer_due_in(t + 100s, :monotonic),
-      timer_due_in(t + 110s, :monotonic),
-      timer_due_in(t + 120s, :monotonic),
-    ])
-    report = run_at(t, "--step 1m", [20]).stdout
-    expect printed_notes(report, "Order with the change") == [
-      "[20]:3 1m early",
-      "[20]:4 was ahead of [20]:3",
-      "[20]:5 was ahead of [20]:3",
-      "[20]:6 was ahead of [20]:3",
-    ]
-  })
-}
-
-test "a song names the one that was due last of those that jump it" with scenarios {
-  on_a_machine(() => {
-    songs = [100s, 110s, 135s, 150s].map(due => timer_due_in(t + due, :monotonic))
-    set_timers([130s, 140s].map(due => timer_due_in(t + due, :wall)) + songs)
-    report = run_at(t, "--step 1m", [20]).stdout
-    expect printed_notes(report, "Order with the change")[2..5] == [
-      "[20]:5 was ahead of [20]:4; twice as close to [20]:4: 20s, was 40s",
-      "[20]:6 was ahead of [20]:4",
-      "[20]:7 was ahead of [20]:4",
-    ]
-
-    expect report.count("was ahead of") == 3
-  })
-}
-
-// Starts programs with these names, as processes 31, 32 and 33. Each one's timers become its
-// descriptors 3, 4 and so on.
-fn start_station(news: [Text] = [], music: [Text] = [], chores: [Text] = []) {
-  for (pid, name, timers) in [(31, "news", news), (32, "music", music), (33, "chores", chores)] {
-    write_file("/proc/{pid}/comm", "{name}\n")
-    hold(pid, 0, plain_file)
-    for index, file in timers { hold(pid, 3 + index, file) }
-  }
 }
 
 test "only a protected timer's effect has the mark" with scenarios {
@@ -317,26 +142,6 @@ test "a --protect that is empty or matches no given process is refused" with sce
     expect run_at(t, "--step 5s --protect={what}") == CommandResult { exit_code: 2, stderr }
   })
 }
-
-// The window is in seconds after T.
-data Judged { window: (Int, Int), then: Text, proposed: Text, exit_code: Int }
-
-fn judged(options: Str) -> Judged {
-  run = run_at(t, options)
-  rows = printed_rows(run.stdout, quietest_title)
-  last = rows.last_items(3)
-  expect last.map(row => row[0]) == ["Protected then", "Protected as proposed", "To see it, add"]
-  times = printed_window(run.stdout).map(time => time - (9h + t).seconds())
-  Judged {
-    window: (times[0], times[1]),
-    then: last[0][1],
-    proposed: last[1][1],
-    exit_code: run.exit_code,
-  }
-}
-
-const both = "--protect news --protect music"
-const out_of_turn = "unsafe: news[31]:3, music[32]:3"
 
 test "the news isn't started ahead of the last song" with scenarios {
   on_a_machine(() => {
@@ -651,60 +456,6 @@ test "a POSIX timer alone gives no forecast, and its row follows the other" with
     expect printed_rows(run.stdout, "Unknown")
       == [["news[31]", no_pending_timer], ["news[31]", one_posix_timer]]
   })
-}
-
-// The rows have to be each timer's first three wakeups, with a new place for each new moment.
-fn expect_printed(rows: [List<Text>], wakeups: [List<Wakeup>], step: Int) {
-  var expected = List<(Int, Int, Int)>()
-  for fd, of_timer in wakeups {
-    for wakeup in of_timer.first_items(3) { expected.push((wakeup.at, fd, wakeup.count)) }
-  }
-
-  moments = Set.of(expected.map(((at, _, _)) => at))
-  firings = rows.filter(row => row[0].to_int() is not none)
-  expect firings.size == expected.size
-  for index, (at, fd, count) in expected.sorted() {
-    row = firings[index]
-    expect row[0].to_int() == moments.count(moment => moment <= at)
-    expect time.parse_duration(row[1]) == at * 1s
-    expect time.parse("2027-03-01T{row[2]}Z") == opening + 1ms + (at + step) * 1s
-    expect row[3] == "[20]:{fd}"
-    expect row.join(" ").contains(" {count} firings in one") == (count > 1)
-  }
-}
-
-// A tick of the model machine is a second here.
-test "the printed orders are those of a machine that runs tick by tick" (
-  drawn: List<SmallTimer>,
-  action: SmallAction,
-) with scenarios {
-  timers = drawn.filter(timer => timer.due > 0)  // With no time left, a timer isn't pending.
-  on_a_machine(() => {
-    for fd, timer in timers {
-      hold(20, fd, timer_due_in(timer.due * 1s, timer.clock, every: timer.interval * 1s))
-    }
-
-    report = run_command(match action {
-      :step(amount) => "--step {amount}s --firings 3 20"
-      :sleep(length) => "--sleep {length}s --firings 3 20"
-    }).stdout
-
-    before = printed_rows(report, "Order without the change")
-    after = printed_rows(report, "Order with the change")
-    expect_printed(before, machine.wakeups(timers, :step(0), 0), 0)
-    step = if action is :step(amount) { amount } else { 0 }
-    expect_printed(after, machine.wakeups(timers, action, 0), step)
-  })
-}
-
-type Holding = file | timer | stopped_timer | unread_timer | strange_timer
-
-table file_of(holding: Holding) -> Text {
-  :file          => plain_file
-  :timer         => timer_file(1, "00", "5, 0")
-  :stopped_timer => timer_file(1, "00", "0, 0")
-  :unread_timer  => timer_file(1, "00", "0, 0", "5, 0", ticks: 1)
-  :strange_timer => timer_file(99, "00", "5, 0")
 }
 
 // The clocks of POSIX timers, as Linux numbers them. An id below 0 holds a process's or a thread's
