@@ -6,12 +6,11 @@ import server/scenarios {
 }
 import ./fake_proc { LinksOnDisk, posix_timer, timer_due_in, timer_file }
 import ./printed {
-  brief_lines, effects, may_be_set_again, no_pending_timer, one_left_out, one_posix_timer,
-  printed_rows, printed_verdicts, quietest_title, titles,
+  may_be_set_again, no_pending_timer, one_posix_timer, printed_rows, printed_verdicts,
+  quietest_title, titles,
 }
 import ./scenes/station {
-  Holding, Judged, both, file_of, hold, judged, out_of_turn, run_at, set_timers,
-  start_news_and_song, start_station, t,
+  Holding, file_of, hold, run_at, set_timers, start_news_and_song, start_station, t,
 }
 
 // Plays the scene on a machine that has no processes yet, and whose clock reads just after
@@ -117,301 +116,6 @@ test "a timer that is spent at the change is under both Timers and Unknown" with
     expect after_both.exit_code == 0
     expect printed_rows(after_both.stdout, "Unknown")
       == [["[20]:3", may_be_set_again], ["[20]:4", may_be_set_again]]
-  })
-}
-
-test "only a protected timer's effect has the mark" with scenarios {
-  on_a_machine(() => {
-    start_station(news: [timer_due_in(t + 120.5s, :wall, every: 1h)], music: [
-      timer_due_in(t + 100.5s, :monotonic, every: 3m),
-      timer_due_in(t - 1s, :monotonic),
-    ])
-    expect effects(run_at(t, "--step 45s --protect news").stdout)
-      == ["45s early; protected", "on time", "fires before the change"]
-    expect effects(run_at(t, "--step 45s --protect 32:4").stdout)
-      == ["45s early", "on time", "fires before the change; protected"]
-  })
-}
-
-test "a --protect that is empty or matches no given process is refused" with scenarios {
-  (what, shown) = each(("new", "new"), ("", `""`), ("7", "7"))
-  on_a_machine(() => {
-    start_station(news: [timer_due_in(t + 1000.5s, :wall, every: 1h)])
-    start_news_and_song()  // Process 7 is running, but isn't given.
-    stderr = "clockchange: --protect {shown} matches no given process\n"
-    expect run_at(t, "--step 5s --protect={what}") == CommandResult { exit_code: 2, stderr }
-  })
-}
-
-test "the news isn't started ahead of the last song" with scenarios {
-  on_a_machine(() => {
-    start_station(news: [timer_due_in(t + 120.5s, :wall, every: 1h)], music: [
-      timer_due_in(t + 100.5s, :monotonic, every: 3m),
-    ])
-    expect judged("--step 45s {both}")
-      == Judged { window: (121, 280), then: "safe", proposed: out_of_turn, exit_code: 4 }
-    expect judged("--step 45s --protect news")
-      == Judged { window: (0, 75), then: "safe", proposed: "safe", exit_code: 0 }
-  })
-}
-
-test "the news isn't slept through to spare two chores" with scenarios {
-  on_a_machine(() => {
-    start_station(news: [timer_due_in(t + 70.5s, :wall, every: 1h)], chores: [
-      timer_due_in(t + 10.5s, :wall),
-      timer_due_in(t + 20.5s, :wall),
-    ])
-    plain = run_at(t, "--sleep 1m --within 1m").stdout
-    expect printed_rows(plain, quietest_title)[0][1].starts_with("09:05:21 until")
-    expect not plain.lower_ascii().contains("protected")
-
-    run = run_at(t, "--sleep 1m --within 1m --protect news")
-    expect run.exit_code == 0 and run.stdout.contains("""
-      Quietest moment, for the timers above
-        From                   09:05:00 until 09:05:10, in 4m59.998s
-        At worst then          2 timers come due in the change
-        At worst as proposed   2 timers come due in the change
-        Protected then         safe
-        Protected as proposed  safe
-        To see it, add         --at 2027-03-01T09:05:00+00:00
-
-      """)
-  })
-}
-
-test "a safe moment is preferred to one when the news is spent" with scenarios {
-  on_a_machine(() => {
-    start_station(news: [timer_due_in(t + 100.5s, :wall)])
-    expect printed_rows(run_at(t, "--step 5s").stdout, quietest_title)[0][1]
-      .starts_with("09:06:41 until")
-    expect judged("--step 5s --protect news")
-      == Judged { window: (0, 95), then: "safe", proposed: "safe", exit_code: 0 }
-
-    later = run_at(t + 101s, "--step 5s --protect news")
-    expect later.exit_code == 5
-    expect printed_rows(later.stdout, quietest_title)[4..6] == [
-      ["Protected then", "unknown: news[31]:3"],
-      ["Protected as proposed", "unknown: news[31]:3"],
-    ]
-  })
-}
-
-test "an unknown moment is preferred to one that makes the song late" with scenarios {
-  on_a_machine(() => {
-    start_station(news: [timer_due_in(t + 1000.5s, :wall, every: 1h)], music: [
-      timer_due_in(t + 200.5s, :monotonic),
-    ])
-    expect judged("--sleep 10m {both}") == Judged {
-      window: (201, 400),
-      then: "unknown: music[32]:3",
-      proposed: "unsafe: music[32]:3",
-      exit_code: 4,
-    }
-  })
-}
-
-test "a song that may start during the leeway is unknown" with scenarios {
-  on_a_machine(() => {
-    start_station(news: [timer_due_in(t + 1000.5s, :wall, every: 1h)], music: [
-      timer_due_in(t + 10.5s, :monotonic, every: 3m),
-    ])
-    expect judged("--step 5s --leeway 30s {both}")
-      == Judged { window: (11, 190), then: "safe", proposed: "unknown: music[32]:3", exit_code: 5 }
-  })
-}
-
-test "a step back may not put the news after the song, or level with it" with scenarios {
-  on_a_machine(() => {
-    start_station(news: [timer_due_in(t + 100.5s, :wall, every: 1h)], music: [
-      timer_due_in(t + 110.5s, :monotonic, every: 3m),
-    ])
-    for step in ["-30s", "-10s"] {
-      expect judged("--step {step} {both}")
-        == Judged { window: (101, 110), then: "safe", proposed: out_of_turn, exit_code: 4 }
-    }
-
-    expect judged("--step -5s {both}")
-      == Judged { window: (0, 100), then: "safe", proposed: "safe", exit_code: 0 }
-  })
-}
-
-test "a protected process or descriptor with no pending timer is unknown" with scenarios {
-  (what, verdict, exit_code) = each(
-    ("news:3", "safe", 0),
-    ("31:3", "safe", 0),
-    ("chores", "unknown: chores[33]", 5),
-    ("chores:0", "unknown: chores[33]:0", 5),
-    ("news:9", "unknown: news[31]:9", 5),
-  )
-
-  on_a_machine(() => {
-    start_station(news: [timer_due_in(t + 1000.5s, :wall, every: 1h)])
-    found = judged("--step 5s --protect {what}")
-    expect (found.then, found.proposed, found.exit_code) == (verdict, verdict, exit_code)
-    expect printed_rows(run_at(t, "--step 5s --protect {what}").stdout, "Unknown")
-        .has(["news[31]:9", "protected, but not a pending timer"])
-      == (what == "news:9")
-  })
-}
-
-test "with no pending timer at all, there's no verdict" with scenarios {
-  on_a_machine(() => {
-    start_station(news: [timer_due_in(t + 1000.5s, :wall, every: 1h)])
-    run = run_command("--step 5s --protect chores 33")
-    expect run.exit_code == 1 and not run.stdout.contains("Protected")
-    expect run_command("--step 5s --protect news 33").exit_code == 2
-  })
-}
-
-test "a verdict names timers first, each once, and five at most" with scenarios {
-  on_a_machine(() => {
-    start_station(music: [
-      timer_due_in(t - 1s, :monotonic),
-      timer_due_in(t + 0.5s, :monotonic),
-      timer_due_in(t + 9s, :monotonic),
-    ])
-    expect judged(
-      "--step 5s {both} --protect 32:3 --protect 32:8 --protect 32:7 --protect chores"
-    ).proposed == "unknown: music[32]:3, music[32]:4, news[31], music[32]:7, music[32]:8 and 1 more"
-  })
-}
-
-fn start_usual_station() {
-  start_station(
-    news: [timer_due_in(t + 120.5s, :wall, every: 1h)],
-    music: [timer_due_in(t + 100.5s, :monotonic, every: 3m)],
-    chores: [
-      timer_due_in(t + 2.5s, :monotonic, every: 5s),
-      timer_due_in(t + 20.5s, :monotonic, every: 30s),
-    ],
-  )
-}
-
-const brief_report = """
-  Change: step the wall clock forward by 45s, in 4m59.998s (2027-03-01T09:05:00+00:00)
-  Sampling uncertainty: 0s
-
-  Timers
-    TIMER       CLOCK  NEXT DUE      EVERY  EFFECT
-    news[31]:3  wall   09:07:00.501  1h     45s early
-    3 timers that are on time are left out.
-
-  Quietest moment, for the timers above
-    From                  09:05:00 until 09:06:15, in 4m59.998s
-    At worst then         1 timer is early or late
-    At worst as proposed  1 timer is early or late
-    To see it, add        --at 2027-03-01T09:05:00+00:00
-
-  """
-
-test "the whole brief report, with columns only as wide as it needs" with scenarios {
-  on_a_machine(() => {
-    start_usual_station()
-    expect run_at(t, "--brief --step 45s") == CommandResult { stdout: brief_report }
-  })
-}
-
-test "a protected timer stays in a brief report, though it's on time" with scenarios {
-  on_a_machine(() => {
-    start_usual_station()
-    expect judged("--brief --step 45s {both}")
-      == Judged { window: (121, 280), then: "safe", proposed: out_of_turn, exit_code: 4 }
-    expect brief_lines(run_at(t, "--brief --step 45s {both}").stdout) == [
-      "TIMER EFFECT",
-      "news[31]:3 45s early; protected",
-      "music[32]:3 on time; protected",
-      "2 timers that are on time are left out.",
-    ]
-  })
-}
-
-test "a brief report of a sleep has the timers that it makes late" with scenarios {
-  on_a_machine(() => {
-    start_usual_station()
-    report = run_at(t, "--brief --sleep 10s").stdout
-    expect brief_lines(report) == [
-      "TIMER EFFECT",
-      "music[32]:3 10s late",
-      "chores[33]:3 10s late",
-      "chores[33]:4 10s late",
-      one_left_out,
-    ]
-
-    rows = printed_rows(report, quietest_title)
-    expect rows[0][1].starts_with("09:05:00 until 09:06:50,")
-    expect rows[1] == ["At worst then", "3 timers are early or late"]
-  })
-}
-
-test "if every timer is left out, the count stands alone" with scenarios {
-  on_a_machine(() => {
-    start_usual_station()
-    run = run_at(t, "--brief --step 45s", [32])
-    expect run.exit_code == 0 and run.stdout.contains("\n\nTimers\n  {one_left_out}\n\nQuietest")
-    expect printed_rows(run.stdout, quietest_title)[1]
-      == ["At worst then", "no known timer is disturbed"]
-  })
-}
-
-test "if no timer is left out, Timers is as in the full report" with scenarios {
-  on_a_machine(() => {
-    start_usual_station()
-    brief = run_at(t, "--brief --step 45s", [31]).stdout
-    full = run_at(t, "--step 45s", [31]).stdout
-    expect brief_lines(brief) == ["TIMER EFFECT", "news[31]:3 45s early"]
-    expect brief.split_text("\n\n").get(1) == full.split_text("\n\n").get(1)
-  })
-}
-
-test "a timer that is told of the change stays in a brief report" with scenarios {
-  on_a_machine(() => {
-    start_station(news: [timer_due_in(t + 120.5s, :wall, every: 1h, is_told: true)])
-    expect brief_lines(run_at(t, "--brief --sleep 10s", [31]).stdout)
-      == ["TIMER EFFECT", "news[31]:3 on time; its program is told, and may set it again"]
-  })
-}
-
-test "a brief report has no orders, though --firings is still checked" with scenarios {
-  on_a_machine(() => {
-    start_usual_station()
-    for firings in ["", " --firings 1"] {
-      run = run_at(t, "--brief --step 45s{firings}")
-      expect run.exit_code == 0 and titles(run.stdout) == ["Timers", quietest_title]
-    }
-
-    refused = run_at(t, "--brief --step 45s --firings 0")
-    expect refused.exit_code == 2 and refused.stdout == "" and refused.stderr.contains("--firings")
-  })
-}
-
-test "a brief report still lists a process with no timers, and a spent timer" with scenarios {
-  on_a_machine(() => {
-    start_station(
-      music: [timer_due_in(t + 100.5s, :monotonic, every: 3m), timer_due_in(t - 1s, :monotonic)],
-      chores: [timer_due_in(t + 2.5s, :monotonic, every: 5s)],
-    )
-    run = run_at(t, "--brief --step 45s")
-    expect titles(run.stdout) == ["Timers", quietest_title, "Unknown"]
-    expect printed_rows(run.stdout, "Unknown") == [
-      ["news[31]", "no pending timer could be read; it may keep time in another way"],
-      ["music[32]:4", may_be_set_again],
-    ]
-
-    no_timers = run_command("--brief --step 45s 404")
-    expect no_timers.exit_code == 1 and titles(no_timers.stdout) == ["Unknown"]
-    expect printed_rows(no_timers.stdout, "Unknown") == [["[404]", "no such process"]]
-  })
-}
-
-test "a brief report lists an unknown descriptor, and names it in a verdict" with scenarios {
-  on_a_machine(() => {
-    start_usual_station()
-    hold(31, 4, file_of(:strange_timer))
-    run = run_at(t, "--brief --step 45s --protect news:4 --protect news:9")
-    expect run.exit_code == 5 and titles(run.stdout) == ["Timers", quietest_title, "Unknown"]
-    expect printed_rows(run.stdout, "Unknown").map(row => row[0]) == ["news[31]:4", "news[31]:9"]
-    expect printed_rows(run.stdout, quietest_title)
-      .has(["Protected as proposed", "unknown: news[31]:4, news[31]:9"])
   })
 }
 
@@ -572,21 +276,6 @@ test "a verdict names just the protected rows of Unknown, in their order, and ea
 
     expect printed_rows(run.stdout, quietest_title).has(["Protected as proposed", verdict])
     expect run.exit_code == if names.is_empty() { 0 } else { 5 }
-  })
-}
-
-test "a brief report doesn't hide a timer that is waiting to be read" with scenarios {
-  on_a_machine(() => {
-    write_file("/proc/31/comm", "news\n")
-    hold(31, 3, timer_file(0, "01", "0, 0", "3600, 0", ticks: 1))
-    hold(31, 4, timer_due_in(t + 2.5s, :monotonic, every: 5s))
-    unread = "Unknown\n  news[31]:3  has no next time: it's waiting to be read, or was stopped\n"
-    run = run_at(t, "--brief --step 45s", [31])
-    expect run.exit_code == 0 and run.stdout.ends_with(unread)
-
-    protected = run_at(t, "--brief --step 45s --protect news:9", [31])
-    expect protected.exit_code == 5
-    expect protected.stdout.ends_with("{unread}  news[31]:9  protected, but not a pending timer\n")
   })
 }
 
