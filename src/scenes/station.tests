@@ -1,10 +1,10 @@
 // Sets up the programs of a scene, and runs commands on them. main.tests has the machine itself.
-// When a scene begins, and when its timers are read.
 import time
 import server/scenarios { CommandResult, main_host, run_command, write_file }
 import ../fake_proc { plain_file, timer_due_in, timer_file }
 import ../printed { printed_rows, printed_window, quietest_title }
 
+// When a scene begins, and when its timers are read.
 pub const opening = Moment.from_seconds(1_803_891_600)  // 2027-03-01T09:00:00Z
 
 // Most scenes plan their change for T, which is this long after the opening: 09:05:00.
@@ -54,7 +54,7 @@ pub table file_of(holding: Holding) -> Text {
   :strange_timer => timer_file(99, "00", "5, 0")
 }
 
-// Plans the change for this long after the opening.
+// Plans the change for this long after the opening. The usual processes are `start_station`'s.
 pub fn run_at(planned: Duration, options: Str, pids: [Int] = [31, 32, 33]) -> CommandResult {
   operands = pids.map(pid => "{pid}").join(" ")
   run_command("{options} --at {time.format(opening + planned)} {operands}")
