@@ -6,7 +6,7 @@ fn station() -> Sample {
     ProcessSample { pid: 10, name: "deck:1" },
     ProcessSample { pid: 11, name: "on\tair:" },
     ProcessSample { pid: 12, name: "" },
-    ProcessSample { pid: 404, failure: :missing },
+    ProcessSample { pid: 404, failure: :fdinfo(:missing) },
   ]
 
   Sample { processes, finished_at: 0 }

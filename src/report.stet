@@ -387,10 +387,10 @@ fn descriptor_rows(process: ProcessSample, fds: [Int], reason: Str) -> List<List
 fn why_unknown(process: ProcessSample) -> Text {
   match process.failure {
     none => "no pending timer could be read; it may keep time in another way"
-    some(:missing) => "no such process"
-    some(:denied) => "not allowed to read its descriptors"
-    some(:unsupported) => "couldn't list its descriptors with /bin/ls"
-    some(reason) => "couldn't list its descriptors: {reason}"
+    some(:fdinfo(:missing)) => "no such process"
+    some(:fdinfo(:denied)) => "not allowed to read its descriptors"
+    some(:fdinfo(reason)) => "couldn't list its descriptors: {reason}"
+    some(:links) => "couldn't list its descriptors with /bin/ls"
   }
 }
 

@@ -217,10 +217,10 @@ test "a process is listed as unknown exactly when it has no pending timer" (
 
 test "each kind of unknown has its reason, and a name can't control the terminal" {
   processes: List<ProcessSample> = [
-    ProcessSample { pid: 1, name: "init", failure: :denied, posix_timers: 2 },
-    ProcessSample { pid: 2, failure: :missing },
+    ProcessSample { pid: 1, name: "init", failure: :fdinfo(:denied), posix_timers: 2 },
+    ProcessSample { pid: 2, failure: :fdinfo(:missing) },
     ProcessSample { pid: 3, name: "a\nb", unread: [4], unreadable: [5], posix_timers: 1 },
-    ProcessSample { pid: 4, failure: :unsupported },
+    ProcessSample { pid: 4, failure: :links },
   ]
 
   expect unknown(Sample { processes, finished_at: 0 }, 0)?.text() == """
@@ -242,7 +242,7 @@ test "a protected descriptor that has no other row comes last of its process's" 
   protected_fds = Set.of([9, 6, 5, 4, 0])
   processes: List<ProcessSample> = [
     ProcessSample { pid: 1, pending: [spent], unread: [4], unreadable: [5], protected_fds },
-    ProcessSample { pid: 2, failure: :denied, protected_fds: Set.of([3]) },
+    ProcessSample { pid: 2, failure: :fdinfo(:denied), protected_fds: Set.of([3]) },
   ]
 
   expect unknown(Sample { processes, finished_at: 0 }, 0)?.text() == """

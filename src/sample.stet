@@ -15,10 +15,15 @@ pub type Pid = Int where it >= 1, "has to be a process id, which is 1 or more"
 // much earlier.
 pub data Pending { fd: Int, timer: Timer, uncertainty: Span }
 
+// Why a process's descriptors couldn't be listed.
+pub type ListingFailure =
+  | fdinfo(FsError)  // There's no list of their numbers.
+  | links            // There is, but nothing tells which of them are safe to read.
+
 pub data ProcessSample {
   pid: Pid,
   name: Text? = none,
-  failure: FsError? = none,  // Why its descriptors couldn't be listed. :unsupported is for ls.
+  failure: ListingFailure? = none,
   pending: List<Pending> = [],
   unread: List<Int> = [],  // Repeating timers that have no next time.
   unreadable: List<Int> = [],  // Descriptors that may be timers, and couldn't be read or parsed.
@@ -149,12 +154,16 @@ fn read_process(pid: Pid) -> ProcessSample {
   listed = io.read("/proc/{pid}/timers") catch _ { [] }
   process.posix_timers = posix_timers.count(listed.utf8_lossy())
   names = io.list_names("/proc/{pid}/fdinfo") catch e {
-    process.failure = e.reason
+    process.failure = :fdinfo(e.reason)
     return process
   }
 
+  // With no descriptors there are no links to miss, so it doesn't matter if listing them failed. It
+  // can fail for a process that has exited but hasn't been waited for, whose links are root's.
+  if names.is_empty() { return process }
+
   :ok(targets) = linked else {
-    if not names.is_empty() { process.failure = :unsupported }
+    process.failure = :links
     return process
   }
 

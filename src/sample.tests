@@ -35,8 +35,8 @@ test "timers that can't be predicted are kept apart" {
 
 test "a process that can't be listed says why" {
   Fs.denied = ["/proc/8/fdinfo"]
-  expect read_process(8).failure == :denied
-  expect read_process(404).failure == :missing
+  expect read_process(8).failure == :fdinfo(:denied)
+  expect read_process(404).failure == :fdinfo(:missing)
 }
 
 // A process's name and its list of POSIX timers are read first.
@@ -151,6 +151,12 @@ test "a descriptor whose link isn't known may be a timer" {
 
 test "with no links at all, no descriptor is read, and the process says why" {
   Links.targets.answer_next(:failed)
-  expect read_process(7) == ProcessSample { pid: 7, name: "playout", failure: :unsupported }
+  expect read_process(7) == ProcessSample { pid: 7, name: "playout", failure: :links }
   expect Fs.read.calls.size == ["comm", "timers"].size
+}
+
+test "a process that has no descriptors needs no links" {
+  Fs.folders["/proc/10/fdinfo"] = true
+  Links.targets.answer_next(:failed)
+  expect read_process(10) == ProcessSample { pid: 10 }
 }
