@@ -39,7 +39,7 @@ pub fn write_report(
   // A timer that the change moves is never left out.
   claim if succeeds {
     every Forecast.new(_, _) returned made {
-      every index, timer in made.timers {
+      every index, timer in made.timers() {
         if made.may_move(timer) { result.has_timer(made.labels[index]) }
       }
     }
@@ -80,7 +80,7 @@ pub fn write_report(
 
   forecast = Forecast(found, options.change(face.now))
   var sections = List<Section>(), verdict: Verdict? = none
-  if not forecast.timers.is_empty() {
+  if not forecast.marked.is_empty() {
     extent = Extent { within: nanos.of_duration(options.within), firings: options.firings }
     if options.brief {
       sections.push(report.brief_timers(forecast, face))
@@ -114,8 +114,8 @@ pub fn write_report(
     }
   }
 
-  prove forecast.timers.size == 0
-    or (sections[0].title == "Timers" and sections[0].adds_up_to(forecast.timers.size))
+  prove forecast.marked.size == 0
+    or (sections[0].title == "Timers" and sections[0].adds_up_to(forecast.marked.size))
   if report.unknown(found, forecast.proposed.at) is some(unknown) { sections.push(unknown) }
 
   written = Report { heading: report.heading(forecast, face), sections, verdict }

@@ -4,6 +4,9 @@ import ./forecast { Forecast }
 import ./nanos { Nanos, Span }
 import ./sample { Pending, ProcessSample, Sample }
 import ./timer { Timer }
+import ./verdict { MarkedTimer }
+
+pub fn unprotected(timer: Timer) -> MarkedTimer { MarkedTimer { timer, is_protected: false } }
 
 // The timers are descriptors 3, 4 and so on of radio[7].
 pub fn fd_at(index: Int) -> Int { 3 + index }

@@ -8,32 +8,34 @@ import ./order { Event, Placed }
 import ./quiet { Search }
 import ./sample { ProcessSample, Sample }
 import ./timer { Timer }
-import ./verdict { ExactSlot, Rating, Slot, Verdict, is_allowed }
+import ./verdict { ExactSlot, MarkedTimer, Rating, Slot, Verdict, is_allowed }
 
 pub type Forecast {
   pub readonly proposed: Change,
   pub readonly actual: Change,  // The same, unless an alarm ends the sleep early.
-  pub readonly timers: List<Timer>,
+  pub readonly marked: List<MarkedTimer>,
   pub readonly labels: List<Text>,  // One for each timer.
   pub readonly uncertainty: Span,
   // All that is protected, and isn't among the timers.
   pub readonly protected_unknowns: List<Text>,
 }
-  claim @labels.size == @timers.size
-  claim @proposed.goes_as(@actual, @timers)
+  claim @labels.size == @marked.size
+  claim @proposed.goes_as(@actual, @timers())
+
+// The timers without their marks, for all that doesn't depend on what is protected.
+pub fn Forecast.timers(self) -> List<Timer> { @marked.map(marked => marked.timer) }
 
 pub fn Forecast.new(sample: Sample, proposed: Change) -> Forecast {
   claim result.proposed == proposed and result.uncertainty == sample.uncertainty()
 
   // Every pending timer is forecast, under its own name, and no other is.
-  claim result.timers.size == sample.processes.sum(process => process.pending.size)
+  claim result.marked.size == sample.processes.sum(process => process.pending.size)
   claim every process in sample.processes {
     every pending in process.pending {
-      any i, timer in result.timers {
-        timer == Timer {
-          ..pending.timer,
-          is_protected: process.is_protected or process.protected_fds.has(pending.fd),
-        } and result.labels[i].bytes == process.shown_fd(pending.fd)
+      any i, marked in result.marked {
+        marked.timer == pending.timer
+          and marked.is_protected == (process.is_protected or process.protected_fds.has(pending.fd))
+          and result.labels[i].bytes == process.shown_fd(pending.fd)
       }
     }
   }
@@ -42,20 +44,20 @@ pub fn Forecast.new(sample: Sample, proposed: Change) -> Forecast {
     if process.has_protected_unknowns() { result.protected_unknowns.size > 0 }
   }
 
-  var timers = List<Timer>(), labels = List<Text>()
+  var marked = List<MarkedTimer>(), labels = List<Text>()
   for process in sample.processes {
     for pending in process.pending {
-      timers.push(Timer { ..pending.timer, is_protected: process.protects(pending.fd) })
+      marked.push(MarkedTimer { timer: pending.timer, is_protected: process.protects(pending.fd) })
       labels.push("{label(process)}:{pending.fd}")
     }
   }
 
-  actual = proposed.cut_short_by(timers)
+  actual = proposed.cut_short_by(marked.map(each => each.timer))
   protected_unknowns = sample.processes.flat_map(protected_unknowns_of)
   Forecast {
     proposed,
     actual,
-    timers,
+    marked,
     labels,
     uncertainty: sample.uncertainty(),
     protected_unknowns,
@@ -76,8 +78,8 @@ fn protected_unknowns_of(process: ProcessSample) -> List<Text> {
 pub fn label(process: ProcessSample) -> Text { "{process.name else ""}[{process.pid}]" }
 
 pub spec fn Forecast.is_sample_of(self, real: [Timer]) -> Bool {
-  real.size == @timers.size
-    and every i, timer in @timers { timer.is_sample_of(real[i], @uncertainty) }
+  real.size == @marked.size
+    and every i, timer in @timers() { timer.is_sample_of(real[i], @uncertainty) }
 }
 
 // The change moves the timer, or would if no alarm ended the sleep.
@@ -91,13 +93,13 @@ pub fn Forecast.is_woken_by(self, timer: Timer) -> Bool {
 
 // Returns the labels of the timers that are spent at this moment, in their order.
 pub fn Forecast.spent_at(self, moment: Nanos) -> List<Text> {
-  claim result.size == @timers.count(timer => timer.is_over_at(moment))
-  claim every index, timer in @timers {
+  claim result.size == @timers().count(timer => timer.is_over_at(moment))
+  claim every index, timer in @timers() {
     if timer.is_over_at(moment) { result.has(@labels[index]) }
   }
 
   var spent = List<Text>()
-  for index, timer in @timers {
+  for index, timer in @timers() {
     if timer.is_spent_at(moment) { spent.push(@labels[index]) }
   }
 
@@ -117,7 +119,7 @@ pub fn Forecast.is_too_close_to_call(self, timer: Timer) -> Bool {
 fn Forecast.uncertainty_with_change(self) -> Span {
   claim result == @uncertainty or result == 2 * @uncertainty
   claim if result < 2 * @uncertainty and @proposed.action is :sleep(length) {
-    every timer in @timers {
+    every timer in @timers() {
       every moment in @proposed.at..@proposed.at + length + @uncertainty {
         not @proposed.is_alarm_at(timer, moment)
       }
@@ -126,7 +128,7 @@ fn Forecast.uncertainty_with_change(self) -> Span {
 
   :sleep(length) = @proposed.action else return @uncertainty
   longer = Change { ..@proposed, action: :sleep(length + @uncertainty) }
-  may_be_woken = @timers.any(timer => longer.wakes_at(timer) is not none)
+  may_be_woken = @timers().any(timer => longer.wakes_at(timer) is not none)
   if may_be_woken { 2 * @uncertainty } else { @uncertainty }
 }
 
@@ -191,7 +193,7 @@ spec fn Forecast.is_accounted_for(
   events: [Event],
   first_left_out: Nanos?,
 ) -> Bool {
-  timer = @timers.get(index) else return false
+  timer = @timers().get(index) else return false
   is_cut_fairly = if first_left_out is some(at) {
     events.count(event => event.timer == index) == limit
       and every event in events { event.timer != index or event.firing.at < at }
@@ -209,10 +211,10 @@ spec fn Forecast.is_accounted_for(
 pub spec fn Forecast.is_listed_in(self, listing: Listing, extent: Extent) -> Bool {
   events = listing.rows.map(row => row.event)
   order.is_in_order(listing.rows, listing.uncertainty)
-    and are_genuine(events, @timers, listing.change)
-    and listing.change.is_caught_up_at(listing.end, @timers, @actual.end() + extent.within)
+    and are_genuine(events, @timers(), listing.change)
+    and listing.change.is_caught_up_at(listing.end, @timers(), @actual.end() + extent.within)
     and (every event in events { event.firing.at <= listing.end })
-    and every index in 0..@timers.size {
+    and every index in 0..@marked.size {
       first_left_out = listing.left_out.get(index)
       @is_accounted_for(index, listing.change, listing.end, extent.firings, events, first_left_out)
     }
@@ -220,7 +222,7 @@ pub spec fn Forecast.is_listed_in(self, listing: Listing, extent: Extent) -> Boo
 
 // Whatever comes by the time of some row is listed too, or else is said to be left out.
 pub spec fn Forecast.has_no_gaps_in(self, listing: Listing) -> Bool {
-  every index, timer in @timers {
+  every index, timer in @timers() {
     every due: Nanos {
       at = listing.change.moved(timer.clock, due)
       is_passed = any row in listing.rows { at <= row.event.firing.at }
@@ -254,7 +256,7 @@ pub fn Forecast.order_with_change(self, extent: Extent) -> Listing {
   // A timer on a steady clock never moves when only the wall clock is stepped.
   claim if @proposed.action is :step(_) {
     every row in result.rows {
-      if @timers[row.event.timer].clock is :monotonic | :boot | :boot_alarm {
+      if @marked[row.event.timer].timer.clock is :monotonic | :boot | :boot_alarm {
         row.event.firing.is_unmoved()
       }
     }
@@ -268,12 +270,12 @@ fn Forecast.order(self, change: Change, uncertainty: Span, extent: Extent) -> Li
   claim result.change == change and @is_listed_in(result, extent)
   claim @has_no_gaps_in(result)
 
-  end = change.caught_up_at(@timers, @actual.end() + extent.within)
+  end = change.caught_up_at(@timers(), @actual.end() + extent.within)
   var events = List<Event>(), left_out = Map<Size, Nanos>()
-  for index, timer in @timers {
+  for index, timer in @timers() {
     invariant every event in events { event.timer < index and event.firing.at <= end }
     invariant every i, _ in left_out { i < index }
-    invariant are_genuine(events, @timers, change)
+    invariant are_genuine(events, @timers(), change)
     invariant every i in 0..index {
       @is_accounted_for(i, change, end, extent.firings, events, left_out.get(i))
     }
@@ -288,13 +290,13 @@ fn Forecast.order(self, change: Change, uncertainty: Span, extent: Extent) -> Li
 }
 
 pub fn Forecast.protects_anything(self) -> Bool {
-  @timers.any(timer => timer.is_protected) or not @protected_unknowns.is_empty()
+  @marked.any(marked => marked.is_protected) or not @protected_unknowns.is_empty()
 }
 
 // Names all that caused the verdict on the leeway after `start`, with the timers first.
 pub fn Forecast.causes(self, verdict: Verdict, start: Nanos, leeway: Span) -> List<Text> {
   slot = Slot { action: @proposed.action, start, leeway, uncertainty: @uncertainty }
-  timers = slot.causes(verdict, @timers).map(index => @labels[index])
+  timers = slot.causes(verdict, @marked).map(index => @labels[index])
   if verdict is :unknown { timers + @protected_unknowns } else { timers }
 }
 
@@ -320,12 +322,12 @@ pub spec fn Forecast.slot_from(self, start: Int, leeway: Span) -> ExactSlot {
 }
 
 pub spec fn Forecast.verdict_from(self, start: Int, leeway: Span) -> Verdict {
-  @slot_from(start, leeway).verdict(@timers, @protected_unknowns.size > 0)
+  @slot_from(start, leeway).verdict(@marked, @protected_unknowns.size > 0)
 }
 
 // The rating of making the change in the leeway after `start`.
 pub spec fn Forecast.is_rating_from(self, rating: Rating, start: Int, leeway: Span) -> Bool {
-  @slot_from(start, leeway).is_rated(rating, @timers, @protected_unknowns.size > 0)
+  @slot_from(start, leeway).is_rated(rating, @marked, @protected_unknowns.size > 0)
 }
 
 // Tries each whole second of the wall clock, from the `earliest` moment on.
@@ -370,12 +372,12 @@ pub fn Forecast.advice(self, earliest: Nanos, within: Span, leeway: Span) -> Adv
     has_unknowns: not @protected_unknowns.is_empty(),
   }
 
-  window = search.quietest(@timers)
+  window = search.quietest(@marked)
   prove every start in earliest..=earliest + within {
     slot = (start - search.start) / second
     if start % second == 0 {
       0 <= slot < search.slots and start == search.start + slot * second and every rating: Rating {
-        @is_rating_from(rating, start, leeway) == search.is_rated(slot, rating, @timers)
+        @is_rating_from(rating, start, leeway) == search.is_rated(slot, rating, @marked)
       }
     }
   }
@@ -386,6 +388,6 @@ pub fn Forecast.advice(self, earliest: Nanos, within: Span, leeway: Span) -> Adv
     leeway,
     may_last_longer: window.last_slot == search.slots - 1,
     rating: window.rating,
-    proposed_rating: Search { ..search, start: @proposed.at }.rate(0, @timers),
+    proposed_rating: Search { ..search, start: @proposed.at }.rate(0, @marked),
   }
 }

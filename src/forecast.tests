@@ -136,10 +136,16 @@ test "if an alarm ends every sleep, the other timers are still judged by all of 
 
 // Nothing is done to the protected timers at this moment that "safe" rules out. The `sampled` ones
 // say which of them are known to be in an order.
-fn expect_safe_at(moment: Nanos, action: Action, real: [Timer], sampled: [Timer]) {
+fn expect_safe_at(
+  moment: Nanos,
+  action: Action,
+  real: [Timer],
+  sampled: [Timer],
+  protected: [Int],
+) {
   change = Change { action, at: moment }.cut_short_by(real)
   for a, timer in real {
-    if not timer.is_protected { continue }
+    if not protected.has(a) { continue }
     allowed = Harm { moved: if action is :step(_) { 1 } else { 0 } }
     expect Change { action, at: moment }.wakes_at(timer) is none
     expect not harm_to(timer, change).is_worse_than(allowed)
@@ -147,7 +153,7 @@ fn expect_safe_at(moment: Nanos, action: Action, real: [Timer], sampled: [Timer]
     for b, other in real {
       other_due = other.next_after(moment) else continue
       errors = (sampled[b].due - other.due) - (sampled[a].due - timer.due)
-      if other.is_protected and other_due - due + errors > sampling_error * tick {
+      if protected.has(b) and other_due - due + errors > sampling_error * tick {
         expect change.fires_at(timer.clock, due) < change.fires_at(other.clock, other_due)
       }
     }
@@ -164,7 +170,7 @@ test "no instant that is called safe harms a protected timer, whatever the real 
   action = small.real(tick)
 
   // They are spread out, or few moments would be safe.
-  real = timers.map(((timer, _, is_protected)) => Timer { ..timer.real(5 * tick), is_protected })
+  real = timers.map(((timer, _, _)) => timer.real(5 * tick))
   sampled =
     List.filled_by(real.size, i => Timer { ..real[i], due: real[i].due + timers[i].1 * tick })
   protected = List.filled_by(timers.size, i => Int(i)).filter(i => timers[i].2)
@@ -172,11 +178,13 @@ test "no instant that is called safe harms a protected timer, whatever the real 
     .advice(at * tick, within * tick, leeway * tick)
   if advice.rating.verdict is :safe {
     for moment in Int(advice.start)..=Int(advice.end) by tick {
-      expect_safe_at(moment, action, real, sampled)
+      expect_safe_at(moment, action, real, sampled, protected)
     }
   }
 
   if advice.proposed_rating.verdict is :safe {
-    for moment in at..=at + leeway { expect_safe_at(moment * tick, action, real, sampled) }
+    for moment in at..=at + leeway {
+      expect_safe_at(moment * tick, action, real, sampled, protected)
+    }
   }
 }

@@ -4,8 +4,7 @@
 // the engineer needs, and each timer is judged by the worst instant in it.
 import ./change { Action }
 import ./nanos { Nanos, Span }
-import ./timer { Timer }
-import ./verdict { ExactSlot, Rating, Slot }
+import ./verdict { ExactSlot, MarkedTimer, Rating, Slot }
 
 // Slots touch or overlap, so that a run of them has no gaps.
 pub data Search {
@@ -21,14 +20,14 @@ pub data Search {
 pub fn Search.start_of(self, slot: Int) -> Nanos { @start + slot * @stride }
 pub fn Search.end_of(self, slot: Int) -> Nanos { @start_of(slot) + @leeway }
 
-pub spec fn Search.is_rated(self, slot: Int, rating: Rating, timers: [Timer]) -> Bool {
+pub spec fn Search.is_rated(self, slot: Int, rating: Rating, timers: [MarkedTimer]) -> Bool {
   start = @start + slot * @stride
   ExactSlot { action: @action, start, leeway: @leeway, uncertainty: @uncertainty }.is_rated(
     rating, timers, @has_unknowns,
   )
 }
 
-pub fn Search.rate(self, slot: Int, timers: [Timer]) -> Rating {
+pub fn Search.rate(self, slot: Int, timers: [MarkedTimer]) -> Rating {
   claim every rating: Rating { @is_rated(slot, rating, timers) == (rating == result) }
 
   Slot { action: @action, start: @start_of(slot), leeway: @leeway, uncertainty: @uncertainty }.rate(
@@ -40,7 +39,7 @@ pub fn Search.rate(self, slot: Int, timers: [Timer]) -> Rating {
 pub data Window { first_slot: Int, last_slot: Int, rating: Rating }
 
 // The window is the first of the quietest, among this many slots.
-spec fn Search.is_quietest(self, window: Window, slots: Int, timers: [Timer]) -> Bool {
+spec fn Search.is_quietest(self, window: Window, slots: Int, timers: [MarkedTimer]) -> Bool {
   every slot in 0..slots {
     every other: Rating {
       if @is_rated(slot, other, timers) {
@@ -51,7 +50,7 @@ spec fn Search.is_quietest(self, window: Window, slots: Int, timers: [Timer]) ->
   }
 }
 
-pub fn Search.quietest(self, timers: [Timer]) -> Window {
+pub fn Search.quietest(self, timers: [MarkedTimer]) -> Window {
   claim 0 <= result.first_slot <= result.last_slot < @slots
   claim every slot in result.first_slot..=result.last_slot {
     @is_rated(slot, result.rating, timers)

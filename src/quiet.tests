@@ -1,11 +1,19 @@
 import ./change { Change }
+import ./fixtures { unprotected }
 import ./harm { Harm, harm_to }
 import ./machine { SmallAction, SmallTimer, Tick }
+import ./timer { Timer }
 
 // Returns when the quietest window begins and ends, and its harm.
-fn quietest(timers: [Timer], action: Action, leeway: Span = 10) -> (Nanos, Nanos, Harm) {
+fn quietest(
+  others: [Timer],
+  action: Action,
+  leeway: Span = 10,
+  protected: [Timer] = [],
+) -> (Nanos, Nanos, Harm) {
   search = Search { action, start: 0, stride: 10, slots: 100, leeway, uncertainty: 1 }
-  window = search.quietest(timers)
+  marked = protected.map(timer => MarkedTimer { timer, is_protected: true })
+  window = search.quietest(marked + others.map(unprotected))
   (search.start_of(window.first_slot), search.end_of(window.last_slot), window.rating.harm)
 }
 
@@ -47,7 +55,7 @@ test "no instant in the window is worse than reported, whatever the real deadlin
     uncertainty: 2,
   }
 
-  window = search.quietest(sampled.map(((timer, _)) => timer.real()))
+  window = search.quietest(sampled.map(((timer, _)) => unprotected(timer.real())))
   for at in Int(search.start_of(window.first_slot))..=Int(search.end_of(window.last_slot)) {
     var total = Harm {}
     for (timer, error) in sampled {
@@ -60,13 +68,13 @@ test "no instant in the window is worse than reported, whatever the real deadlin
 }
 
 test "one protected timer outweighs any number of others" {
-  news = Timer { clock: :wall, due: 125, interval: 100, is_protected: true }
+  news = Timer { clock: :wall, due: 125, interval: 100 }
   chores = List.filled(50, Timer { clock: :boot_alarm, due: 45 })
-  expect quietest([Timer { ..news, is_protected: false }] + chores, :sleep(90)).0 == 50
-  expect quietest([news] + chores, :sleep(90)) == (0, 30, Harm { alarms: 50 })
+  expect quietest([news] + chores, :sleep(90)).0 == 50
+  expect quietest(chores, :sleep(90), protected: [news]) == (0, 30, Harm { alarms: 50 })
 }
 
 test "the window ends when the verdict changes, though the harm doesn't" {
-  song = Timer { clock: :monotonic, due: 55, interval: 200, is_protected: true }
-  expect quietest([song], :step(300)) == (0, 50, Harm {})
+  song = Timer { clock: :monotonic, due: 55, interval: 200 }
+  expect quietest([], :step(300), protected: [song]) == (0, 50, Harm {})
 }

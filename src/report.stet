@@ -105,23 +105,24 @@ fn describe(action: Action) -> Text {
 
 pub fn timers(forecast: Forecast, face: ClockFace) -> Section {
   claim result.title == "Timers" and every label in forecast.labels { result.names(label) }
-  claim result.rows.size == 1 + forecast.timers.size and result.footnote is none
+  claim result.rows.size == 1 + forecast.marked.size and result.footnote is none
 
   // A timer that is protected or moved is never called just "on time".
-  claim every index, timer in forecast.timers {
+  claim every index, marked in forecast.marked {
     result.rows[1 + index] is [name, _, _, _, said]
       and name == forecast.labels[index]
-      and if timer.is_protected or forecast.may_move(timer) { said != "on time" }
+      and if marked.is_protected or forecast.may_move(marked.timer) { said != "on time" }
   }
 
   var rows: List<List<Text>> = [["TIMER", "CLOCK", "NEXT DUE", "EVERY", "EFFECT"]]
-  for index, timer in forecast.timers {
+  for index, marked in forecast.marked {
+    timer = marked.timer
     rows.push([
       forecast.labels[index],
       timer.clock.label,
       face.to_the_millisecond(timer.next_after(forecast.actual.at) else timer.due),
       if timer.interval == 0 { "once" } else { length(timer.interval) },
-      effect(forecast, timer) + if timer.is_protected { "; protected" } else { "" },
+      effect(forecast, timer) + if marked.is_protected { "; protected" } else { "" },
     ])
   }
 
@@ -132,22 +133,24 @@ const on_time = "on time"
 
 // Leaves out each timer whose whole effect is "on time", and counts them instead.
 pub fn brief_timers(forecast: Forecast, face: ClockFace) -> Section {
-  claim result.title == "Timers" and result.adds_up_to(forecast.timers.size)
+  claim result.title == "Timers" and result.adds_up_to(forecast.marked.size)
 
   // The rows are the full report's, in its order, less those that say just "on time".
   spec whole = timers(forecast, face).rows
   spec shown = whole[1..].filter(row => row.get(4) != "on time")
   claim if shown.size > 0 { result.rows == whole[..1] + shown }
-  claim if shown.size == 0 { result.rows.size == 0 or forecast.timers.size == 0 }
+  claim if shown.size == 0 { result.rows.size == 0 or forecast.marked.size == 0 }
 
   // A timer that is protected or moved is never left out.
-  claim every index, timer in forecast.timers {
-    if timer.is_protected or forecast.may_move(timer) { result.names(forecast.labels[index]) }
+  claim every index, marked in forecast.marked {
+    if marked.is_protected or forecast.may_move(marked.timer) {
+      result.names(forecast.labels[index])
+    }
   }
 
   full = timers(forecast, face)
   kept = full.rows[1..].filter(row => row[4] != on_time)
-  footnote: Text? = match forecast.timers.size - kept.size {
+  footnote: Text? = match forecast.marked.size - kept.size {
     0 => return full
     1 => "1 timer that is on time is left out."
     count => "{count} timers that are on time are left out."
@@ -278,7 +281,7 @@ pub fn quietest_moment(
 ) -> Section {
   claim result.title == "Quietest moment, for the timers above"
   claim result.names("Unknown by then")
-    == any timer in forecast.timers { timer.is_over_at(advice.end) }
+    == any timer in forecast.timers() { timer.is_over_at(advice.end) }
 
   claim result.calls_safe("Protected then")
     == (forecast.protects_anything() and advice.rating.verdict is :safe)

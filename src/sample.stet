@@ -32,6 +32,7 @@ pub data ProcessSample {
   protected_fds: Set<Int> = Set(),  // Those that are protected by their numbers.
 }
 
+// The two marks above are the only record of what is protected. `protect.mark` sets them.
 pub fn ProcessSample.protects(self, fd: Int) -> Bool { @is_protected or @protected_fds.has(fd) }
 
 // Returns the descriptors that are protected by their numbers, and weren't found as possible

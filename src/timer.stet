@@ -16,7 +16,6 @@ pub data Timer {
   due: Nanos,             // The first firing.
   interval: Span = 0,     // Zero for a timer that fires once.
   is_told: Bool = false,  // Its program asked to hear when the wall clock jumps.
-  is_protected: Bool = false,
 }
 
 pub spec fn Timer.is_due_at(self, moment: Int) -> Bool {

@@ -7,6 +7,9 @@ import ./nanos { Nanos, Span }
 import ./order { Move }
 import ./timer { Timer }
 
+// A pending timer, and whether its process protects it.
+pub data MarkedTimer { timer: Timer, is_protected: Bool }
+
 // From the best to the worst.
 pub table Verdict | exit_code: u8 {
   safe            | 0
@@ -53,58 +56,59 @@ fn Slot.is_unsure_of(self, timer: Timer) -> Bool {
 }
 
 // What a change at the start does to the next firing of each protected timer.
-fn Slot.moves(self, timers: [Timer]) -> List<Move> {
+fn Slot.moves(self, timers: [MarkedTimer]) -> List<Move> {
   claim every move in result {
     move.timer < timers.size
       and timers[move.timer].is_protected
-      and @exact().moves_as(timers[move.timer], move)
+      and @exact().moves_as(timers[move.timer].timer, move)
   }
 
-  claim every index, timer in timers {
-    if timer.is_protected and not timer.is_over_at(@start) {
+  claim every index, marked in timers {
+    if marked.is_protected and not marked.timer.is_over_at(@start) {
       any move in result { move.timer == index }
     }
   }
 
   change = Change { action: @action, at: @start }
   var moves = List<Move>()
-  for index, timer in timers {
-    if timer.is_protected and timer.next_after(@start) is some(due) {
-      moves.push(Move { timer: index, due, at: change.fires_at(timer.clock, due) })
+  for index, marked in timers {
+    if marked.is_protected and marked.timer.next_after(@start) is some(due) {
+      moves.push(Move { timer: index, due, at: change.fires_at(marked.timer.clock, due) })
     }
   }
 
   moves
 }
 
-fn Slot.upsets_order(self, timers: [Timer]) -> Bool {
+fn Slot.upsets_order(self, timers: [MarkedTimer]) -> Bool {
   claim result == @exact().costs_order(timers)
 
   not order.no_longer_behind(@moves(timers), @uncertainty).is_empty()
 }
 
 // `has_unknowns` is true if something that is protected isn't among the timers.
-pub fn Slot.rate(self, timers: [Timer], has_unknowns: Bool) -> Rating {
+pub fn Slot.rate(self, timers: [MarkedTimer], has_unknowns: Bool) -> Rating {
   claim @exact().is_rated(result, timers, has_unknowns)
 
   var harm = Harm {}, protected_harm = Harm {}
   var protects_any = false, is_harmed = false, is_unsure = has_unknowns
-  for index, timer in timers {
+  for index, marked in timers {
     invariant is_unsure
-      == (has_unknowns
-        or any done in timers[..index] { done.is_protected and @exact().leaves_unknown(done) })
+      == (has_unknowns or any done in timers[..index] {
+        done.is_protected and @exact().leaves_unknown(done.timer)
+      })
 
     invariant is_harmed
-      == any done in timers[..index] { done.is_protected and @exact().harms(done) }
+      == any done in timers[..index] { done.is_protected and @exact().harms(done.timer) }
     invariant protects_any == any done in timers[..index] { done.is_protected }
 
-    worst = @harm_to(timer)
+    worst = @harm_to(marked.timer)
     harm = harm.plus(worst)
-    if timer.is_protected {
+    if marked.is_protected {
       protects_any = true
       protected_harm = protected_harm.plus(worst)
       is_harmed = is_harmed or not @allows(worst)
-      is_unsure = is_unsure or @is_unsure_of(timer)
+      is_unsure = is_unsure or @is_unsure_of(marked.timer)
     }
   }
 
@@ -114,13 +118,13 @@ pub fn Slot.rate(self, timers: [Timer], has_unknowns: Bool) -> Rating {
 }
 
 // Returns the positions of the timers that caused the slot's verdict, in order.
-pub fn Slot.causes(self, verdict: Verdict, timers: [Timer]) -> List<Size> {
+pub fn Slot.causes(self, verdict: Verdict, timers: [MarkedTimer]) -> List<Size> {
   out_of_order = order.out_of_order(@moves(timers), @uncertainty)
   var causes = List<Size>()
-  for index, timer in timers {
-    is_cause = timer.is_protected and match verdict {
-      :unsafe => not @allows(@harm_to(timer)) or out_of_order.has(index)
-      :unknown => @is_unsure_of(timer)
+  for index, marked in timers {
+    is_cause = marked.is_protected and match verdict {
+      :unsafe => not @allows(@harm_to(marked.timer)) or out_of_order.has(index)
+      :unknown => @is_unsure_of(marked.timer)
       :safe => false
     }
 

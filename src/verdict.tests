@@ -1,12 +1,13 @@
+import ./fixtures { unprotected }
 import ./machine { SmallAction, SmallTimer, Tick }
 import ./timer { TimerClock }
 
-fn protected(clock: TimerClock, due: Nanos, interval: Span = 0) -> Timer {
-  Timer { clock, due, interval, is_protected: true }
+fn protected(clock: TimerClock, due: Nanos, interval: Span = 0) -> MarkedTimer {
+  MarkedTimer { timer: Timer { clock, due, interval }, is_protected: true }
 }
 
 // The leeway is from 0 to 10, and the uncertainty is 2.
-fn judge(action: Action, timers: [Timer], has_unknowns: Bool = false) -> Text {
+fn judge(action: Action, timers: [MarkedTimer], has_unknowns: Bool = false) -> Text {
   slot = Slot { action, start: 0, leeway: 10, uncertainty: 2 }
   verdict = slot.rate(timers, has_unknowns).verdict
   "{verdict.name} {slot.causes(verdict, timers)}"
@@ -36,13 +37,14 @@ test "unsafe comes before unknown, and only names its own causes" {
 test "order only counts between protected timers" {
   song = protected(:monotonic, 100)
   expect judge(:step(30), [protected(:wall, 120), song]) == "unsafe [0, 1]"
-  expect judge(:step(30), [protected(:wall, 120), Timer { ..song, is_protected: false }])
-    == "safe []"
+  expect judge(:step(30), [protected(:wall, 120), unprotected(song.timer)]) == "safe []"
 }
 
 test "a sleep is judged whole, though an alarm would end it" {
-  expect judge(:sleep(100), [Timer { clock: :boot_alarm, due: 20 }, protected(:wall, 50)])
-    == "unsafe [1]"
+  expect judge(:sleep(100), [
+    unprotected(Timer { clock: :boot_alarm, due: 20 }),
+    protected(:wall, 50),
+  ]) == "unsafe [1]"
 }
 
 test "the verdict outweighs harm to protected timers, which outweighs any other" {
@@ -103,7 +105,7 @@ test "the verdict and its causes are what trying each instant and each pair find
     }
   }
 
-  timers = drawn.map(((timer, is_protected)) => Timer { ..timer.real(), is_protected })
+  timers = drawn.map(((timer, is_protected)) => MarkedTimer { timer: timer.real(), is_protected })
   slot = Slot { action, start, leeway, uncertainty }
   verdict = slot.rate(timers, false).verdict
   expect (verdict is :unsafe) == not unsafe.is_empty()

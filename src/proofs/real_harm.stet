@@ -69,14 +69,15 @@ proof fn slot_is_safe(
 
   last = start + leeway + forecast.uncertainty
   harms = real.map(timer => real_harm(timer, made, real_change))
-  bounds = forecast.timers.map(timer => worst_between(timer, forecast.proposed.action, start, last))
+  bounds =
+    forecast.timers().map(timer => worst_between(timer, forecast.proposed.action, start, last))
   prove every i in 0..real.size { not harms[i].is_worse_than(bounds[i]) } by {
     whole_change_is_worst(real[i], real, made, real_change)
 
     // A deadline that is earlier than it was sampled has the effect of a later change.
-    error = forecast.timers[i].due - real[i].due
+    error = forecast.timers()[i].due - real[i].due
     prove harm_at(real[i], made.action, made.at)
-      == harm_at(forecast.timers[i], made.action, made.at + error)
+      == harm_at(forecast.timers()[i], made.action, made.at + error)
   }
 
   totals_keep_their_rank(harms, bounds)

@@ -3,7 +3,7 @@ part of forecast
 
 // No alarm is so near the change that it may be over by then, and so not end the sleep at all.
 pub spec fn Forecast.are_alarms_still_to_come(self) -> Bool {
-  @proposed.action is :step(_) or every timer in @timers {
+  @proposed.action is :step(_) or every timer in @timers() {
     every moment in @proposed.at..=@proposed.at + @uncertainty {
       not @proposed.is_alarm_at(timer, moment)
     }
@@ -12,9 +12,9 @@ pub spec fn Forecast.are_alarms_still_to_come(self) -> Bool {
 
 // When an event was really due.
 pub spec fn Forecast.real_due(self, event: Event, real: [Timer]) -> Int {
-  require event.timer < @timers.size and event.timer < real.size
+  require event.timer < @marked.size and event.timer < real.size
 
-  event.firing.due - (@timers[event.timer].due - real[event.timer].due)
+  event.firing.due - (@timers()[event.timer].due - real[event.timer].due)
 }
 
 // Two rows with different places really come in that order, as long as neither was over before the
@@ -62,7 +62,7 @@ proof fn sleep_is_no_longer(
 
   // The alarm that ends the sleep on paper is really due by then.
   spec end = real_change.at + expected
-  prove every i, timer in forecast.timers {
+  prove every i, timer in forecast.timers() {
     if forecast.proposed.is_alarm_at(timer, end) {
       forecast.proposed.is_alarm_at(real[i], end - (timer.due - real[i].due))
     }
@@ -83,7 +83,7 @@ proof fn sleep_is_little_shorter(
 
   // The alarm that really ends the sleep was sampled as due soon after that.
   spec end = real_change.at + slept
-  prove every i, timer in forecast.timers {
+  prove every i, timer in forecast.timers() {
     if forecast.proposed.is_alarm_at(real[i], end) {
       forecast.proposed.is_alarm_at(timer, end + (timer.due - real[i].due))
     }

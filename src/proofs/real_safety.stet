@@ -3,14 +3,16 @@ part of forecast
 
 // The change that was `made` does nothing to the `real` timers that "safe" rules out.
 pub spec fn Forecast.is_spared(self, real: [Timer], made: Change, real_change: Change) -> Bool {
-  require real.size == @timers.size
+  require real.size == @marked.size
 
-  @protected_unknowns.size == 0 and every i, timer in @timers {
-    if timer.is_protected {
+  @protected_unknowns.size == 0 and every i, marked in @marked {
+    if marked.is_protected {
       not real[i].is_over_at(made.at)
         and is_allowed(real_harm(real[i], made, real_change), made.action)
-        and every j, later in @timers {
-          if later.is_protected { @keeps_order(timer, later, real[i], real[j], real_change) }
+        and every j, later in @marked {
+          if later.is_protected {
+            @keeps_order(marked.timer, later.timer, real[i], real[j], real_change)
+          }
         }
     }
   }
@@ -92,11 +94,11 @@ proof fn safe_slot_spares(
   // Order was only judged at the start. That's enough, since no protected timer fires in the slot
   // or comes due in the change, so every instant moves the same firings by the same amounts.
   slot = forecast.slot_from(start, leeway)
-  prove every i, timer in forecast.timers {
-    if timer.is_protected { only_shifts(slot, timer, real[i], made, real_change) }
+  prove every i, marked in forecast.marked {
+    if marked.is_protected { only_shifts(slot, marked.timer, real[i], made, real_change) }
   } by {
-    if timer.is_protected {
-      safe_timer_only_shifts(slot, timer, real[i], real, made, real_change)
+    if marked.is_protected {
+      safe_timer_only_shifts(slot, marked.timer, real[i], real, made, real_change)
     }
   }
 }

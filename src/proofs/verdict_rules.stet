@@ -48,32 +48,38 @@ spec fn ExactSlot.moves_as(self, timer: Timer, move: Move) -> Bool {
     and move.at == @start + Change { action: @action, at: 0 }.moved(timer.clock, lead)
 }
 
-pub spec fn ExactSlot.costs_order(self, timers: [Timer]) -> Bool {
+pub spec fn ExactSlot.costs_order(self, timers: [MarkedTimer]) -> Bool {
   any first in timers {
     any later in timers {
-      first.is_protected and later.is_protected and @loses_order(first, later)
+      first.is_protected and later.is_protected and @loses_order(first.timer, later.timer)
     }
   }
 }
 
-pub spec fn ExactSlot.verdict(self, timers: [Timer], has_unknowns: Bool) -> Verdict {
+pub spec fn ExactSlot.verdict(self, timers: [MarkedTimer], has_unknowns: Bool) -> Verdict {
   opaque
 
-  if @costs_order(timers) or any timer in timers { timer.is_protected and @harms(timer) } {
+  if @costs_order(timers) or any marked in timers { marked.is_protected and @harms(marked.timer) } {
     return :unsafe
   }
 
-  is_unknown = has_unknowns or any timer in timers { timer.is_protected and @leaves_unknown(timer) }
+  is_unknown = has_unknowns
+    or any marked in timers { marked.is_protected and @leaves_unknown(marked.timer) }
   if is_unknown { :unknown } else { :safe }
 }
 
 // Every timer counts once in a total, by its worst instant.
-pub spec fn ExactSlot.is_rated(self, rating: Rating, timers: [Timer], has_unknowns: Bool) -> Bool {
+pub spec fn ExactSlot.is_rated(
+  self,
+  rating: Rating,
+  timers: [MarkedTimer],
+  has_unknowns: Bool,
+) -> Bool {
   rating.verdict == @verdict(timers, has_unknowns)
-    and rating.protected_harm.is_total_of(timers.map(timer => if timer.is_protected {
-      @worst_for(timer)
+    and rating.protected_harm.is_total_of(timers.map(marked => if marked.is_protected {
+      @worst_for(marked.timer)
     } else {
       Harm {}
     }))
-    and rating.harm.is_total_of(timers.map(timer => @worst_for(timer)))
+    and rating.harm.is_total_of(timers.map(marked => @worst_for(marked.timer)))
 }
