@@ -6,8 +6,9 @@ import ./harm { Harm, harm_at, worst_between }
 import ./nanos { Nanos, Span, second }
 import ./order { Event, Placed }
 import ./quiet { Search }
-import ./sample { ProcessSample, Sample }
+import ./sample { Sample }
 import ./timer { Timer }
+import ./unknowns
 import ./verdict { ExactSlot, MarkedTimer, Rating, Slot, Verdict, is_allowed }
 
 pub type Forecast {
@@ -48,12 +49,13 @@ pub fn Forecast.new(sample: Sample, proposed: Change) -> Forecast {
   for process in sample.processes {
     for pending in process.pending {
       marked.push(MarkedTimer { timer: pending.timer, is_protected: process.protects(pending.fd) })
-      labels.push("{label(process)}:{pending.fd}")
+      labels.push(process.fd_label(pending.fd))
     }
   }
 
   actual = proposed.cut_short_by(marked.map(each => each.timer))
-  protected_unknowns = sample.processes.flat_map(protected_unknowns_of)
+  protected_unknowns =
+    sample.processes.flat_map(process => unknowns.protected_labels(process, proposed.at))
   Forecast {
     proposed,
     actual,
@@ -63,19 +65,6 @@ pub fn Forecast.new(sample: Sample, proposed: Change) -> Forecast {
     protected_unknowns,
   }
 }
-
-// These are in the order that the report has them under Unknown.
-fn protected_unknowns_of(process: ProcessSample) -> List<Text> {
-  claim if process.has_protected_unknowns() { result.size > 0 }
-
-  var names = List<Text>()
-  has_own_row = process.pending.is_empty() or process.posix_timers > 0
-  if process.is_protected and has_own_row { names.push(label(process)) }
-  fds = process.unread + process.unreadable + process.absent_fds()
-  names + fds.filter(fd => process.protects(fd)).map(fd => "{label(process)}:{fd}")
-}
-
-pub fn label(process: ProcessSample) -> Text { "{process.name else ""}[{process.pid}]" }
 
 pub spec fn Forecast.is_sample_of(self, real: [Timer]) -> Bool {
   real.size == @marked.size

@@ -5,9 +5,10 @@ import ./forecast { Advice, Forecast, Listing }
 import ./harm { Harm, Outcome }
 import ./nanos { Nanos, Span }
 import ./order { Event }
-import ./sample { ProcessSample, Sample }
+import ./sample { ListingFailure, ProcessSample, Sample }
 import ./show { ClockFace, length }
 import ./timer { Timer }
+import ./unknowns { Reason }
 import ./verdict { Verdict }
 
 pub data Section { title: Text, rows: List<List<Text>>, footnote: Text? = none }
@@ -361,34 +362,22 @@ pub fn unknown(sample: Sample, change_at: Nanos) -> Section? {
 fn unknown_rows(process: ProcessSample, change_at: Nanos) -> List<List<Text>> {
   claim Section { title: "Unknown", rows: result }.has_unknowns_of(process, change_at)
 
-  name = forecast.label(process)
-  var rows = List<List<Text>>()
-  if process.pending.is_empty() { rows.push([name, why_unknown(process)]) }
-  if process.posix_timers > 0 { rows.push([name, has_posix_timers(process.posix_timers)]) }
-  spent = process.pending
-    .filter(pending => pending.timer.is_spent_at(change_at))
-    .map(pending => pending.fd)
-  rows
-    + descriptor_rows(process, spent, "fires before the change; its program may set it again")
-    + descriptor_rows(
-      process,
-      process.unread,
-      "has no next time: it's waiting to be read, or was stopped",
-    )
-    + descriptor_rows(process, process.unreadable, "couldn't be read, and may be a timer")
-    + descriptor_rows(process, process.absent_fds(), "protected, but not a pending timer")
+  unknowns.of_process(process, change_at).map(found => [found.label, why_unknown(found.reason)])
 }
 
-fn descriptor_rows(process: ProcessSample, fds: [Int], reason: Str) -> List<List<Text>> {
-  claim every fd in fds {
-    Section { title: "Unknown", rows: result }.names(process.shown_fd(fd))
+fn why_unknown(reason: Reason) -> Text {
+  match reason {
+    :no_pending_timer(failure) => why_none_is_pending(failure)
+    :posix_timers(count) => has_posix_timers(count)
+    :spent => "fires before the change; its program may set it again"
+    :unread => "has no next time: it's waiting to be read, or was stopped"
+    :unreadable => "couldn't be read, and may be a timer"
+    :absent => "protected, but not a pending timer"
   }
-
-  fds.map(fd => ["{forecast.label(process)}:{fd}", reason])
 }
 
-fn why_unknown(process: ProcessSample) -> Text {
-  match process.failure {
+fn why_none_is_pending(failure: ListingFailure?) -> Text {
+  match failure {
     none => "no pending timer could be read; it may keep time in another way"
     some(:fdinfo(:missing)) => "no such process"
     some(:fdinfo(:denied)) => "not allowed to read its descriptors"

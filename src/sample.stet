@@ -66,7 +66,11 @@ pub spec fn ProcessSample.has_protected_unknowns(self) -> Bool {
     }
 }
 
-// What the report has to call a process, and one of its descriptors.
+pub fn ProcessSample.label(self) -> Text { "{@name else ""}[{@pid}]" }
+pub fn ProcessSample.fd_label(self, fd: Int) -> Text { "{@label()}:{fd}" }
+
+// What the report has to call a process, and one of its descriptors. The claims check the labels
+// against these.
 pub spec fn ProcessSample.shown(self) -> [u8] { "{@name else ""}[{@pid}]" }
 pub spec fn ProcessSample.shown_fd(self, fd: Int) -> [u8] { @shown() + ":{fd}" }
 
