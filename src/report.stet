@@ -49,19 +49,40 @@ pub fn timers(forecast: Forecast, face: ClockFace) -> Section {
       and if marked.is_protected or forecast.may_move(marked.timer) { said != "on time" }
   }
 
-  var rows: List<List<Text>> = [["TIMER", "CLOCK", "NEXT DUE", "EVERY", "EFFECT"]]
-  for index, marked in forecast.marked {
-    timer = marked.timer
-    rows.push([
-      forecast.labels[index],
-      timer.clock.label,
-      face.to_the_millisecond(timer.next_after(forecast.actual.at) else timer.due),
-      if timer.interval == 0 { "once" } else { length(timer.interval) },
-      effect(forecast, timer) + if marked.is_protected { "; protected" } else { "" },
-    ])
+  Section { title: "Timers", rows: with_header(timer_rows(forecast, face)) }
+}
+
+data TimerRow { label: Text, clock: Text, next_due: Text, interval: Text, effect: Text }
+
+fn TimerRow.cells(self) -> List<Text> { [@label, @clock, @next_due, @interval, @effect] }
+
+fn with_header(rows: [TimerRow]) -> List<List<Text>> {
+  header: List<List<Text>> = [["TIMER", "CLOCK", "NEXT DUE", "EVERY", "EFFECT"]]
+  header + rows.map(row => row.cells())
+}
+
+fn timer_rows(forecast: Forecast, face: ClockFace) -> List<TimerRow> {
+  claim result.size == forecast.marked.size
+  claim every index, marked in forecast.marked {
+    result[index].label == forecast.labels[index]
+      and if marked.is_protected or forecast.may_move(marked.timer) {
+        result[index].effect != "on time"
+      }
   }
 
-  Section { title: "Timers", rows }
+  var rows = List<TimerRow>()
+  for index, marked in forecast.marked {
+    timer = marked.timer
+    rows.push(TimerRow {
+      label: forecast.labels[index],
+      clock: timer.clock.label,
+      next_due: face.to_the_millisecond(timer.next_after(forecast.actual.at) else timer.due),
+      interval: if timer.interval == 0 { "once" } else { length(timer.interval) },
+      effect: effect(forecast, timer) + if marked.is_protected { "; protected" } else { "" },
+    })
+  }
+
+  rows
 }
 
 const on_time = "on time"
@@ -83,15 +104,16 @@ pub fn brief_timers(forecast: Forecast, face: ClockFace) -> Section {
     }
   }
 
-  full = timers(forecast, face)
-  kept = full.rows[1..].filter(row => row[4] != on_time)
+  all = timer_rows(forecast, face)
+  kept = all.filter(row => row.effect != on_time)
+  proof effect_is_last_cell(all)
   footnote: Text? = match forecast.marked.size - kept.size {
-    0 => return full
+    0 => none
     1 => "1 timer that is on time is left out."
     count => "{count} timers that are on time are left out."
   }
 
-  Section { ..full, rows: if kept.is_empty() { [] } else { full.rows[..1] + kept }, footnote }
+  Section { title: "Timers", rows: if kept.is_empty() { [] } else { with_header(kept) }, footnote }
 }
 
 fn effect(forecast: Forecast, timer: Timer) -> Text {

@@ -68,3 +68,11 @@ spec fn Section.counts_posix_timers_of(self, process: ProcessSample) -> Bool {
       and said.starts_with("has {process.posix_timers} POSIX timer")
   }
 }
+
+// Picking rows by their effects is the same as picking them by what is printed under EFFECT.
+proof fn effect_is_last_cell(rows: [TimerRow]) {
+  claim rows.filter(row => row.effect != on_time).map(row => row.cells())
+    == rows.map(row => row.cells()).filter(row => row.get(4) != "on time")
+
+  if rows.size > 0 { effect_is_last_cell(rows[..rows.size - 1]) }
+}
