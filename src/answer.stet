@@ -62,13 +62,15 @@ pub fn write_report(
     (result.verdict is none) == every process in found.processes { process.pending.is_empty() }
   }
 
-  // The verdict is the search's, unless that is a "safe" that comes too late.
+  // The verdict is the search's, unless that is a "safe" that comes too late. The row has it too.
   claim if succeeds and result.verdict is some(verdict) {
     any Forecast.advice(of, _, _, leeway) returned advice {
-      any report.quietest_moment(_, _, ready_at, _) returned _ {
+      any Forecast.ruling(_, _, ready_at) returned ruling {
         judged = advice.proposed_rating.verdict
         is_late = of.protects_anything() and ready_at >= of.proposed.at + leeway
-        verdict == if judged is :safe and is_late { :unknown } else { judged }
+        verdict == (if judged is :safe and is_late { :unknown } else { judged })
+          and verdict == ruling.verdict()
+          and any report.quietest_moment(_, shown, _, _) returned _ { shown == ruling }
       }
     }
   }
@@ -94,13 +96,9 @@ pub fn write_report(
 
     leeway = nanos.of_duration(options.leeway)
     advice = forecast.advice(options.search_from(face.now), extent.within, leeway)
-    ready_at = time_now()
-    sections.push(report.quietest_moment(advice, forecast, ready_at, face))
-    verdict = if forecast.is_safe_too_late(advice, ready_at) {
-      :unknown
-    } else {
-      advice.proposed_rating.verdict
-    }
+    ruling = forecast.ruling(advice, time_now())
+    sections.push(report.quietest_moment(advice, ruling, forecast, face))
+    verdict = ruling.verdict()
   }
 
   prove every process in found.processes {

@@ -298,12 +298,26 @@ pub data Advice {
   proposed_rating: Rating,  // With the same leeway, so that the two can be compared.
 }
 
-// True if the change as proposed is safe for what is protected, but only in a leeway that is over
-// by the time anyone can hear so.
-pub fn Forecast.is_safe_too_late(self, advice: Advice, ready_at: Nanos) -> Bool {
-  @protects_anything()
-    and advice.proposed_rating.verdict is :safe
-    and ready_at >= @proposed.at + advice.leeway
+// The last word on the change as proposed, for both the report's row and the exit code.
+pub type Ruling =
+  | as_judged(Verdict)
+  | safe_too_late  // It's only safe in a leeway that is over by the time anyone can hear so.
+
+pub fn Ruling.verdict(self) -> Verdict {
+  match self {
+    :as_judged(verdict) => verdict
+    :safe_too_late => :unknown
+  }
+}
+
+// The search was done at `ready_at`.
+pub fn Forecast.ruling(self, advice: Advice, ready_at: Nanos) -> Ruling {
+  verdict = advice.proposed_rating.verdict
+  if @protects_anything() and verdict is :safe and ready_at >= @proposed.at + advice.leeway {
+    return :safe_too_late
+  }
+
+  :as_judged(verdict)
 }
 
 pub spec fn Forecast.slot_from(self, start: Int, leeway: Span) -> ExactSlot {

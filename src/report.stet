@@ -3,7 +3,7 @@ part proofs/report_rules
 
 import unicode
 import ./change { Action }
-import ./forecast { Advice, Forecast, Listing }
+import ./forecast { Advice, Forecast, Listing, Ruling }
 import ./harm { Harm, Outcome }
 import ./nanos { Nanos, Span }
 import ./order { Event }
@@ -229,11 +229,10 @@ fn notes(
   parts.join("; ")
 }
 
-// The search was done at `ready_at`.
 pub fn quietest_moment(
   advice: Advice,
+  ruling: Ruling,
   forecast: Forecast,
-  ready_at: Nanos,
   face: ClockFace,
 ) -> Section {
   claim result.title == "Quietest moment, for the timers above"
@@ -243,9 +242,7 @@ pub fn quietest_moment(
   claim result.calls_safe("Protected then")
     == (forecast.protects_anything() and advice.rating.verdict is :safe)
   claim result.calls_safe("Protected as proposed")
-    == (forecast.protects_anything()
-      and advice.proposed_rating.verdict is :safe
-      and ready_at < forecast.proposed.at + advice.leeway)
+    == (forecast.protects_anything() and ruling.verdict() is :safe)
 
   until = if advice.may_last_longer { "until at least" } else { "until" }
   span = "{face.to_the_second(advice.start)} {until} {face.to_the_second(advice.end)}"
@@ -259,10 +256,9 @@ pub fn quietest_moment(
   rows.push(["At worst as proposed", summary(advice.proposed_rating.harm)])
   if forecast.protects_anything() {
     then = explain(advice.rating.verdict, advice.start, advice.leeway, forecast)
-    proposed = if forecast.is_safe_too_late(advice, ready_at) {
-      "unknown: the leeway ended before the report was ready"
-    } else {
-      explain(advice.proposed_rating.verdict, forecast.proposed.at, advice.leeway, forecast)
+    proposed: Text = match ruling {
+      :as_judged(verdict) => explain(verdict, forecast.proposed.at, advice.leeway, forecast)
+      :safe_too_late => "unknown: the leeway ended before the report was ready"
     }
 
     rows.push(["Protected then", then])
