@@ -1,19 +1,13 @@
 // Answers a command: forecasts its change for the timers that were found, and builds the report.
+part proofs/answer_rules
+
 import ./command { Options }
-import ./forecast { Extent, Forecast }
+import ./forecast { Advice, Extent, Forecast }
 import ./nanos { Nanos }
 import ./report { Report, Section }
 import ./sample { Sample }
 import ./show { ClockFace }
 import ./verdict { Verdict }
-
-// The report accounts for every process and counts every timer, brief or not.
-pub spec fn is_answer_to(options: Options, written: Report, found: Sample, made: Forecast) -> Bool {
-  opaque
-
-  written.adds_up_to(found.processes.sum(process => process.pending.size))
-    and every process in found.processes { written.accounts_for(process, made, options.brief) }
-}
 
 // `time_now` is asked once the search is done.
 pub fn write_report(
@@ -28,113 +22,49 @@ pub fn write_report(
     }
   }
 
-  // Unknown depends only on what was found, and on when the change is.
   claim if succeeds {
-    match report.unknown(found, options.change_at(face.now)) {
-      some(section) => result.unknown() == [section]
-      none => result.unknown().size == 0
-    }
+    has_just_the_unknowns(result, found, options.change_at(face.now))
   }
 
-  // A timer that the change moves is never left out.
-  claim if succeeds {
-    every Forecast.new(_, _) returned made {
-      every index, timer in made.timers() {
-        if made.may_move(timer) { result.has_timer(made.labels[index]) }
-      }
-    }
-  }
-
-  // Without --at, there are at least 30 seconds to act on the advice.
-  claim every report.quietest_moment(suggested, _, _, _) returned _ {
-    options.at is not none or suggested.start - face.now >= 30 * nanos.second
-  }
-
-  // The search begins no later than that needs, and the change is still forecast for --at or now.
-  claim every Forecast.advice(of, earliest, _, leeway) returned _ {
-    leeway == nanos.of_duration(options.leeway) and match options.at {
-      some(at) => of.proposed.at == nanos.of_moment(at) and earliest == of.proposed.at
-      none => of.proposed.at == face.now and earliest == face.now + 30 * nanos.second
-    }
-  }
-
-  claim if succeeds {
-    (result.verdict is none) == every process in found.processes { process.pending.is_empty() }
-  }
-
-  // The verdict is the search's, unless that is a "safe" that comes too late. The row has it too.
-  claim if succeeds and result.verdict is some(verdict) {
-    any Forecast.advice(of, _, _, leeway) returned advice {
-      any Forecast.ruling(_, _, ready_at) returned ruling {
-        judged = advice.proposed_rating.verdict
-        is_late = of.protects_anything() and ready_at >= of.proposed.at + leeway
-        verdict == (if judged is :safe and is_late { :unknown } else { judged })
-          and verdict == ruling.verdict()
-          and any report.quietest_moment(_, shown, _, _) returned _ { shown == ruling }
-      }
-    }
-  }
-
-  // Nothing is safe while something that is protected is unknown.
-  claim if succeeds and result.verdict is some(:safe) {
-    every process in found.processes { not process.has_protected_unknowns() }
-  }
+  claim if succeeds { has_every_moved_timer(result) }
+  claim leaves_time_to_act(options, face.now)
+  claim searches_as_asked(options, face.now)
+  claim if succeeds { (result.verdict is none) == has_no_pending_timer(found) }
+  claim if succeeds and result.verdict is some(verdict) { follows_the_search(verdict) }
+  claim if succeeds and result.verdict is some(:safe) { knows_all_that_is_protected(found) }
 
   forecast = Forecast(found, options.change(face.now))
   var sections = List<Section>(), verdict: Verdict? = none
   if not forecast.marked.is_empty() {
-    extent = Extent { within: nanos.of_duration(options.within), firings: options.firings }
-    if options.brief {
-      sections.push(report.brief_timers(forecast, face))
-    } else {
-      before = forecast.order_without_change(extent)
-      after = forecast.order_with_change(extent)
-      sections.push(report.timers(forecast, face))
-      sections.push(report.firing_order("Order without the change", before, forecast, face))
-      sections.push(report.firing_order("Order with the change", after, forecast, face))
-    }
-
-    leeway = nanos.of_duration(options.leeway)
-    advice = forecast.advice(options.search_from(face.now), extent.within, leeway)
+    sections = timers_and_orders(options, forecast, face)
+    advice = search(options, forecast, face.now)
     ruling = forecast.ruling(advice, time_now())
     sections.push(report.quietest_moment(advice, ruling, forecast, face))
     verdict = ruling.verdict()
   }
 
-  prove every process in found.processes {
-    every pending in process.pending {
-      is_protected = process.is_protected or process.protected_fds.has(pending.fd)
-      if not options.brief or is_protected or forecast.may_move(pending.timer) {
-        sections.size > 0
-          and sections[0].title == "Timers"
-          and sections[0].names(process.shown_fd(pending.fd))
-      }
-    }
-  }
-
-  prove forecast.marked.size == 0
-    or (sections[0].title == "Timers" and sections[0].adds_up_to(forecast.marked.size))
   if report.unknown(found, forecast.proposed.at) is some(unknown) { sections.push(unknown) }
-
   written = Report { heading: report.heading(forecast, face), sections, verdict }
-  prove written.adds_up_to(found.processes.sum(process => process.pending.size))
-  prove every process in found.processes { written.accounts_for(process, forecast, options.brief) }
-  prove is_answer_to(options, written, found, forecast)
+  proof sections_add_up_to_an_answer(options, written, found, forecast)
   written
 }
 
-// A brief report has the verdict of a full one that is ready as soon, and so its exit code. It has
-// the same Unknown too.
-pub proof fn brief_keeps_verdict_and_unknown(
-  options: Options,
-  found: Sample,
-  face: ClockFace,
-  ready_at: Nanos,
-) {
-  spec with_brief = Options { ..options, brief: true }
-  spec without = Options { ..options, brief: false }
-  claim if write_report(with_brief, found, face, () => ready_at) returns brief
-      and write_report(without, found, face, () => ready_at) returns full {
-    brief.verdict == full.verdict and brief.unknown() == full.unknown()
-  }
+fn timers_and_orders(options: Options, forecast: Forecast, face: ClockFace) -> List<Section> {
+  claim result.size > 0 and is_table_of(result[0], forecast, options.brief)
+  claim every section in result { section.title != "Unknown" }
+
+  if options.brief { return [report.brief_timers(forecast, face)] }
+  extent = Extent { within: nanos.of_duration(options.within), firings: options.firings }
+  before = forecast.order_without_change(extent)
+  after = forecast.order_with_change(extent)
+  [
+    report.timers(forecast, face),
+    report.firing_order("Order without the change", before, forecast, face),
+    report.firing_order("Order with the change", after, forecast, face),
+  ]
+}
+
+fn search(options: Options, forecast: Forecast, now: Nanos) -> Advice {
+  within = nanos.of_duration(options.within)
+  forecast.advice(options.search_from(now), within, nanos.of_duration(options.leeway))
 }

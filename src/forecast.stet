@@ -29,18 +29,7 @@ pub fn Forecast.timers(self) -> List<Timer> { @marked.map(marked => marked.timer
 pub fn Forecast.new(sample: Sample, proposed: Change) -> Forecast {
   claim result.proposed == proposed and result.uncertainty == sample.uncertainty()
 
-  // Every pending timer is forecast, under its own name, and no other is.
-  claim result.marked.size == sample.processes.sum(process => process.pending.size)
-  claim every process in sample.processes {
-    every pending in process.pending {
-      any i, marked in result.marked {
-        marked.timer == pending.timer
-          and marked.is_protected == (process.is_protected or process.protected_fds.has(pending.fd))
-          and result.labels[i].bytes == process.shown_fd(pending.fd)
-      }
-    }
-  }
-
+  claim result.is_made_from(sample)
   claim every process in sample.processes {
     if process.has_protected_unknowns() { result.protected_unknowns.size > 0 }
   }
@@ -64,6 +53,21 @@ pub fn Forecast.new(sample: Sample, proposed: Change) -> Forecast {
     uncertainty: sample.uncertainty(),
     protected_unknowns,
   }
+}
+
+// Every pending timer is forecast, under its own name, and no other is.
+pub spec fn Forecast.is_made_from(self, sample: Sample) -> Bool {
+  @marked.size == sample.processes.sum(process => process.pending.size)
+    and every process in sample.processes {
+      every pending in process.pending {
+        is_protected = process.is_protected or process.protected_fds.has(pending.fd)
+        any i, marked in @marked {
+          marked.timer == pending.timer
+            and marked.is_protected == is_protected
+            and @labels[i].bytes == process.shown_fd(pending.fd)
+        }
+      }
+    }
 }
 
 pub spec fn Forecast.is_sample_of(self, real: [Timer]) -> Bool {

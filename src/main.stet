@@ -81,6 +81,11 @@ fn main() -> u8 uses files.read, Links, Process.read_clock, Clock, tasks, settin
     return io.report(2, "clockchange: --protect {e.what} matches no given process")
   }
 
+  // Neither reading nor marking loses a process, so the report has each one that was asked for.
+  prove every pid in options.pids {
+    any process in found.processes { process.pid == pid }
+  }
+
   face = ClockFace { zone: local, now: found.finished_at }
   written = write_report(options, found, face, () => found.time_now()) catch e {
     return io.report(2, "clockchange: {e.message}")
