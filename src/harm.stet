@@ -171,12 +171,6 @@ pub fn worst_harm_to(timer: Timer, action: Action, first: Nanos, last: Nanos) ->
   if just_after.is_worse_than(just_before) { just_after } else { just_before }
 }
 
-pub proof fn no_moment_is_worse(timer: Timer, change: Change, first: Nanos, last: Nanos) {
-  require first <= change.at <= last
-
-  claim not harm_to(timer, change).is_worse_than(worst_harm_to(timer, change.action, first, last))
-}
-
 proof fn two_leads_decide(
   action: Action,
   clock: TimerClock,

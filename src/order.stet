@@ -52,7 +52,10 @@ pub fn arrange(events: [Event], uncertainty: Span) -> List<Placed> {
 
 // Two firings that are told apart after a change really come in that order, wherever their real
 // deadlines are within the uncertainty, as long as neither was over before the change.
-pub proof fn shown_order_is_real(
+//
+// `forecast.listed_order_is_real` is only about the order with the change. This is about any change
+// that goes as it's given, so with a step of 0 it covers the order without the change too.
+pub proof fn distant_firings_keep_their_order(
   change: Change,
   uncertainty: Span,
   clocks: (TimerClock, TimerClock),

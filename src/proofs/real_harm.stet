@@ -13,7 +13,7 @@ pub spec fn real_harm(timer: Timer, made: Change, real_change: Change) -> Harm {
 }
 
 // This holds at every nanosecond of the window, wherever the `real` deadlines are.
-pub proof fn advice_is_safe(
+pub proof fn advice_bounds_harm(
   forecast: Forecast,
   earliest: Nanos,
   within: Span,
@@ -40,17 +40,19 @@ pub proof fn advice_is_safe(
   if forecast.advice(earliest, within, leeway) returns advice {
     if advice.start <= made.at <= advice.end {
       start = min(made.at - (made.at - advice.start) % second, advice.end - leeway)
-      slot_is_safe(forecast, start, leeway, advice.rating, real, made, real_change, total)
+      slot_bounds_harm(forecast, start, leeway, advice.rating, real, made, real_change, total)
     }
 
     if 0 <= made.at - forecast.proposed.at <= leeway {
       start = forecast.proposed.at
-      slot_is_safe(forecast, start, leeway, advice.proposed_rating, real, made, real_change, total)
+      slot_bounds_harm(
+        forecast, start, leeway, advice.proposed_rating, real, made, real_change, total,
+      )
     }
   }
 }
 
-proof fn slot_is_safe(
+proof fn slot_bounds_harm(
   forecast: Forecast,
   start: Int,
   leeway: Span,
