@@ -24,7 +24,11 @@ pub type Forecast {
   claim @proposed.goes_as(@actual, @timers())
 
 // The timers without their marks, for all that doesn't depend on what is protected.
-pub fn Forecast.timers(self) -> List<Timer> { @marked.map(marked => marked.timer) }
+pub fn Forecast.timers(self) -> List<Timer> {
+  claim result.size == @marked.size and every i, marked in @marked { result[i] == marked.timer }
+
+  @marked.map(marked => marked.timer)
+}
 
 pub fn Forecast.new(sample: Sample, proposed: Change) -> Forecast {
   claim result.proposed == proposed and result.uncertainty == sample.uncertainty()

@@ -118,6 +118,8 @@ fn close_gap(change: Change, timer: Timer, firing: Firing) -> Nanos? {
   if is_twice_as_close(gap, timer.interval) { gap } else { none }
 }
 
+// The harm from a change at one exact moment. The tests compare it with the model machine, and so
+// check `harm_at`, which the proofs go by.
 pub fn harm_to(timer: Timer, change: Change) -> Harm {
   claim if change.action is :step(_) and timer.clock.is_steady { result == Harm {} }
   claim result == harm_at(timer, change.action, change.at)
